@@ -1,0 +1,36 @@
+# Notes
+A proposal has three people. The **connector** proposes it, the **giver** would be doing the favor and is asked first, and the **receiver** is the second person.
+
+## Open questions
+- **Should connectors see each other's proposals?** Here each sees only their own, along with every member's total of requests. Connectors can be receivers too. On a shared board, a total that rose with no new row would tell a connector that the hidden proposal was about them.
+- **Does being the receiver use up a request?** Not here. Topics and the limit apply only to being asked for a favor.
+- **Does the receiver get a say?** Here they do, and the two are introduced only when both have said yes.
+- **Are thirty days counted by the calendar?** Here they're 720 hours, so that the limit means the same in every time zone. The date on which someone can be asked again therefore comes with a time.
+
+## Rules that always hold
+1. The receiver never sees a proposal, or any sign of it, unless the giver has said yes. That holds even if the receiver is a connector or an admin.
+2. Nobody but its three people ever sees a proposal.
+3. Nobody is asked once they've had as many requests in the last thirty days as their limit allows, even when two connectors send at once.
+4. Every request counts, whichever connector sent it, and even if it was declined or withdrawn.
+5. Nobody is asked about a topic that they don't welcome.
+6. Only you can set your topics and your limit.
+7. Only a connector can propose, in their own name, and between two other people.
+8. Nobody can answer for you, and the giver always answers first.
+9. A proposal is never reworded or deleted, and an answer is never changed.
+10. Only its connector can withdraw a proposal, and only while it's waiting for an answer. Nobody can answer it after that.
+11. The giver and the receiver are shown each other's email address only when both have said yes.
+12. A note that comes with a no is read only by the connector.
+
+## Other rules
+- Anyone can join as a **member**. They see their own preferences, the requests made of them and the introductions offered to them. They don't see who else is in the network.
+- A **connector** is a member who can also propose and invite. They see each member's name, business, email address, topics, limit, total of recent requests, and when they can be asked again.
+- An **admin** is a connector who can also give roles and disable accounts. Being one shows no more proposals.
+- A new member welcomes no topics, so they can't be asked until they've chosen one. Their limit starts at 3.
+- A limit is from 0 to 30, and 0 pauses requests. Lowering it, or dropping a topic, doesn't take back requests that were already made.
+- A member can welcome up to 12 topics, in their own words. Topics that differ only by case or spacing are one topic.
+- The receiver reads the same reason that the giver did. A note that comes with a yes is read by all three.
+- A connector can't repeat a proposal of their own while it's still open. Another connector can propose the same pair, since refusing would give the first proposal away.
+- A request doesn't expire. It waits until it's answered or withdrawn.
+- Someone who is disabled, or hasn't accepted their invitation, can't be put in a proposal. Nobody can say yes to meeting someone who has been disabled.
+- Someone who is no longer a connector can still see and withdraw the proposals that they made.
+- People are emailed when it's their turn, and when a proposal that they can see is answered or withdrawn. An email has names and a link, and never the reason or a note.
