@@ -1,0 +1,84 @@
+// Where a member says what they can be asked about, and how often.
+import editing { Draft }
+import text_search
+import widgets/combobox { MultiSelect, Option }
+import widgets/toasts
+import ../../src/preferences
+import ../../src/profile { Topics }
+import ./layout { Field }
+import ./shell { Shell }
+
+const suggested_topics: List<Text> = [
+  "Bookkeeping", "Exporting", "Finding suppliers", "Funding", "Hiring", "Leases", "Legal questions",
+  "Marketing", "Mentoring", "New clients", "Partnerships", "Pricing", "Selling online",
+]
+
+view PreferencesScreen() at "/" in Shell {
+  live saved = await Server.preferences.mine()
+  var draft = Draft.of(@saved)
+
+  <title>"Preferences · Ask Them First"</title>
+  <header>
+    <hgroup>
+      <h1>"Preferences"</h1>
+      <p>"You decide what you're asked about, and how often. No connector can get around it."</p>
+    </hgroup>
+  </header>
+  <form
+    class="preferences"
+    edits={edit @draft}
+    key={1}
+    on.submit={
+      await Server.preferences.save(form)
+      toasts.show("Your preferences are saved.", kind: :success)
+    }
+  >
+    <div class="card stack">
+      <h2>"What you can be asked"</h2>
+      <TopicsField topics={edit @draft.topics}/>
+      <div>
+        <label for="limit">"Requests you'll consider in any 30 days"</label>
+        <input id="limit" type="number" value={edit @draft.limit} required/>
+        <small class="hint">
+          "This counts every connector's requests together, even those you decline. Enter 0 to take a break."
+        </small>
+      </div>
+    </div>
+    <div class="card stack">
+      <h2>"How you're introduced"</h2>
+      <Field label="Your name" value={edit @draft.name} required autocomplete="name"/>
+      <Field
+        label="What you do"
+        value={edit @draft.business}
+        placeholder="Such as: Owner, Corner Bakery"
+      />
+    </div>
+    <footer><button class="primary">"Save preferences"</button></footer>
+  </form>
+}
+
+view TopicsField(edit topics: Draft<Topics>) {
+  var search = ""
+  live matches = suggested_topics.filter(topic => text_search.contains(topic, @search))
+
+  // Each topic is entered as text, so that the form can explain one that doesn't fit.
+  fn choose(chosen: [Option]) {
+    @topics.clear()
+    for option in chosen { editing.enter(edit @topics.add(), option.value) }
+  }
+
+  <div>
+    <label for="topics">"Topics you welcome"</label>
+    <MultiSelect
+      id="topics"
+      allows_custom={true}
+      chosen={@topics.map(topic => as_option(topic.text()))}
+      options={@matches.map(topic => as_option(topic))}
+      on.search={@search = value}
+      on.change={choose(value)}
+    />
+    <small class="hint">"Pick from the list, or type your own and press Enter."</small>
+  </div>
+}
+
+fn as_option(topic: Str) -> Option { Option { value: topic, label: topic } }

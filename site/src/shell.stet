@@ -1,0 +1,44 @@
+// The frame around the screens that need an account.
+import avatar { Avatar }
+import icons { Icon }
+import router
+import widgets/toasts
+import ../../src/account
+import ./layout { Layout }
+
+pub view Shell(children: view()) in Layout {
+  live name = await Server.account.my_name()
+  live is_staff = await Server.account.is_staff()
+
+  task live { await Server.follow_changes() }
+
+  <div class="shell side">
+    <header>
+      <a class="brand" href="/"><Icon name={icons.handshake}/>"Ask Them First"</a>
+      <nav>
+        <NavLink to=""><Icon name={icons.sliders_horizontal}/>"Preferences"</NavLink>
+        if @is_staff {
+          <NavLink to="people"><Icon name={icons.user_plus}/>"Accounts"</NavLink>
+        }
+      </nav>
+      <div class="row whoami">
+        <a href="/account" aria-label="Your account">
+          <Avatar name={@name}/>
+          <span class="wide-only">{@name}</span>
+        </a>
+        <button class="ghost small" on.click={Server.sign_out("/")}>"Sign out"</button>
+      </div>
+    </header>
+    <main class="flow">children()</main>
+  </div>
+  <toasts.ToastList/>
+}
+
+// `to` is the first segment of a screen's path.
+view NavLink(to: Str, children: view()) {
+  live is_current = (router.segments().first() else "") == to
+
+  <a href="/{to}" aria-current={if @is_current { "page" }}>
+    children()
+  </a>
+}

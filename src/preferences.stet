@@ -1,0 +1,23 @@
+// A member's own name, topics and limit.
+import calls { Edit }
+import server/backend { User }
+import ./profile { Business, Limit, Profile, Topics }
+import ./state { State, UserName }
+
+pub data Preferences { name: UserName, business: Business, topics: Topics, limit: Limit }
+
+export query mine(user: User, db: State) -> Preferences { preferences_of(db, user) }
+
+// An Edit can't overwrite a change that was made on another device.
+export mutation save(user: User, edit db: State, change: Edit<Preferences>) -> Preferences {
+  Preferences { name, business, topics, limit } = change.over(preferences_of(db, user))
+  db.names.put(user.id, name)
+  db.profiles.put(user.id, Profile { business, topics: profile.tidy(topics), limit })
+  preferences_of(db, user)
+}
+
+fn preferences_of(db: State, user: User) -> Preferences {
+  name = db.names.get(user.id) else panic("every account is given a name")
+  Profile { business, topics, limit } = db.profile_of(user.id)
+  Preferences { name, business, topics, limit }
+}

@@ -1,0 +1,46 @@
+import test_tabs { css }
+import server/scenarios
+import ./account { joined }
+import ./main { play }
+
+with scenarios
+
+test "a member picks a topic, types another, and sets their limit" with test_tabs {
+  play(() => {
+    ann = joined("ann")
+    tab = ann.open_tab("/")
+    expect tab.value("Requests you'll consider in any 30 days") == "3"
+    tab.type("Topics you welcome", "hir")
+    tab.click("Hiring")
+    tab.type("Topics you welcome", "Sourdough")
+    tab.press("enter")
+    tab.type("Requests you'll consider in any 30 days", "2")
+    tab.type("What you do", "Baker")
+    tab.click("Save preferences")
+    expect ann.send(Server.preferences.mine())
+      == Preferences { name: "ann", business: "Baker", topics: ["Hiring", "Sourdough"], limit: 2 }
+  })
+}
+
+test "a limit or a topic that doesn't fit is explained" with test_tabs {
+  play(() => {
+    tab = joined("ann").open_tab("/")
+    tab.type("Requests you'll consider in any 30 days", "31")
+    tab.type("Topics you welcome", "x".repeat(41))
+    tab.press("enter")
+    tab.click("Save preferences")
+    expect tab.has_text(css("form"), "Choose a number from 0 to 30.")
+    expect tab.has_text(css("form"), "A topic can have up to 40 characters.")
+  })
+}
+
+test "a screen that's out of date can't undo a pause" {
+  play(() => {
+    ann = joined("ann")
+    seen = ann.send(Server.preferences.mine())
+    _ = ann.send(Server.preferences.save(Edit.of(seen, Preferences { ..seen, limit: 0 })))
+    late_edit = Edit.of(seen, Preferences { ..seen, business: "Baker" })
+    expect ann.send(Server.preferences.save(late_edit)) fails e and e.code == "changed_elsewhere"
+    expect ann.send(Server.preferences.mine()).limit == 0
+  })
+}

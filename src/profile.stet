@@ -1,0 +1,27 @@
+// What a member tells connectors about themselves. A form shows the message after each `where`.
+import unicode
+
+pub type Business = Text where it.char_count() <= 100, "Keep this to 100 characters."
+
+pub type Topic = Text
+  where not it.is_blank() and it.char_count() <= 40, "A topic can have up to 40 characters."
+
+pub type Topics = List<Topic> where it.size <= 12, "Choose up to 12 topics."
+
+// How many requests someone will consider in any thirty days.
+pub type Limit = Int where 0 <= it <= 30, "Choose a number from 0 to 30."
+
+pub data Profile { business: Business = "", topics: Topics = [], limit: Limit = 3 }
+
+// Removes stray spaces, and keeps only the first of any topics that differ just by case.
+pub fn tidy(topics: Topics) -> Topics {
+  var by_key = Map<Text, Topic>()
+  for topic in topics {
+    trimmed = Topic.of(unicode.trim(topic).words().list().join(" ")) else continue
+    _ = by_key.get_or_insert(unicode.name_key(trimmed), trimmed)
+  }
+
+  by_key.values()
+}
+
+expect tidy([" Hiring ", "Cash flow", "hiring", "cash  FLOW"]) == ["Hiring", "Cash flow"]
