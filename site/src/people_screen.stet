@@ -1,22 +1,62 @@
-// The staff's list of accounts. For anyone else the query is refused, and they get the error page.
+// The list of accounts. For a member the query is refused, and they get the error page.
+import fields
+import icons { Icon }
+import extra/data_table { DataTable }
+import widgets/menus { Menu, MenuItem }
 import ../../src/account
 import ../../src/people { Person }
 import ../../src/roles { Role }
 import ./layout { Field }
 import ./shell { Shell }
 
+data AccountRow { id: Text, name: Text, email: Text, role: Text, status: Text }
+
+AccountRow is fields.Fields
+
+fn AccountRow.new(person: Person) -> AccountRow {
+  Person { id, name, email, role, is_disabled, is_invited, .. } = person
+  status = if is_disabled { "disabled" } else if is_invited { "invited" } else { "active" }
+  AccountRow { id, name, email, role: role.name, status }
+}
+
 view PeopleScreen() at "/people" in Shell {
   live everyone = await Server.people.list()
   live is_admin = await Server.account.is_admin()
+  live rows = @everyone.map(person => AccountRow(person))
+  live columns = [
+    data_table.column("name", "Name"),
+    data_table.column("email", "Email"),
+    data_table.column("role", "Role", filter: true),
+    data_table.column("status", "Status", filter: true),
+    data_table.actions_column("Changes"),
+  ]
+  live table = data_table.table(@rows, row => row.id, @columns, default_sort: "name")
 
-  <title>"People"</title>
-  <h1>"People"</h1>
-  <ul class="list">
-    for person in @everyone { <PersonRow person={person} is_admin={@is_admin}/> }
-  </ul>
-  <h2>"Invite someone"</h2>
+  <title>"Accounts · Ask Them First"</title>
+  <header>
+    <hgroup>
+      <h1>"Accounts"</h1>
+      <p>
+        "Connectors can invite members. Admins give roles, and can demote or disable anyone else."
+      </p>
+    </hgroup>
+  </header>
+  <InvitationForm is_admin={@is_admin}/>
+  <DataTable table={@table} label="Accounts">
+    view cell(row, field) {
+      if field != "actions" {
+        {@table.cell_text(row, field)}
+      } else if @everyone.first_where(it => it.id == row.id) is some(person) {
+        <AccountMenu person={person} is_admin={@is_admin}/>
+      }
+    }
+  </DataTable>
+}
+
+view InvitationForm(is_admin: Bool) {
   <form
-    class="card"
+    class="card invitation"
+    aria-label="Invite someone"
     on.submit={
       await Server.people.invite(form)
       form.reset()
@@ -27,51 +67,32 @@ view PeopleScreen() at "/people" in Shell {
     <label>
       "Their role"
       <select name="role">
-        for role in Role.all.filter(it => @is_admin or it is :member) key role {
+        for role in Role.all.filter(it => is_admin or it is :member) key role {
           <option value={role}>{role.name}</option>
         }
       </select>
     </label>
-    if @is_admin {
-      <p class="muted">"An admin can demote or disable any other admin, including you."</p>
-    }
     <button class="primary">"Invite"</button>
   </form>
 }
 
-view PersonRow(person: Person, is_admin: Bool) {
-  <li tabindex="-1">
-    <div>
-      "{person.name} ({person.email})"
-      <small>
-        {person.role.name}
-        if person.is_invited { ", invited" }
-      </small>
-    </div>
-    if person.may_change {
-      for role in Role.all.filter(it => is_admin and it != person.role) key role {
-        <button
-          aria-label="Make {person.email} {role.name}"
-          on.click={await Server.people.set_role(person.id, role)}
-        >
-          "Make {role.name}"
-        </button>
+view AccountMenu(person: Person, is_admin: Bool) {
+  if person.may_change and (is_admin or person.is_invited) {
+    <Menu class="ghost icon small" aria-label="Change {person.email}">
+      view label() { <Icon name={icons.ellipsis}/> }
+      if is_admin {
+        for role in Role.all.filter(it => it != person.role) key role {
+          <MenuItem on.click={await Server.people.set_role(person.id, role)}>
+            "Make {role.name}"
+          </MenuItem>
+        }
+        <MenuItem on.click={await Server.people.set_disabled(person.id, not person.is_disabled)}>
+          if person.is_disabled { "Enable" } else { "Disable" }
+        </MenuItem>
       }
-      verb = if person.is_disabled { "Enable" } else { "Disable" }
-      <button
-        aria-label="{verb} {person.email}"
-        on.click={await Server.people.set_disabled(person.id, not person.is_disabled)}
-      >
-        {verb}
-      </button>
       if person.is_invited {
-        <button
-          aria-label="Delete {person.email}"
-          on.click={await Server.people.withdraw(person.id)}
-        >
-          "Delete"
-        </button>
+        <MenuItem on.click={await Server.people.withdraw(person.id)}>"Cancel invitation"</MenuItem>
       }
-    }
-  </li>
+    </Menu>
+  }
 }

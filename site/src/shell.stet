@@ -8,7 +8,7 @@ import ./layout { Layout }
 
 pub view Shell(children: view()) in Layout {
   live name = await Server.account.my_name()
-  live is_staff = await Server.account.is_staff()
+  live is_connector = await Server.account.is_connector()
 
   task live { await Server.follow_changes() }
 
@@ -17,7 +17,7 @@ pub view Shell(children: view()) in Layout {
       <a class="brand" href="/"><Icon name={icons.handshake}/>"Ask Them First"</a>
       <nav>
         <NavLink to=""><Icon name={icons.sliders_horizontal}/>"Preferences"</NavLink>
-        if @is_staff {
+        if @is_connector {
           <NavLink to="people"><Icon name={icons.user_plus}/>"Accounts"</NavLink>
         }
       </nav>
