@@ -1,19 +1,44 @@
 // What the server saves, and the rules that it follows. Rows are held in memory, and each change is
 // synced to a log on disk before the reply is sent.
+part state_rules
+
 import server/members
+import server/private_rows { Private }
 import server/saved_state
 import server/store
+import ./allowance
 import ./profile { Profile }
+import ./proposal { Proposal }
 import ./roles { Role }
 
 // A form shows the message that follows each `where`.
 pub type UserName = Text
   where not it.is_blank() and it.char_count() <= 100, "Enter a name of up to 100 characters."
 
+// `sent` is by the connector's id, and `inbox` by the id of each person who has been asked.
+pub data ProposalIndexes { sent: store.Index<Text>, inbox: store.Index<Text> }
+
+pub ProposalIndexes is store.Indexes<Text, Private<Proposal>> {
+  fn add_keys(edit self, _id: Text, stored: Private<Proposal>) {
+    saved = stored.read_for_index(@inbox)
+    @sent.add(saved.pitch.connector_id)
+    @inbox.add(saved.pitch.giver_id)
+    if saved.giver_said_yes() { @inbox.add(saved.pitch.receiver_id) }
+  }
+}
+
 pub type State {
   // By user id. Show these to others, and not email addresses.
   pub names: store.Table<Text, UserName> = store.Table(),
   pub profiles: store.Table<Text, Profile> = store.Table(),  // by user id
+
+  // By id. Each row's owner is its giver, and access.stet says who may look inside.
+  pub proposals: store.Table<Text, Private<Proposal>, store.InMemory, ProposalIndexes> =
+    store.Table(),
+
+  // When each member has been asked, by their id. Limits are worked out from this alone, so they
+  // can't give away whom a request was for, or how it was answered.
+  pub requests: store.Table<Text, List<Moment>> = store.Table(),
 }
 
 pub State is store.Tables
@@ -39,9 +64,9 @@ pub State is saved_state.Stored {
   // This runs after every change, whichever mutation, job or sign-up made it. If a rule is broken,
   // nothing is saved.
   fn rules(before: State, after: State, edit tx: saved_state.Tx) {
-    State { names, profiles } = after
+    State { names, profiles, proposals: _, requests: _ } = after
 
-    only_own_name = names.all_changes(before.names, (member_id, _, _) => member_id == tx.user_id)
+    only_own_name = names.all_changes(before.names, (id, _, _) => id == tx.user_id)
     tx.guard_rule(
       "only a connector can set someone else's name",
       only_own_name or tx.role >= Role.connector.rank(),
@@ -49,10 +74,41 @@ pub State is saved_state.Stored {
 
     only_own_profile = profiles.all_changes(before.profiles, (id, _, _) => id == tx.user_id)
     tx.guard_rule("only you can set your topics and your limit", only_own_profile)
+
+    by_connector = only_connectors_propose(before, after, tx)
+    tx.guard_rule("only a connector proposes, in their own name", by_connector)
+
+    welcome = topics_are_welcome(before, after)
+    tx.guard_rule("nobody is asked about a topic that they don't welcome", welcome)
+
+    within_limit = limits_are_kept(before, after, tx.now)
+    tx.guard_rule("nobody is asked beyond their limit", within_limit)
+
+    giver_first = proposals_begin_with_the_giver(before, after, tx.now)
+    tx.guard_rule("a proposal begins by asking its giver", giver_first)
+
+    in_turn = proposals_move_in_turn(before, after, tx.user_id)
+    tx.guard_rule("a proposal is only ever answered in turn, or withdrawn", in_turn)
+  }
+
+  fn invariants(before: State, after: State, edit checks: saved_state.Checks) {
+    all_counted = after.proposals.totals_match(
+      before.proposals,
+      key: stored => stored.owner,
+      amount: _ => 1,
+      totals: after.requests,
+      totals_before: before.requests,
+      total: times => times.size,
+    )
+    checks.guard_rule("every proposal counts as a request", all_counted)
   }
 }
 
 // Someone who has never saved a profile has the default one.
 pub fn State.profile_of(self, member_id: Str) -> Profile {
+  claim if @profiles.get(member_id) is some(saved) { result == saved }
+
   @profiles.get(member_id) else Profile {}
 }
+
+pub fn State.times_asked(self, member_id: Str) -> List<Moment> { @requests.get(member_id) else [] }

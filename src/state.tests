@@ -1,23 +1,117 @@
 // These tests break each rule in `State.rules` on purpose. The mutations never do, so nothing else
 // would notice if a rule were weakened or removed.
+import ./proposal { Answer, Pitch }
 
-// Returns whether the rules let `user_id` make this edit.
-fn is_allowed(user_id: Str, role: Int = 0, make_edit: fn(edit State)) -> Bool {
-  before = State {}
-  var after = copy before, tx = saved_state.fake_tx(user_id, Moment.epoch(), role)
+const today = Moment.epoch() + 1_000h
+const yes = Answer { is_yes: true, note: "", email: "", at: today }
+const no = Answer { ..yes, is_yes: false }
+
+// Cy has asked Ann to help Bo.
+const usual = Pitch {
+  connector_id: "cy",
+  giver_id: "ann",
+  receiver_id: "bo",
+  topic: "Hiring",
+  reason: "Bo is hiring.",
+  asked_at: today,
+}
+
+const unanswered = Proposal { pitch: usual }
+const accepted = Proposal { pitch: usual, giver_answer: yes }
+const declined = Proposal { pitch: usual, giver_answer: no }
+const withdrawn = Proposal { pitch: usual, withdrawn_at: today }
+const introduced = Proposal { ..accepted, receiver_answer: yes }
+
+// Saves a new proposal and counts it, with none of the mutation's checks.
+fn force(edit current: State, id: Str, added: Proposal = unanswered) {
+  current.proposals.insert(id, Private("ann", added))
+  current.requests.put("ann", current.times_asked("ann") + [added.pitch.asked_at])
+}
+
+// Returns whether the rules let `user_id` make this edit, when Ann has had the one request `saved`.
+fn is_allowed(
+  user_id: Str,
+  role: Role = :admin,
+  saved: Proposal = unanswered,
+  limit: Int = 2,
+  make_edit: fn(edit State),
+) -> Bool {
+  var before = State {}
+  before.profiles.put("ann", Profile { topics: ["Hiring"], limit })
+  force(edit before, "1", saved)
+  var after = copy before, tx = saved_state.fake_tx(user_id, today, role.rank())
   make_edit(edit after)
   saved_state.run_rules(before, after, edit tx)
   tx.broken_rule is none
 }
 
+fn may_change(user_id: Str, was: Proposal, now: Proposal) -> Bool {
+  is_allowed(user_id, saved: was, current => current.proposals.put("1", Private("ann", now)))
+}
+
+fn may_add(added: Proposal) -> Bool { is_allowed("cy", current => force(edit current, "2", added)) }
+
 test "only a connector can set someone else's name" {
-  expect is_allowed("ann", current => current.names.put("ann", "Ann"))
-  expect not is_allowed("bo", current => current.names.put("ann", "Ann"))
-  expect is_allowed("bo", Role.connector.rank(), current => current.names.put("ann", "Ann"))
+  expect is_allowed("ann", :member, current => current.names.put("ann", "Ann"))
+  expect not is_allowed("bo", :member, current => current.names.put("ann", "Ann"))
+  expect is_allowed("bo", :connector, current => current.names.put("ann", "Ann"))
 }
 
 test "only you can set your topics and your limit" {
   generous = Profile { limit: 30 }
-  expect is_allowed("ann", current => current.profiles.put("ann", generous))
-  expect not is_allowed("bo", Role.admin.rank(), current => current.profiles.put("ann", generous))
+  expect is_allowed("ann", :member, current => current.profiles.put("ann", generous))
+  expect not is_allowed("bo", current => current.profiles.put("ann", generous))
+}
+
+test "only a connector proposes, in their own name" {
+  expect is_allowed("cy", :connector, current => force(edit current, "2"))
+  expect not is_allowed("cy", :member, current => force(edit current, "2"))
+  expect not is_allowed("di", current => force(edit current, "2"))
+}
+
+test "nobody is asked about a topic that they don't welcome" {
+  expect not may_add(Proposal { pitch: Pitch { ..usual, topic: "Funding" } })
+}
+
+test "nobody is asked beyond their limit, whatever became of the last request" {
+  saved = each(unanswered, declined, withdrawn, introduced)
+  expect is_allowed("cy", saved: saved, limit: 2, current => force(edit current, "2"))
+  expect not is_allowed("cy", saved: saved, limit: 1, current => force(edit current, "2"))
+}
+
+test "a request can't go uncounted, be backdated or be counted against someone else" {
+  expect not is_allowed("cy", current => current.proposals.put("2", Private("ann", unanswered)))
+  expect not is_allowed("cy", current => current.requests.remove("ann"))
+  expect not is_allowed("cy", current => current.requests.put("ann", [Moment.epoch()]))
+  expect not is_allowed("cy", current => {
+    current.proposals.put("2", Private("bo", unanswered))
+    current.requests.put("bo", [today])
+  })
+}
+
+test "a proposal can't begin with an answer" {
+  expect may_add(unanswered) and not may_add(accepted)
+}
+
+test "each person answers for themselves, and the giver goes first" {
+  expect may_change("ann", unanswered, accepted) and may_change("bo", accepted, introduced)
+  expect not may_change(each("bo", "cy", "di"), unanswered, accepted)
+  expect not may_change(each("ann", "cy"), accepted, introduced)
+  for was in [unanswered, declined] {
+    expect not may_change("bo", was, Proposal { ..was, receiver_answer: yes })
+  }
+}
+
+test "a proposal is never reworded or deleted, and an answer is never changed" {
+  expect not may_change("cy", unanswered, Proposal { pitch: Pitch { ..usual, reason: "Other" } })
+  expect not is_allowed("cy", current => current.proposals.remove("1"))
+  expect not may_change("ann", declined, accepted) and not may_change("ann", accepted, declined)
+}
+
+test "only its connector withdraws a proposal, only while it's open, and for good" {
+  expect may_change("cy", unanswered, withdrawn)
+  expect not may_change(each("ann", "bo", "di"), unanswered, withdrawn)
+  expect not may_change("cy", introduced, Proposal { ..introduced, withdrawn_at: today })
+  expect not may_change("cy", withdrawn, unanswered)
+  expect not may_change("ann", withdrawn, Proposal { ..withdrawn, giver_answer: yes })
 }

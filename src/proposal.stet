@@ -1,0 +1,70 @@
+// A proposed introduction, as it's saved. The giver would be doing the favor, and is asked first.
+import ./profile { Topic }
+
+pub type Reason = Text
+  where not it.is_blank() and it.char_count() <= 1_000, "Give a reason, in up to 1,000 characters."
+
+pub type Note = Text where it.char_count() <= 500, "Keep the note to 500 characters."
+
+// `email` is where the person could be reached when they answered.
+pub data Answer { is_yes: Bool, note: Note, email: Text, at: Moment }
+
+// The part of a proposal that never changes.
+pub data Pitch {
+  connector_id: Text,
+  giver_id: Text,
+  receiver_id: Text,
+  topic: Topic,
+  reason: Reason,
+  asked_at: Moment,
+} where giver_id != receiver_id and connector_id != giver_id and connector_id != receiver_id
+
+pub data Proposal {
+  pitch: Pitch,
+  giver_answer: Answer? = none,
+  receiver_answer: Answer? = none,
+  withdrawn_at: Moment? = none,
+}
+
+pub type Party = connector | giver | receiver
+
+pub type Stage =
+  | asking_giver
+  | asking_receiver
+  | introduced
+  | giver_declined
+  | receiver_declined
+  | withdrawn
+
+pub fn Proposal.stage(self) -> Stage {
+  if @withdrawn_at is not none { return :withdrawn }
+  first = @giver_answer else return :asking_giver
+  if not first.is_yes { return :giver_declined }
+  second = @receiver_answer else return :asking_receiver
+  if second.is_yes { :introduced } else { :receiver_declined }
+}
+
+// Whose answer it's waiting for, or none if it's closed.
+pub fn Proposal.waiting_for(self) -> Party? {
+  // The rules and the mutations both call this, so only these claims would notice a mistake in it.
+  claim (result == :giver) == (@withdrawn_at is none and @giver_answer is none)
+  claim (result == :receiver)
+    == (@withdrawn_at is none and @giver_answer?.is_yes == true and @receiver_answer is none)
+  claim result != :connector
+
+  match @stage() {
+    :asking_giver => :giver
+    :asking_receiver => :receiver
+    else => none
+  }
+}
+
+pub fn Proposal.giver_said_yes(self) -> Bool { @giver_answer?.is_yes == true }
+
+pub fn Pitch.id_of(self, party: Party) -> Text {
+  match party {
+    :connector => @connector_id
+    :giver => @giver_id
+    :receiver => @receiver_id
+  }
+}
