@@ -1,7 +1,9 @@
 // Joining, signing in, and a user's own account.
 import calls
 import server/backend { Password, Session, User }
+import server/members { Member }
 import ../share/joining { anyone_may_join }
+import ./access
 import ./account_mail
 import ./roles { Role }
 import ./state { database, State }
@@ -10,9 +12,14 @@ pub type UserName = state.UserName
 
 pub fn name_of(db: State, user_id: Str) -> Text { db.names.get(user_id) else "" }
 
+// Whether this is someone who has joined, and hasn't been disabled.
+pub fn is_active(member: Member?) -> Bool {
+  member is some(it) and not it.invited and not it.disabled
+}
+
 export query my_name(user: User, db: State) -> Text { name_of(db, user.id) }
 
-export query is_connector(user: User) -> Bool { user.role >= Role.connector.rank() }
+export query is_connector(user: User) -> Bool { access.is_connector(user.role) }
 export query is_admin(user: User) -> Bool { user.role >= Role.admin.rank() }
 
 // The page calls this twice: the first call mails a code, and the second brings it. Without that, a

@@ -1,0 +1,61 @@
+// Who may see a proposal, and do what to it. Saved proposals are private, and `open` is the only
+// way for a query or a mutation to look inside one.
+import calls
+import server/backend { User }
+import server/private_rows { Private }
+import ./proposal { Answer, Party, Proposal }
+import ./roles { Role }
+import ./state { State }
+
+// A proposal, and the part that the user has in it.
+pub data Opened { party: Party, proposal: Proposal }
+
+// Returns none if the user may not know that this proposal exists. Their role makes no difference.
+pub fn open(user: User, stored: Private<Proposal>) -> Opened? {
+  claim if result is some(opened) { opened.proposal.pitch.id_of(opened.party) == user.id }
+  claim if result is some(opened) and opened.proposal.pitch.receiver_id == user.id {
+    opened.proposal.giver_answer is some(answer) and answer.is_yes
+  }
+
+  saved = try stored.read(private_rows.read_as(stored.owner))
+  Opened { party: try part_in(saved, user.id), proposal: saved }
+}
+
+fn part_in(saved: Proposal, user_id: Str) -> Party? {
+  claim (result == :connector) == (user_id == saved.pitch.connector_id)
+  claim (result == :giver) == (user_id == saved.pitch.giver_id)
+  claim (result == :receiver)
+    == (user_id == saved.pitch.receiver_id and saved.giver_answer?.is_yes == true)
+
+  if user_id == saved.pitch.connector_id { return :connector }
+  if user_id == saved.pitch.giver_id { return :giver }
+  if user_id == saved.pitch.receiver_id and saved.giver_said_yes() { return :receiver }
+  none
+}
+
+// A proposal that's hidden from the user is refused just as one that doesn't exist is.
+pub fn find(db: State, user: User, id: Str) -> Opened {
+  if db.proposals.get(id) is some(stored) and open(user, stored) is some(opened) { return opened }
+  fail calls.not_found("There's no such proposal.")
+}
+
+// The ids of the proposals that have been put to the user, newest first.
+pub fn inbox_ids(db: State, user: User) -> List<Text> {
+  db.proposals.all_with_key(it => it.inbox, user.id).reversed().keys()
+}
+
+// The ids of the proposals that the user has made, newest first.
+pub fn sent_ids(db: State, user: User) -> List<Text> {
+  db.proposals.all_with_key(it => it.sent, user.id).reversed().keys()
+}
+
+// A note that comes with a no is only for the connector.
+pub fn may_read_note(answer: Answer, author: Party, reader: Party) -> Bool {
+  answer.is_yes or reader == author or reader is :connector
+}
+
+pub fn is_connector(role: Int) -> Bool { role >= Role.connector.rank() }
+
+pub fn check_is_connector(role: Int) {
+  if not is_connector(role) { fail calls.forbidden("That's only for connectors.") }
+}

@@ -1,0 +1,44 @@
+// The people whom the scenes share.
+import calls { Edit, ExportCall }
+import server/scenarios { TestClient }
+import ./people { invited }
+import ./preferences { Preferences }
+import ./profile { Topics }
+import ./proposing
+import ./roles { Role }
+
+pub data Actor { client: TestClient, id: Text }
+
+// Cy is a connector. Ann, who welcomes two requests about hiring, would be helping Bo.
+pub data Cast { cy: Actor, ann: Actor, bo: Actor }
+
+pub fn usual_cast() -> Cast {
+  cast = Cast { cy: actor("cy", :connector), ann: actor("ann"), bo: actor("bo") }
+  cast.ann.welcome(["Hiring"], 2)
+  cast
+}
+
+pub fn actor(name: Str, role: Role = :member) -> Actor {
+  (client, id) = invited(name, role)
+  Actor { client, id }
+}
+
+pub fn Actor.welcome(self, topics: Topics, limit: Int) {
+  saved = @client.send(Server.preferences.mine())
+  _ = @client.send(Server.preferences.save(Edit.of(saved, Preferences { ..saved, topics, limit })))
+}
+
+pub fn asking(giver: Actor, receiver: Actor, topic: Str = "Hiring") -> ExportCall<Text> {
+  Server.proposing.propose(giver.id, receiver.id, topic, "They need a first baker.")
+}
+
+// Proposes an introduction, and returns its id.
+pub fn Actor.ask(self, giver: Actor, receiver: Actor) -> Text {
+  @client.send(asking(giver, receiver))
+}
+
+// Returns the message with which the server refuses this call.
+pub fn Actor.refusal<T: Owned>(self, call: ExportCall<T>) -> Text {
+  _ = @client.send(call) catch error { return error.message }
+  "It wasn't refused."
+}

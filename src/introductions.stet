@@ -1,0 +1,80 @@
+// Proposals as each of their three people may read them.
+import server/backend { User }
+import ./access { Opened }
+import ./account
+import ./proposal { Answer, Party, Proposal, Stage }
+import ./state { State }
+
+pub data Contact { name: Text, business: Text, email: Text? }
+pub data Reply { is_yes: Bool, note: Text, at: Moment }
+
+pub data Introduction {
+  key id: Text,
+  my_part: Party,
+  stage: Stage,
+  connector_name: Text,
+  giver: Contact,
+  receiver: Contact,
+  topic: Text,
+  reason: Text,
+  asked_at: Moment,
+  giver_reply: Reply?,
+  receiver_reply: Reply?,
+  withdrawn_at: Moment?,
+}
+
+export query one(user: User, db: State, id: Text) -> Introduction { look_up(db, user, id) }
+
+export query inbox(user: User, db: State) -> List<Introduction> {
+  access.inbox_ids(db, user).map(id => look_up(db, user, id))
+}
+
+export query sent(user: User, db: State) -> List<Introduction> {
+  access.sent_ids(db, user).map(id => look_up(db, user, id))
+}
+
+fn look_up(db: State, user: User, id: Str) -> Introduction {
+  describe(db, id, access.find(db, user, id))
+}
+
+fn describe(db: State, id: Str, opened: Opened) -> Introduction {
+  // No address is given out until both have said yes.
+  claim if result.giver.email is not none or result.receiver.email is not none {
+    opened.proposal.giver_answer?.is_yes == true and opened.proposal.receiver_answer?.is_yes == true
+  }
+
+  // The giver never reads why the receiver said no.
+  claim if opened.party is :giver and opened.proposal.receiver_answer?.is_yes == false {
+    result.receiver_reply?.note == ""
+  }
+
+  Proposal { pitch, giver_answer, receiver_answer, withdrawn_at } = opened.proposal
+  stage = opened.proposal.stage()
+  Introduction {
+    id,
+    my_part: opened.party,
+    stage,
+    connector_name: account.name_of(db, pitch.connector_id),
+    giver: contact(db, pitch.giver_id, giver_answer, stage),
+    receiver: contact(db, pitch.receiver_id, receiver_answer, stage),
+    topic: pitch.topic,
+    reason: pitch.reason,
+    asked_at: pitch.asked_at,
+    giver_reply: giver_answer.map(answer => reply(answer, :giver, opened.party)),
+    receiver_reply: receiver_answer.map(answer => reply(answer, :receiver, opened.party)),
+    withdrawn_at,
+  }
+}
+
+fn contact(db: State, id: Str, answer: Answer?, stage: Stage) -> Contact {
+  Contact {
+    name: account.name_of(db, id),
+    business: db.profile_of(id).business,
+    email: if stage is :introduced { answer?.email } else { none },
+  }
+}
+
+fn reply(answer: Answer, author: Party, reader: Party) -> Reply {
+  may_read = access.may_read_note(answer, author, reader)
+  Reply { is_yes: answer.is_yes, note: if may_read { answer.note } else { "" }, at: answer.at }
+}

@@ -1,0 +1,94 @@
+// What a connector does to a proposal.
+import calls
+import server/backend { Tx, User }
+import server/private_rows { Private }
+import ./access
+import ./account
+import ./allowance
+import ./profile { Topic }
+import ./proposal { Pitch, Proposal, Reason }
+import ./state { State }
+
+// Returns the new proposal's id. Changes take effect one at a time, so no other connector can take
+// the giver's last opening between the check and the save.
+export mutation propose(
+  user: User,
+  edit db: State,
+  edit tx: Tx,
+  giver_id: Text,
+  receiver_id: Text,
+  topic: Topic,
+  reason: Reason,
+) -> Text {
+  access.check_is_connector(tx.role)
+  check_people(tx, giver_id, receiver_id)
+  pitch = Pitch { connector_id: tx.user_id, giver_id, receiver_id, topic, reason, asked_at: tx.now }
+  check_not_a_repeat(db, user, pitch)
+  check_can_be_asked(db, pitch)
+
+  id = tx.new_id()
+  db.proposals.insert(id, Private(giver_id, Proposal { pitch }))
+  db.requests.put(giver_id, db.times_asked(giver_id) + [pitch.asked_at])
+  id
+}
+
+fn check_people(tx: Tx, giver_id: Str, receiver_id: Str) {
+  check_person(tx, giver_id, "giver_id")
+  check_person(tx, receiver_id, "receiver_id")
+  if giver_id == receiver_id {
+    fail calls.invalid("Choose two different people.", field: "receiver_id")
+  }
+}
+
+fn check_person(tx: Tx, id: Str, field: Str) {
+  if id == tx.user_id {
+    fail calls.invalid("You can't be in your own proposal. Ask another connector.", field: field)
+  }
+
+  if not account.is_active(tx.members.get(id)) {
+    fail calls.invalid("That person isn't in the network.", field: field)
+  }
+}
+
+// This looks only at the connector's own proposals, since a refusal would give away anyone else's.
+fn check_not_a_repeat(db: State, user: User, pitch: Pitch) {
+  for id in access.sent_ids(db, user) {
+    earlier = access.find(db, user, id).proposal
+    is_same_pair =
+      earlier.pitch.giver_id == pitch.giver_id and earlier.pitch.receiver_id == pitch.receiver_id
+    if is_same_pair and earlier.waiting_for() is not none {
+      fail calls.invalid("You've already proposed this, and it's still waiting for an answer.")
+    }
+  }
+}
+
+// The rules would all hold if every request were refused, so this claims exactly when one isn't.
+fn check_can_be_asked(db: State, pitch: Pitch) {
+  spec wishes = db.profile_of(pitch.giver_id)
+  claim succeeds
+    == (wishes.topics.has(pitch.topic)
+      and allowance.has_room(db.times_asked(pitch.giver_id), wishes.limit, pitch.asked_at))
+
+  name = account.name_of(db, pitch.giver_id)
+  giver = db.profile_of(pitch.giver_id)
+  opening = allowance.next_opening(db.times_asked(pitch.giver_id), giver.limit, pitch.asked_at)
+    else fail calls.invalid("{name} is taking a break from requests.")
+
+  if opening > pitch.asked_at {
+    wait = roughly(opening - pitch.asked_at)
+    fail calls.invalid("{name} has reached their limit, and can be asked again {wait}.")
+  }
+
+  if not giver.topics.has(pitch.topic) {
+    fail calls.invalid("{name} doesn't welcome requests about “{pitch.topic}”.")
+  }
+}
+
+// The server doesn't know the connector's time zone, so it leaves the date to the page.
+fn roughly(wait: Duration) -> Text {
+  if wait <= 24h { return "within a day" }
+  days = (wait + 12h).ms() / 24h.ms()
+  "in about {days.with_noun("day", "days")}"
+}
+
+expect [1m, 25h, 719h].map(roughly) == ["within a day", "in about 1 day", "in about 30 days"]

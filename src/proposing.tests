@@ -1,0 +1,116 @@
+import tasks
+import server/scenarios { anonymous, kill, start, wait }
+import ./account { signed_in }
+import ./cast { Actor, Cast, actor, asking, usual_cast }
+import ./introductions
+import ./main { play }
+import ./people
+
+with scenarios
+
+const full_for_a_month = "ann has reached their limit, and can be asked again in about 30 days."
+
+fn inbox_size(member: Actor) -> Int { member.client.send(Server.introductions.inbox()).size }
+
+test "a proposal reaches its giver, and nobody else" {
+  play(() => {
+    Cast { cy, ann, bo } = usual_cast()
+    id = cy.ask(ann, bo)
+    expect ann.client.send(Server.introductions.inbox()).map(it => it.reason)
+      == ["They need a first baker."]
+    expect cy.client.send(Server.introductions.sent()).map(it => it.stage) == [:asking_giver]
+    for outsider in [bo, actor("di", :admin)] {
+      expect inbox_size(outsider) == 0
+      expect outsider.client.send(Server.introductions.sent()).is_empty()
+      expect outsider.refusal(Server.introductions.one(id)) == "There's no such proposal."
+    }
+  })
+}
+
+test "only a connector can propose" {
+  play(() => {
+    Cast { cy, ann, bo } = usual_cast()
+    expect bo.refusal(asking(ann, cy)) == "That's only for connectors."
+    expect anonymous().send(asking(ann, bo)) fails e and e.kind is :signed_out
+  })
+}
+
+test "a connector is told what's wrong with a proposal, and it uses up nothing" {
+  play(() => {
+    Cast { cy, ann, bo } = usual_cast()
+    _ = cy.ask(ann, bo)
+    expect cy.refusal(asking(ann, bo)).starts_with("You've already proposed this")
+    expect cy.refusal(asking(ann, ann)) == "Choose two different people."
+    expect cy.refusal(asking(ann, cy)).starts_with("You can't be in your own proposal.")
+    expect cy.refusal(asking(cy, ann)).starts_with("You can't be in your own proposal.")
+    expect cy.refusal(asking(bo, ann)) == "bo doesn't welcome requests about “Hiring”."
+
+    di = actor("di")
+    expect cy.refusal(asking(ann, di, "Funding")) == "ann doesn't welcome requests about “Funding”."
+    _ = cy.ask(ann, di)
+  })
+}
+
+test "someone who is disabled, or was never there, can't be proposed" {
+  play(() => {
+    Cast { cy, ann, bo } = usual_cast()
+    signed_in("admin").send(Server.people.set_disabled(bo.id, true))
+    for call in [asking(ann, bo), asking(bo, ann), asking(ann, Actor { ..bo, id: "nobody" })] {
+      expect cy.refusal(call) == "That person isn't in the network."
+    }
+  })
+}
+
+test "a member who is taking a break can't be asked" {
+  play(() => {
+    Cast { cy, ann, bo } = usual_cast()
+    ann.welcome(["Hiring"], 0)
+    expect cy.refusal(asking(ann, bo)) == "ann is taking a break from requests."
+  })
+}
+
+test "the limit counts every connector's requests, through a restart, for thirty days" {
+  play(() => {
+    Cast { cy, ann, bo } = usual_cast()
+    (di, ed) = (actor("di", :connector), actor("ed", :connector))
+    _ = cy.ask(ann, bo)
+    wait(24h * 10)
+    _ = di.ask(ann, bo)
+    kill()
+    start([])
+    expect ed.refusal(asking(ann, bo)).ends_with("can be asked again in about 20 days.")
+    wait(24h * 20 - 5m)
+    ed_again = Actor { ..ed, client: signed_in("ed") }
+    expect ed_again.refusal(asking(ann, bo)).ends_with("can be asked again within a day.")
+    wait(5m)
+    _ = ed_again.ask(ann, bo)
+    expect ed_again.refusal(asking(ann, cy)).ends_with("can be asked again in about 10 days.")
+  })
+}
+
+test "five connectors race for two openings, and exactly two get through" {
+  play(() => {
+    Cast { ann, bo, .. } = usual_cast()
+    connectors = ["di", "ed", "flo", "gus", "hal"].map(name => actor(name, :connector))
+    simulate(only: [], () => {
+      replies =
+        tasks.map_index(connectors.size, i => connectors[i].client.post_call(asking(ann, bo)))
+      expect replies.count(reply => reply.status() == 200) == 2
+      expect replies.count(reply => reply.contains(full_for_a_month)) == 3
+      expect inbox_size(ann) == 2
+    })
+  })
+}
+
+test "a proposal is saved and counted once, even if the server crashes or its disk fails" {
+  play(() => {
+    Cast { cy, ann, bo } = usual_cast()
+    (di, ed) = (actor("di"), actor("ed"))
+    same_call = cy.client.with_header("idempotency-key", "first-proposal")
+    _ = simulate(() => same_call.post_call(asking(ann, bo)))
+    _ = same_call.send(asking(ann, bo))
+    expect inbox_size(ann) == 1
+    _ = cy.ask(ann, di)
+    expect cy.refusal(asking(ann, ed)) == full_for_a_month
+  })
+}
