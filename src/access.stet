@@ -49,6 +49,27 @@ pub fn sent_ids(db: State, user: User) -> List<Text> {
   db.proposals.all_with_key(it => it.sent, user.id).reversed().keys()
 }
 
+pub fn check_may_answer(saved: Proposal, party: Party) {
+  claim succeeds == (saved.waiting_for() == party)
+
+  if party is :connector { fail calls.forbidden("You can't answer for someone else.") }
+  if saved.stage() is :withdrawn {
+    fail calls.invalid("This has been withdrawn, so there's nothing to answer.")
+  }
+
+  if saved.waiting_for() != party { fail calls.invalid("You've already answered this.") }
+}
+
+pub fn check_may_withdraw(saved: Proposal, party: Party) {
+  if party is not :connector {
+    fail calls.forbidden("Only its connector can withdraw a proposal.")
+  }
+
+  if saved.waiting_for() is none {
+    fail calls.invalid("This is already closed, so it can't be withdrawn.")
+  }
+}
+
 // A note that comes with a no is only for the connector.
 pub fn may_read_note(answer: Answer, author: Party, reader: Party) -> Bool {
   answer.is_yes or reader == author or reader is :connector

@@ -1,9 +1,12 @@
 // The people whom the scenes share.
-import calls { Edit, ExportCall }
+import calls { Edit, ExportCall, Seen }
 import server/scenarios { TestClient }
+import ./answering
+import ./introductions { Introduction }
 import ./people { invited }
 import ./preferences { Preferences }
 import ./profile { Topics }
+import ./proposal { Stage }
 import ./proposing
 import ./roles { Role }
 
@@ -36,6 +39,20 @@ pub fn asking(giver: Actor, receiver: Actor, topic: Str = "Hiring") -> ExportCal
 pub fn Actor.ask(self, giver: Actor, receiver: Actor) -> Text {
   @client.send(asking(giver, receiver))
 }
+
+pub fn Actor.say_yes(self, id: Str, note: Str = "") {
+  @client.send(Server.answering.answer(id, true, note))
+}
+
+pub fn Actor.say_no(self, id: Str, note: Str = "") {
+  @client.send(Server.answering.answer(id, false, note))
+}
+
+pub fn withdrawing(id: Str, seen: Stage = :asking_giver) -> ExportCall<()> {
+  Server.proposing.withdraw(id, Seen.of(seen))
+}
+
+pub fn Actor.look_at(self, id: Str) -> Introduction { @client.send(Server.introductions.one(id)) }
 
 // Returns the message with which the server refuses this call.
 pub fn Actor.refusal<T: Owned>(self, call: ExportCall<T>) -> Text {

@@ -1,12 +1,12 @@
 // What a connector does to a proposal.
-import calls
+import calls { Seen }
 import server/backend { Tx, User }
 import server/private_rows { Private }
-import ./access
+import ./access { Opened }
 import ./account
 import ./allowance
 import ./profile { Topic }
-import ./proposal { Pitch, Proposal, Reason }
+import ./proposal { Pitch, Proposal, Reason, Stage }
 import ./state { State }
 
 // Returns the new proposal's id. Changes take effect one at a time, so no other connector can take
@@ -30,6 +30,16 @@ export mutation propose(
   db.proposals.insert(id, Private(giver_id, Proposal { pitch }))
   db.requests.put(giver_id, db.times_asked(giver_id) + [pitch.asked_at])
   id
+}
+
+// The request still counts against the giver's limit, since they've been asked. `seen` keeps a
+// connector from withdrawing a proposal without knowing that the giver has just said yes.
+export mutation withdraw(user: User, edit db: State, edit tx: Tx, id: Text, seen: Seen<Stage>) {
+  Opened { party, proposal: saved } = access.find(db, user, id)
+  access.check_may_withdraw(saved, party)
+  seen.check_unchanged(saved.stage())
+  withdrawn = Proposal { ..saved, withdrawn_at: tx.now }
+  db.proposals.put(id, Private(saved.pitch.giver_id, withdrawn))
 }
 
 fn check_people(tx: Tx, giver_id: Str, receiver_id: Str) {
