@@ -4,6 +4,7 @@ import server/http
 import ./account
 import ./account_mail
 import ./answering
+import ./directory
 import ./introductions
 import ./people
 import ./preferences
@@ -22,6 +23,7 @@ pub fn config() -> http.Config {
 pub fn add(edit router: backend.Router) {
   account.add_routes(edit router)
   answering.add_routes(edit router)
+  directory.add_routes(edit router)
   introductions.add_routes(edit router)
   people.add_routes(edit router)
   preferences.add_routes(edit router)
