@@ -21,6 +21,7 @@ pub data Introduction {
   giver_reply: Reply?,
   receiver_reply: Reply?,
   withdrawn_at: Moment?,
+  may_answer: Bool,
 }
 
 export query one(user: User, db: State, id: Text) -> Introduction { look_up(db, user, id) }
@@ -63,6 +64,7 @@ fn describe(db: State, id: Str, opened: Opened) -> Introduction {
     giver_reply: giver_answer.map(answer => reply(answer, :giver, opened.party)),
     receiver_reply: receiver_answer.map(answer => reply(answer, :receiver, opened.party)),
     withdrawn_at,
+    may_answer: opened.proposal.waiting_for() == opened.party,
   }
 }
 

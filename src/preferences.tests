@@ -8,7 +8,7 @@ with scenarios
 test "a member picks a topic, types another, and sets their limit" with test_tabs {
   play(() => {
     ann = joined("ann")
-    tab = ann.open_tab("/")
+    tab = ann.open_tab("/preferences")
     expect tab.value("Requests you'll consider in any 30 days") == "3"
     tab.type("Topics you welcome", "hir")
     tab.click("Hiring")
@@ -24,7 +24,7 @@ test "a member picks a topic, types another, and sets their limit" with test_tab
 
 test "a limit or a topic that doesn't fit is explained" with test_tabs {
   play(() => {
-    tab = joined("ann").open_tab("/")
+    tab = joined("ann").open_tab("/preferences")
     tab.type("Requests you'll consider in any 30 days", "31")
     tab.type("Topics you welcome", "x".repeat(41))
     tab.press("enter")

@@ -13,7 +13,7 @@ const suggested_topics: List<Text> = [
   "Marketing", "Mentoring", "New clients", "Partnerships", "Pricing", "Selling online",
 ]
 
-view PreferencesScreen() at "/" in Shell {
+view PreferencesScreen() at "/preferences" in Shell {
   live saved = await Server.preferences.mine()
   var draft = Draft.of(@saved)
 

@@ -4,11 +4,14 @@ import icons { Icon }
 import router
 import widgets/toasts
 import ../../src/account
+import ../../src/introductions
 import ./layout { Layout }
 
 pub view Shell(children: view()) in Layout {
   live name = await Server.account.my_name()
   live is_connector = await Server.account.is_connector()
+  live inbox = await Server.introductions.inbox()
+  live waiting = @inbox.count(intro => intro.may_answer)
 
   task live { await Server.follow_changes() }
 
@@ -16,7 +19,12 @@ pub view Shell(children: view()) in Layout {
     <header>
       <a class="brand" href="/"><Icon name={icons.handshake}/>"Ask Them First"</a>
       <nav>
-        <NavLink to=""><Icon name={icons.sliders_horizontal}/>"Preferences"</NavLink>
+        <NavLink to="">
+          <Icon name={icons.inbox}/>
+          "Inbox"
+          if @waiting > 0 { <span class="count">"{@waiting}"</span> }
+        </NavLink>
+        <NavLink to="preferences"><Icon name={icons.sliders_horizontal}/>"Preferences"</NavLink>
         if @is_connector {
           <NavLink to="people"><Icon name={icons.user_plus}/>"Accounts"</NavLink>
         }

@@ -1,0 +1,100 @@
+// A member's inbox, through the page.
+import test_tabs { css }
+import server/scenarios { becomes_true, wait }
+import ./cast { Cast, actor, usual_cast, withdrawing }
+import ./main { play }
+
+with scenarios, test_tabs
+
+test "a new member is asked to choose their topics" {
+  play(() => {
+    tab = actor("ann").client.open_tab("/")
+    expect tab.is_visible("Nobody is waiting on you.")
+    expect tab.texts(css("nav a")) == ["Inbox", "Preferences"]
+    tab.click("Choose your topics")
+    expect tab.address() == "/preferences"
+  })
+}
+
+test "the giver reads the reason, and their yes brings it to the receiver's open screen" {
+  play(() => {
+    Cast { cy, ann, bo } = usual_cast()
+    bos = bo.client.open_tab("/")
+    empty_screen = bos.screen()
+    _ = cy.ask(ann, bo)
+    wait(10s)
+    expect bos.screen() == empty_screen
+
+    anns = ann.client.open_tab("/")
+    expect anns.is_visible("Would you help bo?") and anns.is_visible("They need a first baker.")
+    anns.click("Say yes to bo")
+    anns.type("Note (optional)", "Mornings are best.")
+    anns.click("Send my yes")
+    expect anns.texts(css(".earlier .status")) == ["Waiting for bo"]
+
+    expect becomes_true(10s, () => bos.is_visible("ann adds: Mornings are best."))
+    wait(1s)
+    bos.click("Say no to ann")
+    expect bos.is_visible("Only cy will read it.")
+    bos.click("Send my no")
+    expect becomes_true(10s, () => anns.texts(css(".earlier .status")) == ["bo declined"])
+  })
+}
+
+test "the badge counts what's waiting, and the meter counts every favor asked" {
+  play(() => {
+    Cast { cy, ann, bo } = usual_cast()
+    ann.welcome(["Hiring"], 5)
+    bo.welcome(["Hiring"], 1)
+    ann.say_no(cy.ask(ann, bo))
+    cy.client.send(withdrawing(cy.ask(ann, bo)))
+    _ = cy.ask(ann, bo)
+    bo.say_yes(cy.ask(bo, ann))
+
+    tab = ann.client.open_tab("/")
+    expect tab.texts(css(".count")) == ["2"]
+    expect tab.texts(css(".earlier .status")) == ["Withdrawn", "You declined"]
+    expect tab.is_visible("3 of 5 used") and tab.is_visible("Can be asked now")
+    expect tab.count(css(".dot")) == 5 and tab.count(css(".dot.used")) == 3
+  })
+}
+
+test "a note that was written for a no doesn't carry over to a yes" {
+  play(() => {
+    Cast { cy, ann, bo } = usual_cast()
+    _ = cy.ask(ann, bo)
+    tab = ann.client.open_tab("/")
+    tab.click("Say no to bo")
+    tab.type("Note (optional)", "I don't trust them.")
+    if each(true, false) { tab.click("Cancel") } else { tab.reload() }
+    tab.click("Say yes to bo")
+    expect tab.value("Note (optional)") == ""
+  })
+}
+
+test "an answer gets through, whatever the network does" {
+  play(() => {
+    Cast { cy, ann, bo } = usual_cast()
+    id = cy.ask(ann, bo)
+    tab = ann.client.open_tab("/")
+    tab.click("Say yes to bo")
+    tab.set_network(each(:lost_request(1), :lost_reply(1), :repeat(5s)))
+    tab.click("Send my yes")
+    wait(45s)
+    expect cy.look_at(id).stage is :asking_receiver
+    expect tab.is_visible("Waiting for bo") and not tab.screen().contains("already answered")
+  })
+}
+
+test "someone whose answer is overtaken by a withdrawal is told so" {
+  play(() => {
+    Cast { cy, ann, bo } = usual_cast()
+    id = cy.ask(ann, bo)
+    tab = ann.client.open_tab("/")
+    tab.click("Say yes to bo")
+    tab.set_network(:late_request(2s))
+    tab.click("Send my yes")
+    cy.client.send(withdrawing(id))
+    expect becomes_true(10s, () => tab.screen().contains("This has been withdrawn"))
+  })
+}
