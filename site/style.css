@@ -44,6 +44,24 @@
 .reason { font-size: 1.05rem; line-height: 1.55; white-space: pre-wrap }
 .note { padding: .6rem .8rem; border-radius: var(--radius); background: var(--muted); white-space: pre-wrap }
 .assurance { display: flex; align-items: center; gap: .4rem; color: var(--muted-foreground); font-size: .85rem }
+.hello { background: var(--tint); overflow-wrap: anywhere }
+.earlier a { display: flex; flex: 1; flex-wrap: wrap; align-items: center; justify-content: space-between; gap: .5rem 1rem }
+
+/* A proposal's steps */
+.timeline { display: grid; margin: 0; padding: 0; list-style: none; overflow-wrap: anywhere }
+.timeline li { position: relative; display: grid; gap: .15rem; margin: 0; padding-block-end: 1.1rem; padding-inline-start: 1.6rem }
+.timeline li:last-child { padding-block-end: 0 }
+.timeline li::before {
+  content: ""; position: absolute; inset-inline-start: 0; top: .3rem; width: .8rem; height: .8rem;
+  border-radius: 50%; background: var(--primary-text);
+}
+.timeline li:not(:last-child)::after {
+  content: ""; position: absolute; inset-block: 1.3rem -.1rem; inset-inline-start: calc(.4rem - 1px);
+  width: 2px; background: var(--border);
+}
+.timeline .step-stopped::before { background: var(--muted-foreground) }
+.timeline .step-waiting::before { border: 2px solid var(--warning); background: none }
+.timeline small { color: var(--muted-foreground) }
 
 /* Signing in */
 .sign-in { width: 100%; max-width: 24rem; margin-inline: auto }

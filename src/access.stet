@@ -60,7 +60,13 @@ pub fn check_may_answer(saved: Proposal, party: Party) {
   if saved.waiting_for() != party { fail calls.invalid("You've already answered this.") }
 }
 
+pub fn may_withdraw(saved: Proposal, party: Party) -> Bool {
+  party is :connector and saved.waiting_for() is not none
+}
+
 pub fn check_may_withdraw(saved: Proposal, party: Party) {
+  claim succeeds == may_withdraw(saved, party)
+
   if party is not :connector {
     fail calls.forbidden("Only its connector can withdraw a proposal.")
   }

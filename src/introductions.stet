@@ -22,6 +22,7 @@ pub data Introduction {
   receiver_reply: Reply?,
   withdrawn_at: Moment?,
   may_answer: Bool,
+  may_withdraw: Bool,
 }
 
 export query one(user: User, db: State, id: Text) -> Introduction { look_up(db, user, id) }
@@ -65,6 +66,7 @@ fn describe(db: State, id: Str, opened: Opened) -> Introduction {
     receiver_reply: receiver_answer.map(answer => reply(answer, :receiver, opened.party)),
     withdrawn_at,
     may_answer: opened.proposal.waiting_for() == opened.party,
+    may_withdraw: access.may_withdraw(opened.proposal, opened.party),
   }
 }
 

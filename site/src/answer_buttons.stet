@@ -1,5 +1,6 @@
 // Yes and No. An answer is final, so each first opens a dialog that says who will hear what.
 import icons { Icon }
+import router
 import widgets/dialog { Dialog }
 import widgets/toasts
 import ../../src/answering
@@ -34,6 +35,7 @@ view AnswerDialog(intro: Introduction, is_yes: Bool, on.close) {
       on.submit={
         await Server.answering.answer(intro.id, is_yes, form)
         toasts.show("Your answer has been sent.", kind: :success)
+        if is_yes and intro.my_part is :receiver { router.push("/introductions/{intro.id}") }
       }
     >
       <h2>"Say {@word}?"</h2>

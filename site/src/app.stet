@@ -7,6 +7,7 @@ import ./account_screen
 import ./inbox_screen
 import ./people_screen
 import ./preferences_screen
+import ./proposal_screen
 import ./reset_screens
 import ./sign_in { SignInForm }
 

@@ -51,8 +51,10 @@ view EarlierRow(intro: Introduction) {
   live kind = if intro.my_part is :giver { "Asked of you" } else { "Offered to you" }
 
   <li>
-    <NameTag name={@other.name} detail="{@kind} · {intro.topic} · {wording.day(intro.asked_at)}"/>
-    <Status intro={intro}/>
+    <a href="/introductions/{intro.id}">
+      <NameTag name={@other.name} detail="{@kind} · {intro.topic} · {wording.day(intro.asked_at)}"/>
+      <Status intro={intro}/>
+    </a>
   </li>
 }
 
