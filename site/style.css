@@ -63,6 +63,19 @@
 .timeline .step-waiting::before { border: 2px solid var(--warning); background: none }
 .timeline small { color: var(--muted-foreground) }
 
+/* Forms */
+.propose, .preferences { max-width: 46rem }
+label[for] { margin-bottom: .4rem }
+#limit { width: 6rem }
+.giver-details {
+  display: flex; flex-wrap: wrap; align-items: center; justify-content: space-between; gap: 1rem;
+  padding: 1rem; border-radius: var(--radius); background: var(--tint);
+}
+.topic-choices { display: flex; flex-wrap: wrap; gap: .5rem }
+.topic-choices label { padding: .45rem .8rem; border: 1px solid var(--border); border-radius: 2rem; cursor: pointer }
+.topic-choices label:has(:checked) { border-color: var(--primary-text); background: var(--tint) }
+.invitation { display: grid; grid-template-columns: repeat(auto-fit, minmax(11rem, 1fr)); align-items: end; max-width: none }
+
 /* Signing in */
 .sign-in { width: 100%; max-width: 24rem; margin-inline: auto }
 .signed-out { visibility: hidden }

@@ -8,6 +8,7 @@ import ./inbox_screen
 import ./people_screen
 import ./preferences_screen
 import ./proposal_screen
+import ./propose_screen
 import ./reset_screens
 import ./sign_in { SignInForm }
 

@@ -1,0 +1,136 @@
+// Where a connector proposes an introduction.
+import calls
+import editing { Draft }
+import icons { Icon }
+import locale
+import router
+import text_search
+import widgets/combobox { Option, SelectField }
+import ../../src/directory { Listing }
+import ../../src/profile { Topic }
+import ../../src/proposal { Reason }
+import ../../src/proposing
+import ./availability { Meter, OpeningStatus }
+import ./proposal_card { NameTag }
+import ./shell { Shell }
+
+data Entries { giver_id: Text?, receiver_id: Text?, topic: Topic, reason: Reason }
+
+// `ask` is the id of the giver to start with.
+view ProposeScreen(ask: Text? = none) at "/proposals/new" in Shell {
+  live members = await Server.directory.members()
+  var draft = Draft<Entries>.blank().preset((edit new) => new.giver_id.set(ask))
+  live giver = @members.first_where(member => member.id == @draft.giver_id.value())
+  live is_unavailable = @giver is some(chosen) and chosen.availability.opening is not :available
+
+  <title>"Propose an introduction · Ask Them First"</title>
+  <header>
+    <hgroup>
+      <h1>"Propose an introduction"</h1>
+      <p>
+        "The person doing the favor is asked first. The other hears nothing unless they say yes."
+      </p>
+    </hgroup>
+  </header>
+  <form
+    class="card propose"
+    edits={edit @draft}
+    key={ask}
+    on.submit={
+      id = await send(form)
+      form.reset()
+      router.push("/introductions/{id}")
+    }
+  >
+    <MemberField
+      id="giver"
+      label="Who would be doing the favor?"
+      members={@members}
+      chosen={edit @draft.giver_id}
+      on.change={editing.enter(edit @draft.topic, "")}
+    />
+    if @giver is some(giver) { <GiverDetails giver={giver} topic={edit @draft.topic}/> }
+    <MemberField
+      id="receiver"
+      label="Who would they be helping?"
+      members={@members}
+      chosen={edit @draft.receiver_id}
+    />
+    <div>
+      <label>
+        "Why should they meet?" <textarea value={edit @draft.reason} rows="4" required></textarea>
+      </label>
+      <small class="hint">
+        "Say what the favor is. After a yes, the other person reads this too."
+      </small>
+    </div>
+    <footer>
+      <button class="primary" disabled={@is_unavailable}>
+        <Icon name={icons.send}/>
+        "Ask {@giver?.name else "them"} first"
+      </button>
+    </footer>
+  </form>
+}
+
+fn send(entries: Entries) -> Text {
+  Entries { giver_id: some(giver_id), receiver_id: some(receiver_id), topic, reason } =
+    entries else fail calls.invalid("Choose both people.")
+  await Server.proposing.propose(giver_id, receiver_id, topic, reason)
+}
+
+view MemberField(
+  id: HtmlName,
+  label: Str,
+  members: [Listing],
+  edit chosen: Draft<Text?>,
+  on.change,
+) {
+  var search = ""
+
+  <div>
+    <label for={id}>{label}</label>
+    <SelectField
+      id={id}
+      value={edit @chosen}
+      options={matching(members, @search)}
+      placeholder="Search by name, business or topic"
+      required
+      on.search={@search = value}
+      on.change={on.change()}
+    />
+  </div>
+}
+
+fn matching(members: [Listing], search: Str) -> List<Option> {
+  var found = members.filter(member => {
+    topics = member.availability.topics.join(" ")
+    text_search.contains("{as_option(member).label} {member.business} {topics}", search)
+  })
+
+  locale.sort_by(edit found, member => member.name)
+  found.map(as_option)
+}
+
+// The address tells apart two people who have the same name.
+fn as_option(member: Listing) -> Option {
+  Option { value: member.id, label: "{member.name} ({member.email})" }
+}
+
+view GiverDetails(giver: Listing, edit topic: Draft<Topic>) {
+  <div class="giver-details">
+    <NameTag name={giver.name} detail={giver.business}/>
+    <Meter availability={giver.availability}/>
+    <OpeningStatus opening={giver.availability.opening}/>
+  </div>
+  if not giver.availability.topics.is_empty() {
+    <fieldset>
+      <legend>"Which of their topics is it about?"</legend>
+      <div class="topic-choices">
+        for choice in giver.availability.topics {
+          <label><input type="radio" value={choice} checked={edit @topic} required/>{choice}</label>
+        }
+      </div>
+    </fieldset>
+  }
+}

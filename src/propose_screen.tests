@@ -1,0 +1,68 @@
+// Proposing an introduction, through the page.
+import test_tabs { BrowserTab, css }
+import server/scenarios { becomes_true, wait }
+import ./cast { Actor, Cast, actor, usual_cast }
+import ./directory
+import ./main { play }
+
+with scenarios, test_tabs
+
+// Fills in the form to ask Ann to help `receiver`, and doesn't send it.
+fn filled_form(connector: Actor, receiver: Str = "bo") -> BrowserTab {
+  tab = connector.client.open_tab("/proposals/new")
+  tab.type("Who would be doing the favor?", "hiring")
+  tab.click("ann (ann@example.com)")
+  tab.click("Hiring")
+  tab.type("Who would they be helping?", receiver)
+  tab.click("{receiver} ({receiver}@example.com)")
+  tab.type("Why should they meet?", "A first hire.")
+  tab
+}
+
+test "a connector finds a giver by topic, and asks once, whatever the network does" {
+  play(() => {
+    Cast { cy, ann, .. } = usual_cast()
+    tab = filled_form(cy)
+    tab.set_network(each(:ok, :lost_reply(1), :repeat(5s)))
+    tab.click("Ask ann first")
+    wait(45s)
+    expect tab.texts(css(".pair strong")) == ["ann", "bo"] and tab.is_visible("A first hire.")
+    expect ann.client.send(Server.directory.my_availability()).used == 1
+  })
+}
+
+test "choosing the same person twice is explained" {
+  play(() => {
+    tab = filled_form(usual_cast().cy, "ann")
+    tab.click("Ask ann first")
+    expect tab.is_visible("Choose two different people.")
+  })
+}
+
+test "of two connectors who both see the last opening, the second gets the date and keeps their text" {
+  play(() => {
+    Cast { cy, ann, .. } = usual_cast()
+    ann.welcome(["Hiring"], 1)
+    (quick, slow) = (filled_form(cy), filled_form(actor("di", :connector)))
+    slow.set_network(:late_request(2s))
+    slow.click("Ask ann first")
+    quick.click("Ask ann first")
+    expect becomes_true(10s, () => slow.screen().contains("ann has reached their limit"))
+    expect slow.is_visible("Can be asked again Mar 31, 2027") and slow.is_disabled("Ask ann first")
+    expect slow.value("Why should they meet?") == "A first hire."
+  })
+}
+
+test "after a reload, the form never names one giver and shows another's topics" {
+  play(() => {
+    tab = filled_form(usual_cast().cy)
+    tab.reload()
+    expect tab.value("Who would be doing the favor?").starts_with("ann") == tab.is_visible("Hiring")
+  })
+}
+
+test "a member who opens the form is told that it's for connectors" {
+  play(() => {
+    expect actor("ann").client.open_tab("/proposals/new").is_visible("That's only for connectors.")
+  })
+}
