@@ -5,6 +5,7 @@ import site
 import ./layout { Doorway }
 import ./account_screen
 import ./inbox_screen
+import ./members_screen
 import ./people_screen
 import ./preferences_screen
 import ./proposal_screen

@@ -25,6 +25,9 @@ pub view Shell(children: view()) in Layout {
           "Inbox"
           if @waiting > 0 { <span class="count">"{@waiting}"</span> }
         </NavLink>
+        if @is_connector {
+          <NavLink to="members"><Icon name={icons.users}/>"Members"</NavLink>
+        }
         <NavLink to="preferences"><Icon name={icons.sliders_horizontal}/>"Preferences"</NavLink>
         if @is_connector {
           <NavLink to="people"><Icon name={icons.user_plus}/>"Accounts"</NavLink>
