@@ -1,4 +1,5 @@
 // Proposals as each of their three people may read them.
+import fields
 import server/backend { User }
 import ./access { Opened }
 import ./account
@@ -24,6 +25,11 @@ pub data Introduction {
   may_answer: Bool,
   may_withdraw: Bool,
 }
+
+// The page shows these in a table.
+pub Contact is fields.Fields
+pub Reply is fields.Fields
+pub Introduction is fields.Fields
 
 export query one(user: User, db: State, id: Text) -> Introduction { look_up(db, user, id) }
 

@@ -39,7 +39,7 @@ view Side(contact: Contact, caption: Str) {
   </div>
 }
 
-pub view NameTag(name: Str, detail: Str) {
+pub view NameTag(name: Str, detail: Str = "") {
   <div class="name-tag">
     <Avatar name={name}/>
     <div><strong>{name}</strong><small>{detail}</small></div>

@@ -26,6 +26,7 @@ pub view Shell(children: view()) in Layout {
           if @waiting > 0 { <span class="count">"{@waiting}"</span> }
         </NavLink>
         if @is_connector {
+          <NavLink to="proposals"><Icon name={icons.send}/>"Proposals"</NavLink>
           <NavLink to="members"><Icon name={icons.users}/>"Members"</NavLink>
         }
         <NavLink to="preferences"><Icon name={icons.sliders_horizontal}/>"Preferences"</NavLink>

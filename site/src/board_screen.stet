@@ -1,0 +1,79 @@
+// Where each of a connector's proposals stands.
+import fields
+import icons { Icon }
+import extra/data_table { DataTable }
+import ../../src/introductions { Introduction }
+import ../../src/proposal { Stage }
+import ./proposal_card { NameTag, Status }
+import ./shell { Shell }
+import ./wording
+
+table Progress | label: Str {
+  first_ask    | "Waiting for a first yes"
+  second_ask   | "Waiting for a second yes"
+  introduced   | "Introduced"
+  closed       | "Declined or withdrawn"
+}
+
+table progress_of(stage: Stage) -> Progress {
+  :asking_giver                                       => :first_ask
+  :asking_receiver                                    => :second_ask
+  :introduced                                         => :introduced
+  :giver_declined or :receiver_declined or :withdrawn => :closed
+}
+
+// What the table searches, sorts and filters by.
+data BoardRow { intro: Introduction, progress: Text }
+
+BoardRow is fields.Fields
+
+view BoardScreen() at "/proposals" in Shell {
+  live sent = await Server.introductions.sent()
+  live rows = @sent.map(intro => BoardRow { intro, progress: progress_of(intro.stage).label })
+  live columns = [
+    data_table.column("intro.giver.name", "Doing the favor"),
+    data_table.column("intro.receiver.name", "Being helped"),
+    data_table.column("intro.topic", "Topic"),
+    data_table.column("progress", "Where it stands", filter: true),
+    data_table.column("intro.asked_at", "Asked", searchable: false),
+  ]
+  live table = data_table.table(@rows, row => row.intro.id, @columns)
+
+  <title>"Your proposals · Ask Them First"</title>
+  <header>
+    <hgroup>
+      <h1>"Your proposals"</h1>
+      <p>"Other connectors can't see these, and you can't see theirs."</p>
+    </hgroup>
+    <a class="button primary" href="/proposals/new">
+      <Icon name={icons.plus}/>"Propose an introduction"
+    </a>
+  </header>
+  <dl class="stats">
+    for progress in Progress.all {
+      <div>
+        <dt>{progress.label}</dt>
+        <dd>"{@sent.count(intro => progress_of(intro.stage) == progress)}"</dd>
+      </div>
+    }
+  </dl>
+  <DataTable table={@table} label="Proposals" empty="You haven't proposed an introduction yet.">
+    view cell(row, field) { <BoardCell intro={row.intro} field={field}/> }
+  </DataTable>
+}
+
+view BoardCell(intro: Introduction, field: Str) {
+  match field {
+    "intro.giver.name" => <a
+      class="row-link"
+      href="/introductions/{intro.id}"
+      aria-label="{intro.giver.name} and {intro.receiver.name}"
+    >
+      <NameTag name={intro.giver.name}/>
+    </a>
+    "intro.receiver.name" => <NameTag name={intro.receiver.name}/>
+    "intro.topic" => <span class="badge">{intro.topic}</span>
+    "progress" => <Status intro={intro}/>
+    else => "{wording.day(intro.asked_at)}"
+  }
+}

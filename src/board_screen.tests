@@ -1,0 +1,42 @@
+// A connector's list of proposals, through the page.
+import test_tabs { css }
+import server/scenarios { becomes_true }
+import ./cast { Cast, usual_cast }
+import ./high_street { high_street }
+import ./main { play }
+
+with scenarios, test_tabs
+
+test "a connector sees where each of their own proposals stands, newest first" {
+  play(() => {
+    tab = high_street().connector.client.open_tab("/proposals")
+    expect tab.texts(css(".stats dd")) == ["2", "1", "1", "2"]
+    expect tab.texts(css("tbody .status")) == [
+      "Waiting for Ben Lindqvist",
+      "Waiting for Amara Okafor",
+      "Waiting for Ben Lindqvist",
+      "Withdrawn",
+      "Dev Patel declined",
+      "Introduced",
+    ]
+    expect tab.texts(css("tbody strong"))[..4]
+      == ["Ben Lindqvist", "Dev Patel", "Amara Okafor", "Tom Whelan"]
+    expect tab.is_visible("Mar 4, 2027")
+    tab.click("Dev Patel and Grace Liu")
+    expect tab.is_visible("I act for her landlord.")
+  })
+}
+
+test "the board starts empty, and follows each answer as it comes" {
+  play(() => {
+    Cast { cy, ann, bo } = usual_cast()
+    tab = cy.client.open_tab("/proposals")
+    expect tab.is_visible("You haven't proposed an introduction yet.")
+    id = cy.ask(ann, bo)
+    ann.say_yes(id)
+    expect becomes_true(10s, () => tab.texts(css(".stats dd")) == ["0", "1", "0", "0"])
+    bo.say_no(id)
+    expect becomes_true(10s, () => tab.texts(css(".stats dd")) == ["0", "0", "0", "1"])
+    expect tab.is_visible("bo declined")
+  })
+}
