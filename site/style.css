@@ -12,11 +12,8 @@
 /* The frame */
 .whoami { justify-content: space-between }
 .whoami a { display: flex; align-items: center; gap: .5rem; color: inherit; text-decoration: none }
-.count {
-  margin-inline-start: auto; min-width: 1.25rem; padding-inline: .35rem; border-radius: 1rem;
-  background: var(--primary); color: var(--primary-foreground);
-  font-size: .75rem; line-height: 1.25rem; text-align: center;
-}
+.count { background: var(--primary); color: var(--primary-foreground) }
+.stats { margin-bottom: 1rem }
 .with-aside { display: grid; grid-template-columns: minmax(0, 1fr) 19rem; gap: 2rem; align-items: start }
 .later { margin-top: 1.25rem }
 .hint { display: block; margin-top: .35rem; color: var(--muted-foreground) }
@@ -27,6 +24,7 @@
 .name-tag small, .meter small, .opening small { color: var(--muted-foreground) }
 .topics, .dots { display: flex; flex-wrap: wrap; gap: .3rem }
 .meter, .opening { display: grid; gap: .2rem; justify-items: start }
+.opening small { margin-inline-start: .85rem }
 .dots { max-width: 10.5rem }
 .dot { width: .75rem; height: .75rem; border: 1.5px solid var(--primary-text); border-radius: 50% }
 .dot.used { background: var(--primary-text) }
@@ -34,6 +32,9 @@
 
 /* A proposal */
 .proposal { --gap: 1.1rem; overflow-wrap: anywhere }
+.proposal > :not(dialog), .proposal footer p { margin-block: 0 }
+.proposal > footer { justify-content: start; padding: 0 }
+.proposal hgroup p { display: flex; flex-wrap: wrap; align-items: center; gap: .3rem .6rem }
 .proposal h3 { margin-bottom: .4rem; font: 600 1.3rem/1.25 var(--font-heading) }
 .pair {
   display: grid; grid-template-columns: 1fr auto 1fr; gap: 1.25rem; align-items: center;
@@ -64,7 +65,9 @@
 .timeline small { color: var(--muted-foreground) }
 
 /* Forms */
-.propose, .preferences { max-width: 46rem }
+.preferences { max-width: 46rem }
+.propose { max-width: none }
+.propose [role=combobox] { width: 100% }
 label[for] { margin-bottom: .4rem }
 #limit { width: 6rem }
 .giver-details {
@@ -75,9 +78,19 @@ label[for] { margin-bottom: .4rem }
 .topic-choices label { padding: .45rem .8rem; border: 1px solid var(--border); border-radius: 2rem; cursor: pointer }
 .topic-choices label:has(:checked) { border-color: var(--primary-text); background: var(--tint) }
 .invitation { display: grid; grid-template-columns: repeat(auto-fit, minmax(11rem, 1fr)); align-items: end; max-width: none }
+.invitation button { align-self: end }
 
 /* Signing in */
+.welcome {
+  display: grid; grid-template-columns: 1fr 24rem; gap: 2rem 5rem; align-content: center;
+  max-width: 64rem; min-height: 100dvh; margin-inline: auto; padding: 2rem 1.25rem;
+}
+.welcome h1 { margin-top: 1rem; font-size: clamp(2rem, 5vw, 3rem); line-height: 1.1 }
+.welcome .timeline { font-size: 1.1rem }
+.welcome .sign-in { grid-row: span 2; align-self: center }
+.wordmark { display: flex; align-items: center; gap: .5rem; color: var(--primary-text); font-size: 1.15rem; font-weight: 600 }
 .sign-in { width: 100%; max-width: 24rem; margin-inline: auto }
+.sign-in button { width: 100% }
 .signed-out { visibility: hidden }
 .sign-in-again { width: 26rem; border: 0; background: none; box-shadow: none }
 .sign-in-again[open] { display: grid; gap: 1rem }
@@ -90,7 +103,12 @@ fieldset[name=code] { display: contents }
   .comes-first { order: -1 }
 }
 
+@media (width < 54rem) {
+  .welcome { grid-template-columns: minmax(0, 24rem); justify-content: center }
+}
+
 @media (width < 40rem) {
+  .assurance { width: 100% }
   .pair { grid-template-columns: 1fr; gap: .9rem }
   .pair > svg { display: none }
 }

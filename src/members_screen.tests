@@ -13,7 +13,7 @@ test "each member is listed with everyone's requests, and when they can be asked
     expect tab.texts(css("tbody strong"))
       == ["Admin", "Amara Okafor", "Ben Lindqvist", "Dev Patel", "Grace Liu", "Tom Whelan"]
     expect tab.texts(css(".meter small"))
-      == ["0 of 3 used", "3 of 3 used", "1 of 2 used", "1 of 4 used", "2 of 6 used", "0 of 0 used"]
+      == ["0 of 3 used", "3 of 3 used", "1 of 2 used", "1 of 4 used", "2 of 6 used", "0 requests"]
 
     // Amara's oldest request was another connector's, which she declined on March 1.
     expect tab.texts(css(".opening .status")) == [
@@ -21,6 +21,8 @@ test "each member is listed with everyone's requests, and when they can be asked
       "Can be asked now", "Taking a break",
     ]
     expect tab.count(css("tbody a")) == 3
+    tab.click("Availability")
+    expect tab.texts(css("tbody strong"))[3] == "Amara Okafor"
   })
 }
 

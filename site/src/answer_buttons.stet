@@ -40,17 +40,19 @@ view AnswerDialog(intro: Introduction, is_yes: Bool, on.close) {
     >
       <h2>"Say {@word}?"</h2>
       <p>{consequence(intro, is_yes)}</p>
-      <label>
-        "Note (optional)"
-        <textarea name="note" rows="3"></textarea>
-      </label>
-      <small class="hint">
-        if is_yes {
-          "All three of you can read it."
-        } else {
-          "Only {intro.connector_name} will read it."
-        }
-      </small>
+      <div>
+        <label>
+          "Note (optional)"
+          <textarea name="note" rows="3"></textarea>
+        </label>
+        <small class="hint">
+          if is_yes {
+            "All three of you can read it."
+          } else {
+            "Only {intro.connector_name} will read it."
+          }
+        </small>
+      </div>
       <footer>
         <button type="button" on.click={on.close()}>"Cancel"</button>
         <button class="primary">"Send my {@word}"</button>
@@ -63,7 +65,7 @@ fn consequence(intro: Introduction, is_yes: Bool) -> Text {
   (giver, receiver) = (intro.giver.name, intro.receiver.name)
   match (intro.my_part, is_yes) {
     (:giver, true) => "{receiver} will be shown this proposal. If they say yes too, you'll get each other's email address."
-    (:giver, false) => "{receiver} will never be shown this proposal, or that you were asked."
+    (:giver, false) => "{receiver} will never see this proposal, or be told that you were asked."
     (_, true) => "You and {giver} will get each other's email address."
     (_, false) => "{giver} will see that you declined, but not why."
   }

@@ -11,8 +11,17 @@ pub view Meter(availability: Availability) {
         <span class="dot" class.used={i < availability.used}></span>
       }
     </span>
-    <small>"{availability.used} of {availability.limit} used"</small>
+    <small>{usage(availability.used, availability.limit)}</small>
   </div>
+}
+
+// After a pause or a lowered limit, "3 of 0 used" would look like a mistake.
+fn usage(used: Int, limit: Int) -> Text {
+  if limit == 0 or used > limit {
+    used.with_noun("request", "requests")
+  } else {
+    "{used} of {limit} used"
+  }
 }
 
 pub view OpeningStatus(opening: Opening) {

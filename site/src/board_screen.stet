@@ -43,7 +43,7 @@ view BoardScreen() at "/proposals" in Shell {
   <header>
     <hgroup>
       <h1>"Your proposals"</h1>
-      <p>"Other connectors can't see these, and you can't see theirs."</p>
+      <p>"Each is private to you and the people who have been asked."</p>
     </hgroup>
     <a class="button primary" href="/proposals/new">
       <Icon name={icons.plus}/>"Propose an introduction"

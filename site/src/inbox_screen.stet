@@ -25,7 +25,7 @@ view InboxScreen() at "/" in Shell {
     <div class="stack">
       <h2>"Waiting for your answer"</h2>
       if @waiting.is_empty() {
-        <p class="empty"><Icon name={icons.coffee}/>"Nobody is waiting on you."</p>
+        <div class="card empty"><Icon name={icons.coffee}/><p>"Nobody is waiting on you."</p></div>
       }
       for intro in @waiting {
         <ProposalCard intro={intro}>

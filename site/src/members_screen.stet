@@ -6,8 +6,8 @@ import ./availability { Meter, OpeningStatus, TopicList }
 import ./proposal_card { NameTag }
 import ./shell { Shell }
 
-// What the table searches and sorts by.
-data MemberRow { id: Text, name: Text, business: Text, topics: Text, used: Int, opening: Int }
+// What the table searches and sorts by. A column of numbers would be aligned to the right.
+data MemberRow { id: Text, name: Text, business: Text, topics: Text, used: Text, opening: Text }
 
 MemberRow is fields.Fields
 
@@ -18,16 +18,16 @@ fn MemberRow.new(member: Listing) -> MemberRow {
     name,
     business,
     topics: it.topics.join(", "),
-    used: it.used,
+    used: it.used.zero_pad(2),
     opening: soonest_first(it.opening),
   }
 }
 
-fn soonest_first(opening: Opening) -> Int {
+fn soonest_first(opening: Opening) -> Text {
   match opening {
-    :available => 0
-    :busy(until) => until.ms()
-    :paused | :no_topics => Int.max_value()
+    :available => "a"
+    :busy(until) => "b {until}"
+    :paused | :no_topics => "c"
   }
 }
 

@@ -11,6 +11,7 @@ import ../../src/profile { Topic }
 import ../../src/proposal { Reason }
 import ../../src/proposing
 import ./availability { Meter, OpeningStatus }
+import ./how_it_works { HowItWorks }
 import ./proposal_card { NameTag }
 import ./shell { Shell }
 
@@ -19,9 +20,6 @@ data Entries { giver_id: Text?, receiver_id: Text?, topic: Topic, reason: Reason
 // `ask` is the id of the giver to start with.
 view ProposeScreen(ask: Text? = none) at "/proposals/new" in Shell {
   live members = await Server.directory.members()
-  var draft = Draft<Entries>.blank().preset((edit new) => new.giver_id.set(ask))
-  live giver = @members.first_where(member => member.id == @draft.giver_id.value())
-  live is_unavailable = @giver is some(chosen) and chosen.availability.opening is not :available
 
   <title>"Propose an introduction · Ask Them First"</title>
   <header>
@@ -32,6 +30,17 @@ view ProposeScreen(ask: Text? = none) at "/proposals/new" in Shell {
       </p>
     </hgroup>
   </header>
+  <div class="with-aside">
+    <ProposalForm members={@members} ask={ask}/>
+    <aside class="card stack"><h2>"How it works"</h2><HowItWorks/></aside>
+  </div>
+}
+
+view ProposalForm(members: [Listing], ask: Text?) {
+  var draft = Draft<Entries>.blank().preset((edit new) => new.giver_id.set(ask))
+  live giver = members.first_where(member => member.id == @draft.giver_id.value())
+  live is_unavailable = @giver is some(chosen) and chosen.availability.opening is not :available
+
   <form
     class="card propose"
     edits={edit @draft}
@@ -45,7 +54,7 @@ view ProposeScreen(ask: Text? = none) at "/proposals/new" in Shell {
     <MemberField
       id="giver"
       label="Who would be doing the favor?"
-      members={@members}
+      members={members}
       chosen={edit @draft.giver_id}
       on.change={editing.enter(edit @draft.topic, "")}
     />
@@ -53,7 +62,7 @@ view ProposeScreen(ask: Text? = none) at "/proposals/new" in Shell {
     <MemberField
       id="receiver"
       label="Who would they be helping?"
-      members={@members}
+      members={members}
       chosen={edit @draft.receiver_id}
     />
     <div>

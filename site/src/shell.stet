@@ -12,6 +12,7 @@ pub view Shell(children: view()) in Layout {
   live name = await Server.account.my_name()
   live is_connector = await Server.account.is_connector()
   live inbox = await Server.introductions.inbox()
+  live sent = await Server.introductions.sent()
   live waiting = @inbox.count(intro => intro.may_answer)
 
   task live { await Server.follow_changes() }
@@ -23,10 +24,12 @@ pub view Shell(children: view()) in Layout {
         <NavLink to="">
           <Icon name={icons.inbox}/>
           "Inbox"
-          if @waiting > 0 { <span class="count">"{@waiting}"</span> }
+          if @waiting > 0 { <span class="badge count">"{@waiting}"</span> }
         </NavLink>
-        if @is_connector {
+        if @is_connector or not @sent.is_empty() {
           <NavLink to="proposals"><Icon name={icons.send}/>"Proposals"</NavLink>
+        }
+        if @is_connector {
           <NavLink to="members"><Icon name={icons.users}/>"Members"</NavLink>
         }
         <NavLink to="preferences"><Icon name={icons.sliders_horizontal}/>"Preferences"</NavLink>
