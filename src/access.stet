@@ -33,6 +33,15 @@ fn part_in(saved: Proposal, user_id: Str) -> Party? {
   none
 }
 
+// The ids of the people who may be told about this proposal.
+pub fn audience(saved: Proposal) -> List<Text> {
+  claim every id in result { part_in(saved, id) is not none }
+
+  var ids: List<Text> = [saved.pitch.connector_id, saved.pitch.giver_id]
+  if saved.giver_said_yes() { ids.push(saved.pitch.receiver_id) }
+  ids
+}
+
 // A proposal that's hidden from the user is refused just as one that doesn't exist is.
 pub fn find(db: State, user: User, id: Str) -> Opened {
   if db.proposals.get(id) is some(stored) and open(user, stored) is some(opened) { return opened }

@@ -4,6 +4,7 @@ import server/backend { Tx, User }
 import server/private_rows { Private }
 import ./access { Opened }
 import ./account
+import ./news
 import ./proposal { Answer, Note, Party, Proposal }
 import ./state { State }
 
@@ -29,6 +30,7 @@ export mutation answer(
   }
 
   db.proposals.put(id, Private(saved.pitch.giver_id, answered))
+  news.announce(db, edit tx, id, answered)
 }
 
 fn check_other_is_still_here(db: State, tx: Tx, saved: Proposal, party: Party) {

@@ -5,6 +5,7 @@ import server/private_rows { Private }
 import ./access { Opened }
 import ./account
 import ./allowance
+import ./news
 import ./profile { Topic }
 import ./proposal { Pitch, Proposal, Reason, Stage }
 import ./state { State }
@@ -26,9 +27,10 @@ export mutation propose(
   check_not_a_repeat(db, user, pitch)
   check_can_be_asked(db, pitch)
 
-  id = tx.new_id()
-  db.proposals.insert(id, Private(giver_id, Proposal { pitch }))
+  (id, added) = (tx.new_id(), Proposal { pitch })
+  db.proposals.insert(id, Private(giver_id, added))
   db.requests.put(giver_id, db.times_asked(giver_id) + [pitch.asked_at])
+  news.announce(db, edit tx, id, added)
   id
 }
 
@@ -40,6 +42,7 @@ export mutation withdraw(user: User, edit db: State, edit tx: Tx, id: Text, seen
   seen.check_unchanged(saved.stage())
   withdrawn = Proposal { ..saved, withdrawn_at: tx.now }
   db.proposals.put(id, Private(saved.pitch.giver_id, withdrawn))
+  news.announce(db, edit tx, id, withdrawn)
 }
 
 fn check_people(tx: Tx, giver_id: Str, receiver_id: Str) {

@@ -6,6 +6,7 @@ import ./account_mail
 import ./answering
 import ./directory
 import ./introductions
+import ./news
 import ./people
 import ./preferences
 import ./proposing
@@ -32,6 +33,7 @@ pub fn add(edit router: backend.Router) {
   backend.add_sign_out(edit router, database)
   router.background(() => account_mail.send_codes(database))
   router.background(() => account_mail.send_links(database))
+  router.background(() => news.send_queued())
 }
 
 // Says who sent each request.

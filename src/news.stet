@@ -1,0 +1,87 @@
+// The email that tells a proposal's people that it has moved on. It has only names and a link, so a
+// reason or a note never leaves the app.
+import error
+import json { Json }
+import smtp
+import server/backend { Tx }
+import server/jobs
+import server/mail
+import ./access
+import ./account
+import ./mail_settings { Mailer }
+import ./proposal { Proposal }
+import ./state { database, State }
+
+data News { to_id: Text, proposal_id: Text, subject: Text, sentence: Text }
+
+News is Json { is_saved = true }
+
+data Outbox {}
+
+Outbox is jobs.Queue {
+  name = "news"
+  Value = News
+}
+
+// Call this in the change that saves the proposal. It tells all who may see it, apart from the one
+// who made the change.
+pub fn announce(db: State, edit tx: Tx, proposal_id: Str, saved: Proposal) {
+  for to_id in access.audience(saved) {
+    if to_id == tx.user_id { continue }
+    news = News {
+      to_id,
+      proposal_id,
+      subject: subject(saved, to_id),
+      sentence: sentence(db, saved),
+    }
+
+    Outbox {}.add(edit tx, to_id, news)
+  }
+}
+
+fn subject(saved: Proposal, to_id: Str) -> Str {
+  if saved.waiting_for() is some(party) and saved.pitch.id_of(party) == to_id {
+    "An introduction is waiting for your answer"
+  } else {
+    "News of an introduction"
+  }
+}
+
+fn sentence(db: State, saved: Proposal) -> Text {
+  connector = account.name_of(db, saved.pitch.connector_id)
+  giver = account.name_of(db, saved.pitch.giver_id)
+  receiver = account.name_of(db, saved.pitch.receiver_id)
+  match saved.stage() {
+    :asking_giver =>
+      "{connector} asks if you'd help {receiver}, who hears nothing unless you say yes."
+    :asking_receiver => "{giver} is happy to help {receiver}, as {connector} proposed."
+    :introduced => "{giver} and {receiver} have both said yes."
+    :giver_declined => "{giver} has declined to be introduced to {receiver}, who won't be told."
+    :receiver_declined => "{receiver} has declined to be introduced to {giver}."
+    :withdrawn => "{connector} has withdrawn the proposal to introduce {giver} and {receiver}."
+  }
+}
+
+// Sends the news until the server stops. account_mail.stet logs what's wrong with the settings.
+pub fn send_queued() {
+  mailer = mail_settings.mailer() catch _ { return }
+  site_url = mail_settings.site_url() catch _ { return }
+  Outbox {}.run_calls(database, :one_peer, job => send(mailer, site_url, job))
+}
+
+fn send(mailer: Mailer, site_url: Href, job: jobs.Job<News>) {
+  member = database.members().get(job.value.to_id) else return
+  if member.disabled { return }
+  address =
+    smtp.Address.parse_international(member.name) else fail jobs.give_up(error.other("bad address"))
+
+  link: Href = "{site_url}/introductions/{job.value.proposal_id}"
+  message = smtp.Mail {
+    sender: smtp.Mailbox { name: "Ask Them First", address: mailer.sender },
+    to: [smtp.Mailbox { name: "", address }],
+    subject: job.value.subject,
+    text: "{job.value.sentence}\n\n{link}\n",
+  }
+
+  jobs.require_sent(mail.try_send_smtp(mailer.relay, job.idempotency_key, message))
+}
