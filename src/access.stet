@@ -12,7 +12,12 @@ pub data Opened { party: Party, proposal: Proposal }
 
 // Returns none if the user may not know that this proposal exists. Their role makes no difference.
 pub fn open(user: User, stored: Private<Proposal>) -> Opened? {
-  claim if result is some(opened) { opened.proposal.pitch.id_of(opened.party) == user.id }
+  claim if result is some(opened) {
+    stored == Private(stored.owner, opened.proposal)
+      and part_in(opened.proposal, user.id) == opened.party
+  }
+
+  // The receiver never gets a proposal that the giver has declined or not yet answered.
   claim if result is some(opened) and opened.proposal.pitch.receiver_id == user.id {
     opened.proposal.giver_answer is some(answer) and answer.is_yes
   }

@@ -1,7 +1,6 @@
 // Saying yes or no, first as the giver and then as the receiver.
 import calls
 import server/backend { Tx, User }
-import server/private_rows { Private }
 import ./access { Opened }
 import ./account
 import ./news
@@ -29,7 +28,7 @@ export mutation answer(
     Proposal { ..saved, receiver_answer: given }
   }
 
-  db.proposals.put(id, Private(saved.pitch.giver_id, answered))
+  db.replace_proposal(id, answered)
   news.announce(db, edit tx, id, answered)
 }
 

@@ -41,7 +41,7 @@ export mutation withdraw(user: User, edit db: State, edit tx: Tx, id: Text, seen
   access.check_may_withdraw(saved, party)
   seen.check_unchanged(saved.stage())
   withdrawn = Proposal { ..saved, withdrawn_at: tx.now }
-  db.proposals.put(id, Private(saved.pitch.giver_id, withdrawn))
+  db.replace_proposal(id, withdrawn)
   news.announce(db, edit tx, id, withdrawn)
 }
 

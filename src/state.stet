@@ -62,33 +62,41 @@ pub State is saved_state.Stored {
   staff_role = Role.connector.rank()  // The lowest rank for an export that takes `Staff`.
 
   // This runs after every change, whichever mutation, job or sign-up made it. If a rule is broken,
-  // nothing is saved.
+  // nothing is saved. Each `proved require` has `stet prove` show that no change can break it.
   fn rules(before: State, after: State, edit tx: saved_state.Tx) {
     State { names, profiles, proposals: _, requests: _ } = after
 
     only_own_name = names.all_changes(before.names, (id, _, _) => id == tx.user_id)
-    tx.guard_rule(
+    kept_names = tx.keeps_rule(
       "only a connector can set someone else's name",
       only_own_name or tx.role >= Role.connector.rank(),
     )
+    proved require kept_names
 
     only_own_profile = profiles.all_changes(before.profiles, (id, _, _) => id == tx.user_id)
-    tx.guard_rule("only you can set your topics and your limit", only_own_profile)
+    kept_only_own_profile =
+      tx.keeps_rule("only you can set your topics and your limit", only_own_profile)
+    proved require kept_only_own_profile
 
     by_connector = only_connectors_propose(before, after, tx)
-    tx.guard_rule("only a connector proposes, in their own name", by_connector)
+    kept_by_connector = tx.keeps_rule("only a connector proposes, in their own name", by_connector)
+    proved require kept_by_connector
 
     welcome = topics_are_welcome(before, after)
-    tx.guard_rule("nobody is asked about a topic that they don't welcome", welcome)
+    kept_welcome = tx.keeps_rule("nobody is asked about a topic that they don't welcome", welcome)
+    proved require kept_welcome
 
     within_limit = limits_are_kept(before, after, tx.now)
-    tx.guard_rule("nobody is asked beyond their limit", within_limit)
+    kept_within_limit = tx.keeps_rule("nobody is asked beyond their limit", within_limit)
+    proved require kept_within_limit
 
     giver_first = proposals_begin_with_the_giver(before, after, tx.now)
-    tx.guard_rule("a proposal begins by asking its giver", giver_first)
+    kept_giver_first = tx.keeps_rule("a proposal begins by asking its giver", giver_first)
+    proved require kept_giver_first
 
     in_turn = proposals_move_in_turn(before, after, tx.user_id)
-    tx.guard_rule("a proposal is only ever answered in turn, or withdrawn", in_turn)
+    kept_in_turn = tx.keeps_rule("a proposal is only ever answered in turn, or withdrawn", in_turn)
+    proved require kept_in_turn
   }
 
   fn invariants(before: State, after: State, edit checks: saved_state.Checks) {
@@ -100,7 +108,8 @@ pub State is saved_state.Stored {
       totals_before: before.requests,
       total: times => times.size,
     )
-    checks.guard_rule("every proposal counts as a request", all_counted)
+    kept_all_counted = checks.keeps_rule("every proposal counts as a request", all_counted)
+    proved require kept_all_counted
   }
 }
 
@@ -112,3 +121,9 @@ pub fn State.profile_of(self, member_id: Str) -> Profile {
 }
 
 pub fn State.times_asked(self, member_id: Str) -> List<Moment> { @requests.get(member_id) else [] }
+
+// The row keeps its owner.
+pub fn State.replace_proposal(edit self, id: Str, changed: Proposal) {
+  stored = @proposals.get(id) else panic("a proposal is never removed")
+  @proposals.put(id, Private(stored.owner, changed))
+}
