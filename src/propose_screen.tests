@@ -31,6 +31,21 @@ test "a connector finds a giver by topic, and asks once, whatever the network do
   })
 }
 
+test "a connector who changes the giver has to choose one of the new giver's topics" {
+  play(() => {
+    actor("di").welcome(["Leases", "Pricing"], 1)
+    tab = filled_form(usual_cast().cy)
+    tab.type("Who would be doing the favor?", "di")
+    tab.click("di (di@example.com)")
+    expect tab.texts(css(".topic-choices label")) == ["Leases", "Pricing"]
+    tab.click("Ask di first")
+    expect tab.texts(css(".field-error")) == ["Choose one of their topics."]
+    tab.click("Pricing")
+    tab.click("Ask di first")
+    expect tab.texts(css(".proposal .badge")) == ["Pricing"]
+  })
+}
+
 test "choosing the same person twice is explained" {
   play(() => {
     tab = filled_form(usual_cast().cy, "ann")

@@ -7,7 +7,6 @@ import router
 import text_search
 import widgets/combobox { Option, SelectField }
 import ../../src/directory { Listing }
-import ../../src/profile { Topic }
 import ../../src/proposal { Reason }
 import ../../src/proposing
 import ./availability { Meter, OpeningStatus }
@@ -15,7 +14,9 @@ import ./how_it_works { HowItWorks }
 import ./proposal_card { NameTag }
 import ./shell { Shell }
 
-data Entries { giver_id: Text?, receiver_id: Text?, topic: Topic, reason: Reason }
+type ChosenTopic = Text where not it.is_blank(), "Choose one of their topics."
+
+data Entries { giver_id: Text?, receiver_id: Text?, topic: ChosenTopic, reason: Reason }
 
 // `ask` is the id of the giver to start with.
 view ProposeScreen(ask: Text? = none) at "/proposals/new" in Shell {
@@ -126,18 +127,20 @@ fn as_option(member: Listing) -> Option {
   Option { value: member.id, label: "{member.name} ({member.email})" }
 }
 
-view GiverDetails(giver: Listing, edit topic: Draft<Topic>) {
+view GiverDetails(giver: Listing, edit topic: Draft<ChosenTopic>) {
   <div class="giver-details">
     <NameTag name={giver.name} detail={giver.business}/>
     <Meter availability={giver.availability}/>
     <OpeningStatus opening={giver.availability.opening}/>
   </div>
   if not giver.availability.topics.is_empty() {
-    <fieldset>
+    <fieldset name="topic">
       <legend>"Which of their topics is it about?"</legend>
       <div class="topic-choices">
         for choice in giver.availability.topics {
-          <label><input type="radio" value={choice} checked={edit @topic} required/>{choice}</label>
+          <label>
+            <input type="radio" name="topic" value={choice} checked={edit @topic} required/>{choice}
+          </label>
         }
       </div>
     </fieldset>
