@@ -1,9 +1,11 @@
 // A connector's list of proposals, through the page.
 import test_tabs { css }
 import server/scenarios { becomes_true }
+import ./account { signed_in }
 import ./cast { Cast, usual_cast }
 import ./high_street { high_street }
 import ./main { play }
+import ./people
 
 with scenarios, test_tabs
 
@@ -38,5 +40,16 @@ test "the board starts empty, and follows each answer as it comes" {
     bo.say_no(id)
     expect becomes_true(10s, () => tab.texts(css(".stats dd")) == ["0", "0", "0", "1"])
     expect tab.is_visible("bo declined")
+  })
+}
+
+test "a former connector can still reach their proposals, but isn't offered a new one" {
+  play(() => {
+    Cast { cy, ann, bo } = usual_cast()
+    _ = cy.ask(ann, bo)
+    signed_in("admin").send(Server.people.set_role(cy.id, :member))
+    tab = cy.client.open_tab("/")
+    tab.click("Proposals")
+    expect tab.is_visible("Waiting for ann") and not tab.is_visible("Propose an introduction")
   })
 }

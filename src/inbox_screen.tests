@@ -38,6 +38,10 @@ test "the giver reads the reason, and their yes brings it to the receiver's open
     expect bos.is_visible("Only cy will read it.")
     bos.click("Send my no")
     expect becomes_true(10s, () => anns.texts(css(".earlier .status")) == ["bo declined"])
+    expect anns.texts(css(".earlier strong")) == ["bo"]
+      and bos.texts(css(".earlier strong")) == ["ann"]
+    expect anns.is_visible("Asked of you · Hiring · Mar 1, 2027")
+    expect bos.is_visible("Offered to you · Hiring · Mar 1, 2027")
   })
 }
 
@@ -56,6 +60,9 @@ test "the badge counts what's waiting, and the meter counts every favor asked" {
     expect tab.texts(css(".earlier .status")) == ["Withdrawn", "You declined"]
     expect tab.is_visible("3 of 5 used") and tab.is_visible("Can be asked now")
     expect tab.count(css(".dot")) == 5 and tab.count(css(".dot.used")) == 3
+
+    ann.welcome(["Hiring"], 1)
+    expect becomes_true(10s, () => tab.texts(css(".meter small")) == ["3 requests"])
   })
 }
 

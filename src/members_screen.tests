@@ -1,6 +1,7 @@
 // The directory, through the page.
 import test_tabs { css, open_blank_tab }
 import server/scenarios { wait }
+import ./account { signed_in }
 import ./cast { Cast, usual_cast }
 import ./high_street { high_street }
 import ./main { play }
@@ -48,5 +49,16 @@ test "the date is in the connector's own time zone, and its time is never too ea
     tab.set_time_zone("Pacific/Honolulu")
     tab.visit("/members")
     expect tab.is_visible("Can be asked again Mar 30, 2027") and tab.is_visible("from 11:01 PM")
+  })
+}
+
+test "once a busy member's date has passed, only their newer requests count" {
+  play(() => {
+    _ = high_street()
+    wait(24h * 12)  // It's now April 1, so only Amara's request of March 1 has aged out.
+    tab = signed_in("carmen").open_tab("/members")
+    expect tab.texts(css(".meter small"))[1] == "2 of 3 used"
+    tab.click("Ask Amara Okafor")
+    expect not tab.is_disabled("Ask Amara Okafor first")
   })
 }

@@ -5,7 +5,7 @@ import ./main { play }
 
 with scenarios
 
-test "a member picks a topic, types another, and sets their limit" with test_tabs {
+test "a member picks, types and removes topics, and sets their limit" with test_tabs {
   play(() => {
     ann = joined("ann")
     tab = ann.open_tab("/preferences")
@@ -19,6 +19,10 @@ test "a member picks a topic, types another, and sets their limit" with test_tab
     tab.click("Save preferences")
     expect ann.send(Server.preferences.mine())
       == Preferences { name: "ann", business: "Baker", topics: ["Hiring", "Sourdough"], limit: 2 }
+
+    tab.click(css(".chip:first-child .chip-remove"))
+    tab.click("Save preferences")
+    expect ann.send(Server.preferences.mine()).topics == ["Sourdough"]
   })
 }
 

@@ -2,6 +2,7 @@
 import fields
 import icons { Icon }
 import extra/data_table { DataTable }
+import ../../src/account
 import ../../src/introductions { Introduction }
 import ../../src/proposal { Stage }
 import ./proposal_card { NameTag, Status }
@@ -29,6 +30,7 @@ BoardRow is fields.Fields
 
 view BoardScreen() at "/proposals" in Shell {
   live sent = await Server.introductions.sent()
+  live is_connector = await Server.account.is_connector()
   live rows = @sent.map(intro => BoardRow { intro, progress: progress_of(intro.stage).label })
   live columns = [
     data_table.column("intro.giver.name", "Doing the favor"),
@@ -45,9 +47,11 @@ view BoardScreen() at "/proposals" in Shell {
       <h1>"Your proposals"</h1>
       <p>"Each is private to you and the people who have been asked."</p>
     </hgroup>
-    <a class="button primary" href="/proposals/new">
-      <Icon name={icons.plus}/>"Propose an introduction"
-    </a>
+    if @is_connector {
+      <a class="button primary" href="/proposals/new">
+        <Icon name={icons.plus}/>"Propose an introduction"
+      </a>
+    }
   </header>
   <dl class="stats">
     for progress in Progress.all {
