@@ -24,6 +24,9 @@
 .name-tag small, .meter small, .opening small { color: var(--muted-foreground) }
 .topics, .dots { display: flex; flex-wrap: wrap; gap: .3rem }
 .meter, .opening { display: grid; gap: .2rem; justify-items: start }
+.topics .badge, .opening .status { max-width: 100%; height: auto; white-space: normal }
+td > .topics, td > .meter { padding-block: .3rem }
+.opening { min-width: 9.5rem }
 .opening small { margin-inline-start: .85rem }
 .dots { max-width: 10.5rem }
 .dot { width: .75rem; height: .75rem; border: 1.5px solid var(--primary-text); border-radius: 50% }
