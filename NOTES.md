@@ -8,7 +8,7 @@ A proposal has three people. The **connector** proposes it, the **giver** would 
 - **Are thirty days counted by the calendar?** Here they're 720 hours, so that the limit means the same in every time zone. The date on which someone can be asked again therefore comes with a time.
 
 ## Rules that always hold
-1. The receiver never sees a proposal, or any sign of it, unless the giver has said yes. That holds even if the receiver is a connector or an admin.
+1. The receiver never sees a proposal, or any sign that one was meant for them, unless the giver has said yes. That holds even if the receiver is a connector or an admin.
 2. Nobody but its three people ever sees a proposal.
 3. Nobody is asked once they've had as many requests in the last thirty days as their limit allows, even when two connectors send at once.
 4. Every request counts, whichever connector sent it, and even if it was declined or withdrawn.
@@ -18,12 +18,12 @@ A proposal has three people. The **connector** proposes it, the **giver** would 
 8. Nobody can answer for you, and the giver always answers first.
 9. A proposal is never reworded or deleted, and an answer is never changed.
 10. Only its connector can withdraw a proposal, and only while it's waiting for an answer. Nobody can answer it after that.
-11. The giver and the receiver are shown each other's email address only when both have said yes.
+11. A proposal shows the giver and the receiver each other's email address only when both have said yes.
 12. A note that comes with a no is read only by the connector.
 
 ## Other rules
 - Anyone can join as a **member**. They see their own preferences, the requests made of them and the introductions offered to them. They don't see who else is in the network.
-- A **connector** is a member who can also propose and invite. They see each member's name, business, email address, topics, limit, total of recent requests, and when they can be asked again.
+- A **connector** is a member who can also propose and invite. They see each member's name, business, email address, topics, limit, total of recent requests, and when they can be asked again. They can also list the accounts, and cancel a member's invitation.
 - An **admin** is a connector who can also give roles and disable accounts. Being one shows no more proposals.
 - A new member welcomes no topics, so they can't be asked until they've chosen one. Their limit starts at 3.
 - A limit is from 0 to 30, and 0 pauses requests. Lowering it, or dropping a topic, doesn't take back requests that were already made.
