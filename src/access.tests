@@ -54,6 +54,7 @@ test "an admin can't tell that a proposal was meant for them" {
       ann.say_no(ann.client.send(Server.introductions.inbox())[0].id)
     }
 
+    _ = di.client.post_call(Server.people.withdraw(bo.id))
     _ = di.client.post_call(asking(ann, di))
     di.client.send(withdrawing(di.ask(ann, bo)))
   })
@@ -62,13 +63,14 @@ test "an admin can't tell that a proposal was meant for them" {
 test "only connectors can tell what a stranger's email address is" {
   set_time_limit(5m)
   two_worlds.run(play, worlds => {
-    (admin, (bo, _)) = (signed_in("admin"), invited("bo"))
+    (admin, (bo, bo_id)) = (signed_in("admin"), invited("bo"))
     _ = worlds.secretly_either(
       owner: admin,
       outsiders: [bo, anonymous()],
       () => admin.post_call(Server.people.invite("Ann", "ann@example.com", :member)),
       () => admin.post_call(Server.people.invite("Ann", "amy@example.com", :member)),
     )
+    _ = bo.post_call(Server.proposing.propose(bo_id, "ann@example.com", "Hiring", "A guess"))
   })
 }
 
