@@ -5,6 +5,7 @@ import server/backend { User }
 import server/private_rows { Private }
 import ./proposal { Answer, Party, Proposal }
 import ./roles { Role }
+import ./secrecy
 import ./state { State }
 
 // A proposal, and the part that the user has in it.
@@ -49,17 +50,29 @@ pub fn audience(saved: Proposal) -> List<Text> {
 
 // A proposal that's hidden from the user is refused just as one that doesn't exist is.
 pub fn find(db: State, user: User, id: Str) -> Opened {
+  claim succeeds
+    == (secrecy.saved_under(db, id) is some(saved) and secrecy.may_know_of(saved, user.id))
+  claim if succeeds {
+    secrecy.saved_under(db, id) == result.proposal
+      and result.proposal.pitch.id_of(result.party) == user.id
+  }
+
   if db.proposals.get(id) is some(stored) and open(user, stored) is some(opened) { return opened }
   fail calls.not_found("There's no such proposal.")
 }
 
 // The ids of the proposals that have been put to the user, newest first.
 pub fn inbox_ids(db: State, user: User) -> List<Text> {
+  // The index decides for itself who has been asked, so this holds it to the same rule as `open`.
+  claim every id: Text { result.has(id) == secrecy.was_put_to(db, id, user.id) }
+
   db.proposals.all_with_key(it => it.inbox, user.id).reversed().keys()
 }
 
 // The ids of the proposals that the user has made, newest first.
 pub fn sent_ids(db: State, user: User) -> List<Text> {
+  claim every id: Text { result.has(id) == secrecy.was_sent_by(db, id, user.id) }
+
   db.proposals.all_with_key(it => it.sent, user.id).reversed().keys()
 }
 

@@ -4,6 +4,7 @@ import server/backend { User }
 import ./access { Opened }
 import ./account
 import ./proposal { Answer, Party, Proposal, Stage }
+import ./secrecy
 import ./state { State }
 
 pub data Contact { name: Text, business: Text, email: Text? }
@@ -31,13 +32,31 @@ pub Contact is fields.Fields
 pub Reply is fields.Fields
 pub Introduction is fields.Fields
 
-export query one(user: User, db: State, id: Text) -> Introduction { look_up(db, user, id) }
+export query one(user: User, db: State, id: Text) -> Introduction {
+  claim succeeds == (secrecy.was_put_to(db, id, user.id) or secrecy.was_sent_by(db, id, user.id))
+
+  look_up(db, user, id)
+}
 
 export query inbox(user: User, db: State) -> List<Introduction> {
+  claim succeeds  // A refusal would be a sign of a hidden proposal.
+  claim if succeeds {
+    every id: Text {
+      result.any(it => it.id == id) == secrecy.was_put_to(db, id, user.id)
+    }
+  }
+
   access.inbox_ids(db, user).map(id => look_up(db, user, id))
 }
 
 export query sent(user: User, db: State) -> List<Introduction> {
+  claim succeeds
+  claim if succeeds {
+    every id: Text {
+      result.any(it => it.id == id) == secrecy.was_sent_by(db, id, user.id)
+    }
+  }
+
   access.sent_ids(db, user).map(id => look_up(db, user, id))
 }
 

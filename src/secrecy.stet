@@ -1,0 +1,28 @@
+// Who may know what, as NOTES.md puts it. Only claims use this. It calls none of the code that they
+// judge, so that one slip can't change both.
+import server/private_rows { Private }
+import ./proposal { Proposal }
+import ./state { State }
+
+// Rules 1 and 2.
+pub spec fn may_know_of(saved: Proposal, person_id: Str) -> Bool {
+  person_id == saved.pitch.connector_id
+    or person_id == saved.pitch.giver_id
+    or (person_id == saved.pitch.receiver_id and saved.giver_answer?.is_yes == true)
+}
+
+pub spec fn saved_under(db: State, id: Str) -> Proposal? {
+  stored = try db.proposals.row(id)
+  stored.read(private_rows.read_as(stored.owner))
+}
+
+// Whether there's such a proposal, and it has been put to this person.
+pub spec fn was_put_to(db: State, id: Str, person_id: Str) -> Bool {
+  saved_under(db, id) is some(saved)
+    and may_know_of(saved, person_id)
+    and person_id != saved.pitch.connector_id
+}
+
+pub spec fn was_sent_by(db: State, id: Str, person_id: Str) -> Bool {
+  saved_under(db, id) is some(saved) and person_id == saved.pitch.connector_id
+}
