@@ -20,6 +20,9 @@ import ./state { database }
 // Only access.open, and the rules that judge each change, can look inside a saved proposal.
 claim never uses private_rows.read_as except [access.open, state.State.rules]
 
+// An index can look inside one too, and any query can search its keys.
+claim never uses private_rows.Private.read_for_index except [state.ProposalIndexes.add_keys]
+
 fn main() {
   system.private_file_modes()  // so that this machine's other users can't read what it saves
   host = settings.host("HOST") else "127.0.0.1"
