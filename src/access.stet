@@ -42,6 +42,7 @@ fn part_in(saved: Proposal, user_id: Str) -> Party? {
 // The ids of the people who may be told about this proposal.
 pub fn audience(saved: Proposal) -> List<Text> {
   claim every id in result { part_in(saved, id) is not none }
+  claim every id: Text { result.has(id) == secrecy.may_know_of(saved, id) }
 
   var ids: List<Text> = [saved.pitch.connector_id, saved.pitch.giver_id]
   if saved.giver_said_yes() { ids.push(saved.pitch.receiver_id) }

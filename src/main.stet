@@ -10,18 +10,33 @@ import server/compression
 import server/config
 import server/earlier_pages
 import server/http
+import server/jobs
 import server/private_rows
 import server/saved_state
 import ./access
 import ./people
 import ./routes
 import ./state { database }
+import ./news
+import ./account_mail
+import ./account
+import ./reset
 
 // Only access.open, and the rules that judge each change, can look inside a saved proposal.
 claim never uses private_rows.read_as except [access.open, state.State.rules]
 
 // An index can look inside one too, and any query can search its keys.
 claim never uses private_rows.Private.read_for_index except [state.ProposalIndexes.add_keys]
+
+// Apart from the mail about accounts, there's no way around the claims in news.stet.
+claim never uses jobs.Queue.add except [
+  news.queue,
+  account.join,
+  people.Invitation.save,
+  reset.send_link,
+]
+
+claim never uses Net.connect except [news.send, account_mail.send_codes, account_mail.send_links]
 
 fn main() {
   system.private_file_modes()  // so that this machine's other users can't read what it saves

@@ -6,10 +6,12 @@ import smtp
 import server/backend { Tx }
 import server/jobs
 import server/mail
+import server/members
 import ./access
 import ./account
 import ./mail_settings { Mailer }
 import ./proposal { Proposal }
+import ./secrecy
 import ./state { database, State }
 
 data News { to_id: Text, proposal_id: Text, subject: Text, sentence: Text }
@@ -26,6 +28,8 @@ Outbox is jobs.Queue {
 // Call this in the change that saves the proposal. It tells all who may see it, apart from the one
 // who made the change.
 pub fn announce(db: State, edit tx: Tx, proposal_id: Str, saved: Proposal) {
+  proved require secrecy.saved_under(db, proposal_id) == saved
+
   for to_id in access.audience(saved) {
     if to_id == tx.user_id { continue }
     news = News {
@@ -35,8 +39,16 @@ pub fn announce(db: State, edit tx: Tx, proposal_id: Str, saved: Proposal) {
       sentence: sentence(db, saved),
     }
 
-    Outbox {}.add(edit tx, to_id, news)
+    queue(db, edit tx, news)
   }
+}
+
+// All news is queued here (see main.stet), so whatever is added later has to prove this too.
+fn queue(_db: State, edit tx: Tx, news: News) {
+  proved require secrecy.saved_under(_db, news.proposal_id) is some(saved)
+    and secrecy.may_know_of(saved, news.to_id)
+
+  Outbox {}.add(edit tx, news.to_id, news)
 }
 
 fn subject(saved: Proposal, to_id: Str) -> Str {
@@ -70,6 +82,17 @@ pub fn send_queued() {
 }
 
 fn send(mailer: Mailer, site_url: Href, job: jobs.Job<News>) {
+  // The news goes to the address of the member whom it was queued for, and to nobody else.
+  claim before mail.try_send_smtp(_, _, message) {
+    any members.Members.get(_, id) returned some(member) {
+      id == job.value.to_id
+        and message.to.size == 1
+        and smtp.Address.parse_international(member.name) == message.to[0].address
+        and message.cc.is_empty()
+        and message.bcc.is_empty()
+    }
+  }
+
   member = database.members().get(job.value.to_id) else return
   if member.disabled { return }
   address =
