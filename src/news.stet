@@ -31,15 +31,7 @@ pub fn announce(db: State, edit tx: Tx, proposal_id: Str, saved: Proposal) {
   proved require secrecy.saved_under(db, proposal_id) == saved
 
   for to_id in access.audience(saved) {
-    if to_id == tx.user_id { continue }
-    news = News {
-      to_id,
-      proposal_id,
-      subject: subject(saved, to_id),
-      sentence: sentence(db, saved),
-    }
-
-    queue(db, edit tx, news)
+    if to_id != tx.user_id { queue(db, edit tx, compose(db, proposal_id, saved, to_id)) }
   }
 }
 
@@ -48,7 +40,15 @@ fn queue(_db: State, edit tx: Tx, news: News) {
   proved require secrecy.saved_under(_db, news.proposal_id) is some(saved)
     and secrecy.may_know_of(saved, news.to_id)
 
+  // It could have been written without reading the topic, the reason, a note or an address.
+  proved require secrecy.saved_under(_db, news.proposal_id) is some(saved)
+    and news == compose(_db, news.proposal_id, secrecy.outline(saved), news.to_id)
+
   Outbox {}.add(edit tx, news.to_id, news)
+}
+
+fn compose(db: State, proposal_id: Str, saved: Proposal, to_id: Str) -> News {
+  News { to_id, proposal_id, subject: subject(saved, to_id), sentence: sentence(db, saved) }
 }
 
 fn subject(saved: Proposal, to_id: Str) -> Str {
@@ -93,12 +93,20 @@ fn send(mailer: Mailer, site_url: Href, job: jobs.Job<News>) {
     }
   }
 
+  // Nothing is added to it but a link.
+  claim before mail.try_send_smtp(_, _, message) {
+    message.subject == job.value.subject
+      and message.text == "{job.value.sentence}\n\n{link_to(site_url, job.value.proposal_id)}\n"
+      and message.html is none
+      and message.attachments.is_empty()
+  }
+
   member = database.members().get(job.value.to_id) else return
   if member.disabled { return }
   address =
     smtp.Address.parse_international(member.name) else fail jobs.give_up(error.other("bad address"))
 
-  link: Href = "{site_url}/introductions/{job.value.proposal_id}"
+  link = link_to(site_url, job.value.proposal_id)
   message = smtp.Mail {
     sender: smtp.Mailbox { name: "Ask Them First", address: mailer.sender },
     to: [smtp.Mailbox { name: "", address }],
@@ -108,3 +116,5 @@ fn send(mailer: Mailer, site_url: Href, job: jobs.Job<News>) {
 
   jobs.require_sent(mail.try_send_smtp(mailer.relay, job.idempotency_key, message))
 }
+
+fn link_to(site_url: Href, proposal_id: Str) -> Href { "{site_url}/introductions/{proposal_id}" }

@@ -1,8 +1,10 @@
 import server/scenarios { Checkpoint, checkpoint, last_as_reply, wait }
 import ./account { signed_in }
+import ./answering
 import ./cast { Cast, usual_cast, withdrawing }
 import ./main { play }
 import ./people
+import ./proposal { Stage }
 
 with scenarios
 
@@ -29,6 +31,34 @@ test "the giver's email has a link, and not the reason" {
       "https://app.example/introductions/{id}",
     ]
     expect since.outgoing_calls("MAIL bo@example.com").is_empty()
+  })
+}
+
+test "however a proposal ends, no mail or log has its topic, its reason or a note" {
+  ending = each<Stage>(:giver_declined, :receiver_declined, :introduced, :withdrawn)
+  play(() => {
+    Cast { cy, ann, bo } = usual_cast()
+    since = checkpoint()
+    id = cy.ask(ann, bo)
+    ann.client.send(Server.answering.answer(id, ending != :giver_declined, "Mornings are busy"))
+    match ending {
+      :receiver_declined => bo.say_no(id, "Fridays are quiet")
+      :introduced => bo.say_yes(id, "Fridays are quiet")
+      :withdrawn => cy.client.send(withdrawing(id, :asking_receiver))
+      else => {}
+    }
+
+    wait(1m)
+    expect cy.look_at(id).stage == ending
+    expect since.outgoing_calls("MAIL").size == if ending is :giver_declined { 2 } else { 5 }
+    expect since.places_reached(id).has(:mail("cy@example.com"))  // So it does search the mail.
+    for words in ["Hiring", "first baker", "Mornings", "Fridays"] {
+      expect since.places_reached(words) == []
+    }
+
+    for mail in since.outgoing_calls("MAIL") {
+      expect ["cy", "ann", "bo"].count(name => mail.contains("{name}@example.com")) == 1
+    }
   })
 }
 

@@ -1,7 +1,7 @@
 // Who may know what, as NOTES.md puts it. Only claims use this. It calls none of the code that they
 // judge, so that one slip can't change both.
 import server/private_rows { Private }
-import ./proposal { Proposal }
+import ./proposal { Answer, Pitch, Proposal }
 import ./state { State }
 
 // Rules 1 and 2.
@@ -25,4 +25,14 @@ pub spec fn was_put_to(db: State, id: Str, person_id: Str) -> Bool {
 
 pub spec fn was_sent_by(db: State, id: Str, person_id: Str) -> Bool {
   saved_under(db, id) is some(saved) and person_id == saved.pitch.connector_id
+}
+
+// A proposal's people and how far it has got, with all of its words and addresses blanked out.
+pub spec fn outline(saved: Proposal) -> Proposal {
+  Proposal {
+    pitch: Pitch { ..saved.pitch, topic: "-", reason: "-" },
+    giver_answer: saved.giver_answer.map(answer => Answer { ..answer, note: "", email: "" }),
+    receiver_answer: saved.receiver_answer.map(answer => Answer { ..answer, note: "", email: "" }),
+    withdrawn_at: saved.withdrawn_at,
+  }
 }
