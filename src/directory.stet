@@ -1,5 +1,6 @@
 // Who can be asked, about what, and when. Nothing here reads a proposal.
 import server/backend { Now, User }
+import server/saved_state
 import ./access
 import ./account
 import ./allowance
@@ -25,6 +26,12 @@ export query my_availability(user: User, db: State, now: Now) -> Availability {
 
 // Everyone whom this connector could put in a proposal.
 export query members(user: User, now: Now) -> List<Listing> {
+  claim if succeeds {
+    any saved_state.Database<State>.state(_) returned db {
+      every listed in result { listed.availability == availability_of(db, listed.id, now) }
+    }
+  }
+
   access.check_is_connector(user.role)
   others = database.members().list().items.filter(it => it.id != user.id and account.is_active(it))
   db = database.state()
@@ -37,7 +44,17 @@ export query members(user: User, now: Now) -> List<Listing> {
   })
 }
 
-fn availability_of(db: State, member_id: Str, now: Moment) -> Availability {
+// `proposing.propose` claims to accept a request for just the members and topics that this offers.
+pub fn availability_of(db: State, member_id: Str, now: Moment) -> Availability {
+  claim result.used == (db.requests.row(member_id) else []).count(at => now < at + 24h * 30)
+  claim result.topics == (db.profiles.row(member_id)?.topics else []).map(topic => Text(topic))
+  claim result.limit == (db.profiles.row(member_id)?.limit else 3)
+  claim (result.opening is :available)
+    == (result.used < result.limit and not result.topics.is_empty())
+  claim (result.opening is :busy(_))
+    == (result.used >= result.limit > 0 and not result.topics.is_empty())
+  claim (result.opening is :paused) == (result.limit == 0)
+
   (wishes, asked) = (db.profile_of(member_id), db.times_asked(member_id))
   opening: Opening = match allowance.next_opening(asked, wishes.limit, now) {
     none => :paused
@@ -51,5 +68,14 @@ fn availability_of(db: State, member_id: Str, now: Moment) -> Availability {
     limit: wishes.limit,
     used: allowance.used(asked, now),
     opening,
+  }
+}
+
+// If nothing else changes, a busy member is available from exactly the moment that's shown.
+pub proof fn is_busy_until_the_moment_shown(db: State, member_id: Str, now: Moment, later: Moment) {
+  require now <= later
+  claim if availability_of(db, member_id, now).opening is :busy(shown) {
+    now < shown
+      and (availability_of(db, member_id, later).opening is :available) == (later >= shown)
   }
 }

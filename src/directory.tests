@@ -1,6 +1,6 @@
-import server/scenarios { wait }
+import server/scenarios { checkpoint, move_clock, wait }
 import ./account { signed_in }
-import ./cast { Actor, Cast, actor, usual_cast }
+import ./cast { Actor, Cast, actor, asking, usual_cast }
 import ./main { play }
 import ./people
 
@@ -10,6 +10,8 @@ fn availability(connector: Actor, member: Actor) -> Availability? {
   connector.client.send(Server.directory.members())
     .first_where(it => it.id == member.id)?.availability
 }
+
+fn set_clock(to: Moment) { move_clock(Duration.from_ms(to.ms() - checkpoint().at)) }
 
 test "only connectors get the directory, and it has only people who can be proposed" {
   play(() => {
@@ -39,5 +41,26 @@ test "a busy member's date follows their limit, and counts other connectors' req
     ann.welcome(["Hiring"], 0)
     expect availability(cy, ann)?.opening == :paused
     expect availability(cy, bo)?.opening == :no_topics
+  })
+}
+
+test "a busy member is refused a second before the moment that's shown, and asked at it" {
+  play(() => {
+    Cast { cy, ann, bo } = usual_cast()
+    ann.say_no(cy.ask(ann, bo))
+    move_clock(72h)
+    ann.say_no(cy.ask(ann, bo))
+    ann.welcome(["Hiring"], each(1, 2))
+    some(:busy(shown)) = availability(cy, ann)?.opening else panic("she has had two requests")
+
+    set_clock(shown - 1m)
+    cy_again = Actor { ..cy, client: signed_in("cy") }
+    set_clock(shown - 1s)
+    expect availability(cy_again, ann)?.opening == :busy(shown)
+    expect cy_again.refusal(asking(ann, bo)).starts_with("ann has reached their limit")
+
+    set_clock(shown)
+    expect availability(cy_again, ann)?.opening == :available
+    expect cy_again.look_at(cy_again.ask(ann, bo)).asked_at < shown + 1s
   })
 }

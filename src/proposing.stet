@@ -5,9 +5,12 @@ import server/private_rows { Private }
 import ./access { Opened }
 import ./account
 import ./allowance
+import ./directory
 import ./news
 import ./profile { Topic }
 import ./proposal { Pitch, Proposal, Reason, Stage }
+import ./roles { Role }
+import ./secrecy
 import ./state { State }
 
 // Returns the new proposal's id. Changes take effect one at a time, so no other connector can take
@@ -21,6 +24,14 @@ export mutation propose(
   topic: Topic,
   reason: Reason,
 ) -> Text {
+  // A proposal that's otherwise in order is accepted exactly when the directory offers it.
+  spec shown = directory.availability_of(old db, giver_id, old tx.now)
+  spec is_offered = shown.opening is :available and shown.topics.has(topic)
+  claim succeeds == (is_offered and is_in_order(old db, old tx, user.id, giver_id, receiver_id))
+  claim if succeeds {
+    directory.availability_of(db, giver_id, old tx.now).used == shown.used + 1
+  }
+
   access.check_is_connector(tx.role)
   check_people(tx, giver_id, receiver_id)
   pitch = Pitch { connector_id: tx.user_id, giver_id, receiver_id, topic, reason, asked_at: tx.now }
@@ -32,6 +43,30 @@ export mutation propose(
   db.requests.put(giver_id, db.times_asked(giver_id) + [pitch.asked_at])
   news.announce(db, edit tx, id, added)
   id
+}
+
+// It's from a connector, between two other people who are here, and doesn't repeat an open one.
+spec fn is_in_order(db: State, tx: Tx, user_id: Str, giver_id: Str, receiver_id: Str) -> Bool {
+  is_repeat = any id: Text {
+    secrecy.saved_under(db, id) is some(earlier)
+      and earlier.pitch.connector_id == user_id
+      and earlier.pitch.giver_id == giver_id
+      and earlier.pitch.receiver_id == receiver_id
+      and earlier.waiting_for() is not none
+  }
+
+  tx.role >= Role.connector.rank()
+    and is_another_member(tx, giver_id)
+    and is_another_member(tx, receiver_id)
+    and giver_id != receiver_id
+    and not is_repeat
+}
+
+spec fn is_another_member(tx: Tx, id: Str) -> Bool {
+  id != tx.user_id
+    and tx.members.get(id) is some(member)
+    and not member.invited
+    and not member.disabled
 }
 
 // The request still counts against the giver's limit, since they've been asked. `seen` keeps a
