@@ -34,6 +34,7 @@ pub Introduction is fields.Fields
 
 export query one(user: User, db: State, id: Text) -> Introduction {
   claim succeeds == (secrecy.was_put_to(db, id, user.id) or secrecy.was_sent_by(db, id, user.id))
+  claim if succeeds { is_fit_to_show(db, result, user.id) }
 
   look_up(db, user, id)
 }
@@ -44,6 +45,10 @@ export query inbox(user: User, db: State) -> List<Introduction> {
     every id: Text {
       result.any(it => it.id == id) == secrecy.was_put_to(db, id, user.id)
     }
+  }
+
+  claim if succeeds {
+    every shown in result { is_fit_to_show(db, shown, user.id) }
   }
 
   access.inbox_ids(db, user).map(id => look_up(db, user, id))
@@ -57,7 +62,26 @@ export query sent(user: User, db: State) -> List<Introduction> {
     }
   }
 
+  claim if succeeds {
+    every shown in result { is_fit_to_show(db, shown, user.id) }
+  }
+
   access.sent_ids(db, user).map(id => look_up(db, user, id))
+}
+
+// No field of what's shown depends on a note or an address that's kept from the reader, and they
+// get all of the others, each beside the right person.
+spec fn is_fit_to_show(db: State, shown: Introduction, reader_id: Str) -> Bool {
+  saved = secrecy.saved_under(db, shown.id) else return false
+  readable = secrecy.censored_for(saved, reader_id)
+  saved.pitch.id_of(shown.my_part) == reader_id
+    and shown == describe(db, shown.id, Opened { party: shown.my_part, proposal: readable })
+    and shown.reason == saved.pitch.reason
+    and shown.giver_reply?.note == readable.giver_answer?.note
+    and shown.receiver_reply?.note == readable.receiver_answer?.note
+    and (saved.stage() is not :introduced
+      or (shown.giver.email == saved.giver_answer?.email
+        and shown.receiver.email == saved.receiver_answer?.email))
 }
 
 fn look_up(db: State, user: User, id: Str) -> Introduction {

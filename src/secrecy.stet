@@ -36,3 +36,27 @@ pub spec fn outline(saved: Proposal) -> Proposal {
     withdrawn_at: saved.withdrawn_at,
   }
 }
+
+// Rules 11 and 12. This is a proposal without the addresses and notes that are kept from a reader.
+pub spec fn censored_for(saved: Proposal, reader_id: Str) -> Proposal {
+  Proposal {
+    ..saved,
+    giver_answer: saved.giver_answer.map(
+      answer => censored_answer(saved, answer, saved.pitch.giver_id, reader_id)
+    ),
+    receiver_answer: saved.receiver_answer.map(
+      answer => censored_answer(saved, answer, saved.pitch.receiver_id, reader_id)
+    ),
+  }
+}
+
+spec fn censored_answer(saved: Proposal, answer: Answer, author_id: Str, reader_id: Str) -> Answer {
+  both_said_yes = saved.giver_answer?.is_yes == true and saved.receiver_answer?.is_yes == true
+  is_kept_from_reader =
+    not answer.is_yes and reader_id != author_id and reader_id != saved.pitch.connector_id
+  Answer {
+    ..answer,
+    note: if is_kept_from_reader { "" } else { answer.note },
+    email: if both_said_yes { answer.email } else { "" },
+  }
+}
