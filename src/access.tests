@@ -1,12 +1,14 @@
 import server/access_test { Customer }
-import server/scenarios { anonymous }
+import server/scenarios { Reply, anonymous, as_user, checkpoint }
 import server/two_worlds
-import ./account { joined, signed_in }
+import ./account { joined, mailed_code, signed_in }
 import ./cast { Actor, Cast, actor, asking, usual_cast, withdrawing }
 import ./main { play }
 import ./people { invited }
+import ./answering
 import ./introductions
 import ./proposing
+import ./reset
 
 with scenarios
 
@@ -37,10 +39,23 @@ test "the receiver can't tell that a proposal was made, unless the giver says ye
   })
 }
 
+// An id or a number that counted the hidden proposal would show here.
+test "a proposal that does reach the receiver has no trace of an earlier one that didn't" {
+  set_time_limit(5m)
+  two_worlds.run(play, worlds => {
+    Cast { cy, ann, bo } = usual_cast()
+    _ = worlds.secretly(owner: ann.client, outsiders: [bo.client], () => {
+      ann.client.post_call(Server.answering.answer(cy.ask(ann, bo), false, "Not them."))
+    })
+
+    ann.say_yes(cy.ask(ann, bo))
+  })
+}
+
 // Connectors can see that the giver's total has gone up, so here the secret is whom it was for.
 test "an admin can't tell that a proposal was meant for them" {
   set_time_limit(5m)
-  is_declined = each(false, true)
+  fate = each("unanswered", "declined", "withdrawn")
   two_worlds.run(play, worlds => {
     Cast { cy, ann, bo } = usual_cast()
     di = actor("di", :admin)
@@ -50,14 +65,77 @@ test "an admin can't tell that a proposal was meant for them" {
       () => cy.client.post_call(asking(ann, di)),
       () => cy.client.post_call(asking(ann, bo)),
     )
-    if is_declined {
-      ann.say_no(ann.client.send(Server.introductions.inbox())[0].id)
-    }
+    id = copy ann.client.send(Server.introductions.inbox())[0].id
+    if fate == "declined" { ann.say_no(id) }
+    if fate == "withdrawn" { cy.client.send(withdrawing(id)) }
 
     _ = di.client.post_call(Server.people.withdraw(bo.id))
     _ = di.client.post_call(asking(ann, di))
     di.client.send(withdrawing(di.ask(ann, bo)))
   })
+}
+
+test "only the connector can tell what note came with someone else's no" {
+  set_time_limit(5m)
+  author = each<Party>(:giver, :receiver)
+  two_worlds.run(play, worlds => {
+    Cast { cy, ann, bo } = usual_cast()
+    id = cy.ask(ann, bo)
+    if author is :receiver { ann.say_yes(id) }
+    (decliner, other) = if author is :giver { (ann, bo) } else { (bo, ann) }
+    _ = worlds.secretly_either(
+      owner: cy.client,
+      outsiders: [other.client, signed_in("admin")],
+      () => decliner.client.post_call(Server.answering.answer(id, false, "We've fallen out.")),
+      () => decliner.client.post_call(Server.answering.answer(id, false, "")),
+    )
+  })
+}
+
+test "the giver and the receiver can't tell each other's address before both have said yes" {
+  set_time_limit(5m)
+  hidden = each<Party>(:giver, :receiver)
+
+  // The test would have Ann sign in with Di's real password, so the scene has her guess instead.
+  two_worlds.run(play, except: ["POST /_calls/account/sign_in"], worlds => {
+    (admin, cy, ann) = (signed_in("admin"), actor("cy", :connector), actor("ann"))
+    login = worlds.secretly_either(
+      owner: admin,
+      outsiders: [ann.client],
+      () => sign_di_up_at("di"),
+      () => sign_di_up_at("diana"),
+    )
+
+    di_id = copy admin.send(Server.people.list()).filter(it => it.name == "Di")[0].id
+    di = Actor { client: as_user("di").with_login(login), id: di_id }
+    (giver, receiver) = if hidden is :giver { (di, ann) } else { (ann, di) }
+    giver.welcome(["Hiring"], 30)
+    stop_short_of_an_introduction(cy, giver, receiver, watcher: ann)
+    _ = ann.client.post_call(Server.account.sign_in("di@example.com", "a-wrong-guess"))
+  })
+}
+
+// Di's name is the same whatever her address is. This returns the reply that signs her in.
+fn sign_di_up_at(mailbox: Str) -> Reply {
+  since = checkpoint()
+  signed_in("admin").send(Server.people.invite("Di", "{mailbox}@example.com", :member))
+  anonymous().send(Server.reset.set_password(mailed_code(mailbox, since), "a-password"))
+  anonymous().post_call(Server.account.sign_in("{mailbox}@example.com", "a-password"))
+}
+
+// Takes proposals through every stage but the second yes. The watcher reads each while it's open.
+fn stop_short_of_an_introduction(connector: Actor, giver: Actor, receiver: Actor, watcher: Actor) {
+  for ending in ["giver's no", "early withdrawal", "receiver's no", "late withdrawal"] {
+    id = connector.ask(giver, receiver)
+    if ending is "receiver's no" | "late withdrawal" { giver.say_yes(id) }
+    _ = watcher.client.post_call(Server.introductions.inbox())
+    _ = watcher.client.post_call(Server.introductions.one(id))
+    match ending {
+      "giver's no" => giver.say_no(id)
+      "receiver's no" => receiver.say_no(id)
+      else => connector.client.send(withdrawing(id, connector.look_at(id).stage))
+    }
+  }
 }
 
 test "only connectors can tell what a stranger's email address is" {
