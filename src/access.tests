@@ -168,6 +168,12 @@ fn set_up_users(name: Str) -> Customer {
   connector.client.send(withdrawing(connector.client.send(proposing_it)))
   _ = leaver.client.send(proposing_it)
 
+  // The user was once a connector, and so has a proposal of their own. It was put to the leaver.
+  leaver.welcome(["Hiring"], 30)
+  admin.send(Server.people.set_role(user.id, :connector))
+  _ = user.client.send(Server.proposing.propose(leaver.id, friend.id, "Hiring", "Sent by {name}"))
+  admin.send(Server.people.set_role(user.id, :member))
+
   Customer {
     people: [user.client],
     staff: [copy admin, copy connector.client],
