@@ -1,4 +1,5 @@
 import calls { ExportCall }
+import sim
 import tasks
 import server/scenarios
 import ./account { signed_in }
@@ -114,7 +115,10 @@ test "a member who has paused can still answer, but can't say yes to someone who
   })
 }
 
-test "when a yes and a withdrawal cross, one wins, and the receiver hears only of a yes" {
+// Stet tries few orders for a scene this long, so the seed is there to give it many more.
+test "when a yes and a withdrawal cross, one wins, and the receiver hears only of a yes" (
+  _order: sim.Seed,
+) {
   play(() => {
     Cast { cy, ann, bo } = usual_cast()
     id = cy.ask(ann, bo)

@@ -1,3 +1,4 @@
+import sim
 import tasks
 import server/scenarios { anonymous, kill, start, wait }
 import ./account { signed_in }
@@ -88,7 +89,8 @@ test "the limit counts every connector's requests, through a restart, for thirty
   })
 }
 
-test "five connectors race for two openings, and exactly two get through" {
+// Stet tries few orders for a scene this long, so the seed is there to give it many more.
+test "five connectors race for two openings, and exactly two get through" (_order: sim.Seed) {
   play(() => {
     Cast { ann, bo, .. } = usual_cast()
     connectors = ["di", "ed", "flo", "gus", "hal"].map(name => actor(name, :connector))
