@@ -32,6 +32,13 @@ export mutation propose(
     directory.availability_of(db, giver_id, old tx.now).used == shown.used + 1
   }
 
+  // The store's rules can't see a request, so they wouldn't notice if its two people were swapped.
+  claim if succeeds {
+    secrecy.saved_under(db, result)?.pitch is some(kept)
+      and (kept.giver_id, kept.receiver_id, kept.topic, kept.reason)
+        == (giver_id, receiver_id, topic, reason)
+  }
+
   access.check_is_connector(tx.role)
   check_people(tx, giver_id, receiver_id)
   pitch = Pitch { connector_id: tx.user_id, giver_id, receiver_id, topic, reason, asked_at: tx.now }
@@ -72,6 +79,8 @@ spec fn is_another_member(tx: Tx, id: Str) -> Bool {
 // The request still counts against the giver's limit, since they've been asked. `seen` keeps a
 // connector from withdrawing a proposal without knowing that the giver has just said yes.
 export mutation withdraw(user: User, edit db: State, edit tx: Tx, id: Text, seen: Seen<Stage>) {
+  claim if succeeds { secrecy.saved_under(db, id)?.withdrawn_at == old tx.now }
+
   Opened { party, proposal: saved } = access.find(db, user, id)
   access.check_may_withdraw(saved, party)
   seen.check_unchanged(saved.stage())
