@@ -1,5 +1,8 @@
 // The server against a plain model of NOTES.md, on generated steps. The model calls none of the
 // server's code.
+import calls { Edit }
+import sim
+import tasks
 import server/scenarios { Checkpoint, checkpoint, kill, move_clock, start, wait }
 import ./account { signed_in }
 import ./answering
@@ -7,6 +10,7 @@ import ./cast { Actor, actor, withdrawing }
 import ./directory
 import ./introductions
 import ./main { play }
+import ./preferences { Preferences }
 import ./proposal { Party, Stage }
 
 with scenarios
@@ -40,7 +44,7 @@ type Request =
   | propose(Trio)
   | answer(by: Person, id: Text, is_yes: Bool)
   | withdraw(by: Person, id: Text, seen: Stage)
-  | set_limit(SmallLimit)
+  | set_limit(SmallLimit, seen: SmallLimit)
 
 data Entry {
   id: Text,
@@ -57,7 +61,12 @@ fn Entry.was_put_to(self, person: Person) -> Bool {
 }
 
 // `mailed` has a person once for each email that they should have had.
-data Model { entries: List<Entry> = [], limit: Int = 3, today: Int = 0, mailed: List<Person> = [] }
+data Model {
+  entries: List<Entry> = [],
+  limit: SmallLimit = 3,
+  today: Int = 0,
+  mailed: List<Person> = [],
+}
 
 fn Model.used(self) -> Int { @entries.count(entry => @today - entry.day < 30) }
 
@@ -92,7 +101,10 @@ fn Model.apply(edit self, request: Request, new_id: Str) -> Bool {
       if by != entry.trio.connector or not entry.is_open() or entry.stage != seen { return false }
       @save(Entry { ..entry, stage: :withdrawn }, by)
     }
-    :set_limit(limit) => @limit = limit
+    :set_limit(limit, seen) => {
+      if seen != @limit { return false }
+      @limit = limit
+    }
   }
 
   true
@@ -137,7 +149,7 @@ fn Model.request_for(self, step: Step) -> Request {
       Entry { id, trio, stage, .. } = @picked(pick)
       :withdraw(trio.person(party), id, stage)
     }
-    :set_limit(limit) => :set_limit(limit)
+    :set_limit(limit) => :set_limit(limit, @limit)
   }
 }
 
@@ -153,10 +165,8 @@ fn begin() -> (Network, Model) {
   actors = Person.all.map(it => actor(it.name, if it.is_connector { :connector } else { :member }))
   network = Network { actors, since: checkpoint() }
   var model = Model {}
-  for request in [Request.set_limit(3), :propose(:usual)] {
-    network.send_to_both(edit model, request)
-  }
-
+  network.of(:ann).welcome(["Hiring"], model.limit)
+  network.send_to_both(edit model, :propose(:usual))
   (network, model)
 }
 
@@ -167,7 +177,11 @@ fn Network.send(self, request: Request) -> Text? {
       :propose(trio) => return @of(trio.connector).ask(@of(trio.giver), @of(trio.receiver))
       :answer(by, id, is_yes) => @of(by).client.send(Server.answering.answer(id, is_yes, ""))
       :withdraw(by, id, seen) => @of(by).client.send(withdrawing(id, seen))
-      :set_limit(limit) => @of(:ann).welcome(["Hiring"], limit)
+      :set_limit(limit, seen) => {
+        shown = Preferences { name: "ann", business: "", topics: ["Hiring"], limit: seen }
+        change = Edit.of(shown, Preferences { ..shown, limit })
+        _ = @of(:ann).client.send(Server.preferences.save(change))
+      }
     }
   } catch error {
     expect error.kind is :invalid | :forbidden | :not_found or error.code == "changed_elsewhere"
@@ -225,4 +239,49 @@ test "the server agrees with the model, through crashes and expiries" (half_mont
       for person in Person.all { network.actors[Int(person)].client = signed_in(person.name) }
     }
   })
+}
+
+const orders: List<List<Int>> = [[0, 1, 2], [0, 2, 1], [1, 0, 2], [1, 2, 0], [2, 0, 1], [2, 1, 0]]
+
+// Sends three requests at once, and expects what the model would do with them in some order.
+fn race(earlier: [Step], racing: [Step; 3]) {
+  play(() => {
+    var (network, model) = begin()
+    for step in earlier { network.send_to_both(edit model, model.request_for(step)) }
+    requests = racing.map(step => model.request_for(step))
+    outcomes = simulate(only: [], () => tasks.map(requests, request => network.send(request)))
+    screens = network.screens()
+    expect orders.any(order => {
+      var trial = copy model
+      order.all(at => trial.apply(requests[at], outcomes[at] else "") == (outcomes[at] is not none))
+        and trial.screens() == screens
+    })
+  })
+}
+
+test "any three requests at once act as if they had come one at a time" (
+  earlier: Steps,
+  racing: [Step; 3],
+) {
+  set_time_limit(2m)
+  race(earlier, racing)
+}
+
+type Clash = last_opening | lowered_limit | giver_in_two_minds | receiver_in_two_minds
+
+// Generated steps seldom make these.
+test "three requests that clash act as if they had come one at a time" (
+  clash: Clash,
+  _order: sim.Seed,
+) {
+  set_time_limit(2m)
+  withdrawal = Step.withdraw(0, :connector)
+  match clash {
+    :last_opening =>
+      race([:set_limit(2)], [:propose(:rival), :propose(:for_a_connector), withdrawal])
+    :lowered_limit => race([], [:propose(:rival), :propose(:rival), :set_limit(1)])
+    :giver_in_two_minds => race([], [:agree(0), :answer(0, :giver, false), withdrawal])
+    :receiver_in_two_minds =>
+      race([:agree(0)], [:agree(0), :answer(0, :receiver, false), withdrawal])
+  }
 }
