@@ -112,6 +112,13 @@ test "the giver and the receiver can't tell each other's address before both hav
     giver.welcome(["Hiring"], 30)
     stop_short_of_an_introduction(cy, giver, receiver, watcher: ann)
     _ = ann.client.post_call(Server.account.sign_in("di@example.com", "a-wrong-guess"))
+
+    // One more is left waiting for Ann. Di has gone by then, so not even a yes may reveal anything.
+    id = cy.ask(giver, receiver)
+    if hidden is :giver { di.say_yes(id) }
+    admin.send(Server.people.set_disabled(di.id, true))
+    expect ann.refusal(Server.answering.answer(id, true, "")).contains("has left the network")
+    expect ann.refusal(withdrawing(id)).contains("Only its connector")
   })
 }
 

@@ -20,6 +20,7 @@ import ./state { database }
 import ./news
 import ./account_mail
 import ./account
+import ./refusals  // so that it's proved
 import ./reset
 
 // Only access.open, and the rules that judge each change, can look inside a saved proposal.
