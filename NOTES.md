@@ -27,8 +27,9 @@ A proposal has three people. The **connector** proposes it, the **giver** would 
 - An **admin** is a connector who can also give roles and disable accounts. Being one shows no more proposals.
 - A new member welcomes no topics, so they can't be asked until they've chosen one. Their limit starts at 3.
 - A limit is from 0 to 30, and 0 pauses requests. Lowering it, or dropping a topic, doesn't take back requests that were already made.
+- A screen that's out of date can't save preferences or withdraw a proposal. The person is told, and can try again.
 - A member can welcome up to 12 topics, in their own words. Topics that differ only by case or spacing are one topic.
-- The receiver reads the same reason that the giver did. A note that comes with a yes is read by all three.
+- The receiver reads the same reason that the giver did. A note that comes with a yes is read by all three. Whoever wrote a note can always read it back.
 - A connector can't repeat a proposal of their own while it's still open. Another connector can propose the same pair, since refusing would give the first proposal away.
 - A request doesn't expire. It waits until it's answered or withdrawn.
 - Someone who is disabled, or hasn't accepted their invitation, can't be put in a proposal. Nobody can say yes to meeting someone who has been disabled.

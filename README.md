@@ -19,20 +19,39 @@ For every change to the saved data, taking Stet's store on trust:
 - Only a connector can propose, in their own name.
 - The giver answers first, and the receiver only after a yes. Nobody answers for another, and only its connector can withdraw an open proposal. Nothing else about a proposal ever changes.
 
-For the functions that decide:
+For what people are shown:
 - The only way for a query or a mutation to look inside a saved proposal is `access.open`. It opens one only for its three people, and for the receiver only after the giver's yes.
-- The list of who may be emailed about a proposal has only people who may see it. That the mail follows that list is only tested.
-- When a proposal is prepared for a screen, its contacts have no email address until both have said yes, and the giver's copy leaves out why the receiver said no.
-- A member's next opening is the first moment at which they have room. Showing it as a date is only tested.
+- Your inbox has exactly the proposals that have been put to you, and your list of sent ones has exactly those that you made. Neither is ever refused.
+- Nothing that you're shown of a proposal depends on the addresses in it until both have said yes, or on the note with someone else's no, unless you're its connector. The notes and addresses that you may read are all shown.
+- If you try to read, answer or withdraw a proposal that's hidden from you, you're refused just as if there were none. None of those three ever refuses in a way that depends on a proposal's reason, notes or addresses.
+
+For asking and answering:
+- The directory's count is the member's requests in the last thirty days, and each new proposal adds one.
+- A proposal is accepted exactly when the directory would show its giver as free and list its topic, provided that it's from a connector, between two other active members, and doesn't repeat an open one of theirs.
+- If nothing else changes, a busy member is free from exactly the moment that the directory gives, and not before.
+- Whoever's turn it is can say no, and can say yes unless the other person has left.
+- A proposal, an answer or a withdrawal that's accepted is saved as it was sent.
+
+For the email about a proposal:
+- It's queued only for someone who may see the proposal as it's then saved, and is sent only to that person's address.
+- Its subject and text don't depend on the proposal's topic, reason, notes or addresses.
+
+### Where the proofs stop
+- They trust Stet's libraries to say who is calling and in what role, to make one change at a time, to keep the indexes, and to hand each queued email over unchanged. They say nothing of the page, of panics, or of how long a reply takes.
+- The rules about changes cover this build's, and are also checked at run time before each is saved. Of the rows that another release saved, a start checks only that each proposal is counted.
+- A proposal's id, its giver and its index keys aren't private, and nor is the address on an account. A new query or refusal could show those, and only the tests would notice.
+- The proof about refusals covers the exports that are listed in src/refusals.stet.
+- The mail about accounts, which is for joining, invitations and passwords, is outside the claims about email.
 
 ## What's only tested
-- That no count, refusal or email hints at a hidden proposal. A connector does see the giver's total go up, but not whom the request was for.
-- That what ought to work does, such as proposing, answering and finding a proposal in your inbox.
-- Connectors who send at once, lost replies, crashes, restarts and screens that are out of date.
-- Accounts and roles, who may read the directory, and everything on the page.
+- That no other reply hints at a hidden proposal, a no's note or someone's address. Each scene is played with two different secrets, and outsiders then try the routes. A connector does see the giver's total go up, but not whom the request was for.
+- That mail does arrive, the order of the lists, and the names and stage that a proposal is shown with. A plain model of the rules checks much of that on generated steps.
+- That no topic, reason or note reaches the log.
+- Calls that are made at once, each race in some 200 runs or more. So are lost replies, crashes, restarts and screens that are out of date.
+- Accounts and roles, who may read the directory and whom it lists, and everything on the page, including how a busy member's moment is shown as a date.
 
 ## Finding your way
-The server is in src/. Start with proposal.stet for the data, state.stet and state_rules.stet for its rules, access.stet for who sees what, and allowance.stet for the thirty days. The page starts in site/src/app.stet, and its tests are src/*_screen.tests. After changing a saved type, run `stet accept`.
+The server is in src/. Start with proposal.stet for the data, state.stet and state_rules.stet for its rules, access.stet for who sees what, and allowance.stet for the thirty days. secrecy.stet restates who may know what, for the claims alone. The page starts in site/src/app.stet, and its tests are src/*_screen.tests. After changing a saved type, run `stet accept`.
 
 The page uses Stet's look, data table, combobox, dialog, menus, toasts, avatars and icons. It leaves out tabs, since the table's filter already narrows the proposals, and tooltips, since who will read what has to be visible on a phone too.
 
