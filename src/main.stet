@@ -14,14 +14,14 @@ import server/jobs
 import server/private_rows
 import server/saved_state
 import ./access
-import ./people
-import ./routes
-import ./state { database }
-import ./news
-import ./account_mail
 import ./account
+import ./account_mail
+import ./news
+import ./people
 import ./refusals  // so that it's proved
 import ./reset
+import ./routes
+import ./state { database }
 
 // Only access.open, and the rules that judge each change, can look inside a saved proposal.
 claim never uses private_rows.read_as except [access.open, state.State.rules]

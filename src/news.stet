@@ -101,6 +101,8 @@ fn send(mailer: Mailer, site_url: Href, job: jobs.Job<News>) {
       and message.attachments.is_empty()
   }
 
+  claim never uses Net.connect except [mail.try_send_smtp]
+
   member = database.members().get(job.value.to_id) else return
   if member.disabled { return }
   address =
