@@ -48,3 +48,14 @@ test "a screen that's out of date can't undo a pause" {
     expect ann.send(Server.preferences.mine()).limit == 0
   })
 }
+
+test "a member who types PR and presses Enter doesn't welcome Pricing" with test_tabs {
+  play(() => {
+    ann = joined("ann")
+    tab = ann.open_tab("/preferences")
+    tab.type("Topics you welcome", "PR")
+    tab.press("enter")
+    tab.click("Save preferences")
+    expect ann.send(Server.preferences.mine()).topics == ["PR"]
+  })
+}
