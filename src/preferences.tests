@@ -59,3 +59,31 @@ test "a member who types PR and presses Enter doesn't welcome Pricing" with test
     expect ann.send(Server.preferences.mine()).topics == ["PR"]
   })
 }
+
+type PieceSize = Int where 1 <= it <= 5
+
+// Each is cut from a suggestion, so that the list has something else to offer.
+test "a topic that's typed is saved in the member's own words" (
+  pick: u8,
+  offset: u8,
+  size: PieceSize,
+  is_repeated: Bool,
+) with test_tabs {
+  play(() => {
+    ann = joined("ann")
+    tab = ann.open_tab("/preferences")
+    tab.press_in("Topics you welcome", "down")
+    suggestions = tab.texts(css("[role=option]"))
+    suggestion = suggestions[pick % suggestions.size]
+    start = offset % (suggestion.size - size + 1)
+    typed = suggestion[start..start + size].trim()
+
+    for _ in 0..=Int(is_repeated) {
+      tab.type("Topics you welcome", typed)
+      tab.press("enter")
+    }
+
+    tab.click("Save preferences")
+    expect ann.send(Server.preferences.mine()).topics.join(", ") == typed
+  })
+}
