@@ -60,6 +60,15 @@ test "a member who types PR and presses Enter doesn't welcome Pricing" with test
   })
 }
 
+test "a space and Enter add no topic" with test_tabs {
+  play(() => {
+    tab = joined("ann").open_tab("/preferences")
+    tab.type("Topics you welcome", " ")
+    tab.press("enter")
+    expect tab.count(css(".chip")) == 0
+  })
+}
+
 type PieceSize = Int where 1 <= it <= 5
 
 // Each is cut from a suggestion, so that the list has something else to offer.
@@ -76,7 +85,7 @@ test "a topic that's typed is saved in the member's own words" (
     suggestions = tab.texts(css("[role=option]"))
     suggestion = suggestions[pick % suggestions.size]
     start = offset % (suggestion.size - size + 1)
-    typed = suggestion[start..start + size].trim()
+    typed = suggestion[start..start + size]
 
     for _ in 0..=Int(is_repeated) {
       tab.type("Topics you welcome", typed)
@@ -84,6 +93,6 @@ test "a topic that's typed is saved in the member's own words" (
     }
 
     tab.click("Save preferences")
-    expect ann.send(Server.preferences.mine()).topics.join(", ") == typed
+    expect ann.send(Server.preferences.mine()).topics.join(", ") == typed.trim()
   })
 }

@@ -59,7 +59,7 @@ view PreferencesScreen() at "/preferences" in Shell {
 
 view TopicsField(edit topics: Draft<Topics>) {
   var search = ""
-  live matches = suggested_topics.filter(topic => text_search.contains(topic, @search))
+  live current = @topics.map(topic => topic.text())
 
   // Each topic is entered as text, so that the form can explain one that doesn't fit.
   fn choose(chosen: [Option]) {
@@ -72,13 +72,22 @@ view TopicsField(edit topics: Draft<Topics>) {
     <MultiSelect
       id="topics"
       allows_custom={true}
-      chosen={@topics.map(topic => as_option(topic.text()))}
-      options={@matches.map(topic => as_option(topic))}
+      chosen={@current.map(topic => as_option(topic))}
+      options={topics_to_offer(@search, @current).map(topic => as_option(topic))}
       on.search={@search = value}
       on.change={choose(value)}
     />
     <small class="hint">"Pick from the list, or type your own and press Enter."</small>
   </div>
+}
+
+// If any option isn't already chosen, Enter picks the first. So that has to be what was typed.
+fn topics_to_offer(search: Str, chosen: [Str]) -> List<Text> {
+  if search.is_empty() { return suggested_topics }
+  typed = search.trim()
+  matches = suggested_topics.filter(topic => text_search.contains(topic, typed))
+  if typed.is_blank() or matches.is_empty() or chosen.has(typed) { return [] }
+  [Text(typed)] + matches.filter(topic => topic != typed)
 }
 
 fn as_option(topic: Str) -> Option { Option { value: topic, label: topic } }
