@@ -25,3 +25,4 @@ pub fn tidy(topics: Topics) -> Topics {
 }
 
 expect tidy([" Hiring ", "Cash flow", "hiring", "cash  FLOW"]) == ["Hiring", "Cash flow"]
+expect tidy(["Cash flow", "Cash\u{a0}flow", "Cash \u{3000}flow"]) == ["Cash flow"]
