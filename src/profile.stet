@@ -17,7 +17,7 @@ pub data Profile { business: Business = "", topics: Topics = [], limit: Limit = 
 pub fn tidy(topics: Topics) -> Topics {
   var by_key = Map<Text, Topic>()
   for topic in topics {
-    trimmed = Topic.of(unicode.trim(topic).words().list().join(" ")) else continue
+    trimmed = Topic.of(unicode.words(topic).join(" ")) else continue
     _ = by_key.get_or_insert(unicode.name_key(trimmed), trimmed)
   }
 
