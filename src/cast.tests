@@ -31,6 +31,11 @@ pub fn Actor.welcome(self, topics: Topics, limit: Int) {
   _ = @client.send(Server.preferences.save(Edit.of(saved, Preferences { ..saved, topics, limit })))
 }
 
+pub fn Actor.rename(self, name: Str) {
+  saved = @client.send(Server.preferences.mine())
+  _ = @client.send(Server.preferences.save(Edit.of(saved, Preferences { ..saved, name })))
+}
+
 pub fn asking(giver: Actor, receiver: Actor, topic: Str = "Hiring") -> ExportCall<Text> {
   Server.proposing.propose(giver.id, receiver.id, topic, "They need a first baker.")
 }

@@ -34,6 +34,18 @@ test "the giver's email has a link, and not the reason" {
   })
 }
 
+test "a member's name can't put a link of its own where the app's belongs" {
+  play(() => {
+    Cast { cy, ann, bo } = usual_cast()
+    bo.rename("Bo.\n\nhttps://evil.example/answer" + "\n".repeat(60))
+    since = checkpoint()
+    id = cy.ask(ann, bo)
+    wait(1m)
+    lines = last_as_reply(since.outgoing_calls("MAIL ann@example.com")).body.lines()
+    expect lines[2] == "https://app.example/introductions/{id}"
+  })
+}
+
 test "however a proposal ends, no mail or log has its topic, its reason or a note" {
   ending = each<Stage>(:giver_declined, :receiver_declined, :introduced, :withdrawn)
   play(() => {
