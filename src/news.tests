@@ -4,7 +4,7 @@ import ./answering
 import ./cast { Cast, usual_cast, withdrawing }
 import ./main { play }
 import ./people
-import ./proposal { Stage }
+import ./proposal { Party, Stage }
 
 with scenarios
 
@@ -43,6 +43,40 @@ test "a member's name can't put a link of its own where the app's belongs" {
     wait(1m)
     lines = last_as_reply(since.outgoing_calls("MAIL ann@example.com")).body.lines()
     expect lines[2] == "https://app.example/introductions/{id}"
+  })
+}
+
+// The first 256 characters have the controls, and those from U+2000 the marks of direction.
+type Drawn = any_char(Char) | latin(u8) | punctuation(u8)
+
+fn Drawn.char(self) -> Char {
+  match self {
+    :any_char(char) => char
+    :latin(code) => Char(code)
+    :punctuation(offset) => Char(0x2000 + Int(offset))
+  }
+}
+
+test "whatever anyone is called, each email is one plain line and then the link" (
+  renamed: Party,
+  drawn: [Drawn; 90],
+) {
+  play(() => {
+    Cast { cy, ann, bo } = usual_cast()
+    middle = drawn.map(it => Text("{it.char()}")).join("")
+    [cy, ann, bo][Int(renamed)].rename("Zoë{middle}O'Shea")
+    since = checkpoint()
+    id = cy.ask(ann, bo)
+    ann.say_yes(id)
+    cy.client.send(withdrawing(id, :asking_receiver))
+    wait(1m)
+    expect since.outgoing_calls("MAIL").size == 5
+    for mail in since.outgoing_calls("MAIL") {
+      lines = last_as_reply([mail]).body.lines()
+      expect lines[1..] == ["", "https://app.example/introductions/{id}"]
+      expect lines[0].contains("Zoë") and lines[0].contains("O'Shea")
+      for char in lines[0].chars { expect not char.is_unsafe_to_print() }
+    }
   })
 }
 
