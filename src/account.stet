@@ -1,5 +1,6 @@
 // Joining, signing in, and a user's own account.
 import calls
+import unicode
 import server/backend { Password, Session, User }
 import server/members { Member }
 import ../share/joining { anyone_may_join }
@@ -10,7 +11,11 @@ import ./state { database, State }
 
 pub type UserName = state.UserName
 
-pub fn name_of(db: State, user_id: Str) -> Text { db.names.get(user_id) else "" }
+// A name goes inside the app's own sentences, so it mustn't break their line or turn them around.
+pub fn name_of(db: State, user_id: Str) -> Text {
+  typed = db.names.get(user_id) else return ""
+  unicode.split_where(typed, char => char.is_unsafe_to_print()).join(" ")
+}
 
 // Whether this is someone who has joined, and hasn't been disabled.
 pub fn is_active(member: Member?) -> Bool {

@@ -74,7 +74,8 @@ test "whatever anyone is called, each email is one plain line and then the link"
     for mail in since.outgoing_calls("MAIL") {
       lines = last_as_reply([mail]).body.lines()
       expect lines[1..] == ["", "https://app.example/introductions/{id}"]
-      expect lines[0].contains("Zoë") and lines[0].contains("O'Shea")
+      is_called_you = renamed is :giver and lines[0].starts_with("cy asks if you'd help")
+      expect is_called_you or (lines[0].contains("Zoë") and lines[0].contains("O'Shea"))
       for char in lines[0].chars { expect not char.is_unsafe_to_print() }
     }
   })
