@@ -62,3 +62,17 @@ test "an admin can disable another, even the first, but not themselves" with sce
     expect ann.send(Server.people.set_disabled(ann_id, true)) fails e and e.kind is :forbidden
   })
 }
+
+test "a connector can't free an address that an admin has disabled" with scenarios {
+  play(() => {
+    ((cy, _), admin) = (invited("cy", :connector), signed_in("admin"))
+    inviting = Server.people.invite("di", "di@example.com", :member)
+    cy.send(inviting)
+    admin.send(Server.people.set_disabled(id_of(admin, "di"), true))
+    expect cy.send(Server.people.withdraw(id_of(cy, "di"))) fails e and e.kind is :forbidden
+    expect cy.send(inviting) fails e and e.code == "taken"
+
+    admin.send(Server.people.withdraw(id_of(admin, "di")))
+    cy.send(inviting)
+  })
+}
