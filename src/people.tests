@@ -76,3 +76,37 @@ test "a connector can't free an address that an admin has disabled" with scenari
     cy.send(inviting)
   })
 }
+
+type Standing = pending | joined | disabled_pending | disabled_joined
+
+fn add_di(role: Role, standing: Standing) {
+  admin = signed_in("admin")
+  if standing is :joined | :disabled_joined {
+    _ = invited("di", role)
+  } else {
+    admin.send(Server.people.invite("di", "di@example.com", role))
+  }
+
+  if standing is :disabled_pending | :disabled_joined {
+    admin.send(Server.people.set_disabled(id_of(admin, "di"), true))
+  }
+}
+
+fn di_as_listed_for(staff: TestClient) -> Person? {
+  staff.send(Server.people.list()).first_where(it => it.email == "di@example.com")
+}
+
+test "the only account that a connector can change is a member's open invitation" with scenarios {
+  role = each<Role>(:member, :connector, :admin)
+  standing = each<Standing>(:pending, :joined, :disabled_pending, :disabled_joined)
+  play(() => {
+    (cy, _) = invited("cy", :connector)
+    add_di(role, standing)
+    di = di_as_listed_for(cy) else panic("she was just added")
+    is_open_to_cy = role is :member and standing is :pending
+    _ = cy.post_call(
+      each(Server.people.invite("Diana", "di@example.com", :member), Server.people.withdraw(di.id))
+    )
+    expect (di_as_listed_for(cy) != di) == is_open_to_cy
+  })
+}
