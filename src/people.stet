@@ -43,8 +43,11 @@ export query list(staff: Staff) -> List<Person> {
     role: roles.with_rank(member.role),
     is_invited: member.invited,
     is_disabled: member.disabled,
-    may_change: member.role < staff.role
-      or (member.role == staff.role and staff.role >= Role.admin.rank() and member.id != staff.id),
+    may_change: if staff.role >= Role.admin.rank() {
+      member.id != staff.id
+    } else {
+      member.role < staff.role and not member.disabled
+    },
   })
 }
 
@@ -67,8 +70,10 @@ Invitation is backend.Change {
   }
 }
 
-// Removes someone who hasn't accepted, which ends their link and frees their address.
+// Removes someone who hasn't accepted, which ends their link and frees their address. If they've
+// been disabled, that undoes it, so it takes an admin.
 export mutation withdraw(staff: Staff, edit db: State, edit tx: Tx, id: Text) {
+  if tx.members.get(id)?.disabled == true { roles.check_is_admin(staff.role) }
   members.withdraw_invitation(edit tx, id, members.as_staff(staff), database)
   db.names.remove(id)
 }

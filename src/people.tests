@@ -71,6 +71,7 @@ test "a connector can't free an address that an admin has disabled" with scenari
     admin.send(Server.people.set_disabled(id_of(admin, "di"), true))
     expect cy.send(Server.people.withdraw(id_of(cy, "di"))) fails e and e.kind is :forbidden
     expect cy.send(inviting) fails e and e.code == "taken"
+    expect di_as_listed_for(cy)?.may_change == false and di_as_listed_for(admin)?.may_change == true
 
     admin.send(Server.people.withdraw(id_of(admin, "di")))
     cy.send(inviting)
