@@ -54,8 +54,9 @@ pub view Shell(children: view()) in Layout {
 // `to` is the first segment of a screen's path.
 view NavLink(to: Str, children: view()) {
   live is_current = (router.segments().first() else "") == to
+  live address: Href = if to.is_empty() { "/" } else { "/{to}" }  // A link's hole can't be empty.
 
-  <a href="/{to}" aria-current={if @is_current { "page" }}>
+  <a href={@address} aria-current={if @is_current { "page" }}>
     children()
   </a>
 }
