@@ -79,6 +79,23 @@ test "a note that was written for a no doesn't carry over to a yes" {
   })
 }
 
+test "a note outlasts a stray click beside its dialog" {
+  play(() => {
+    Cast { cy, ann, bo } = usual_cast()
+    id = cy.ask(ann, bo)
+    tab = ann.client.open_tab("/")
+    tab.click("Say no to bo")
+    tab.type("Note (optional)", "I act for their landlord.")
+    tab.point_at(css("dialog[open]"), -30.0, -30.0)
+    tab.pointer_down()
+    tab.pointer_up()
+    tab.click("Say no to bo")
+    tab.click("Send my no")
+    expect cy.look_at(id).giver_reply?.note == "I act for their landlord."
+    expect not tab.screen().contains("may not have been saved")
+  })
+}
+
 test "an answer gets through, whatever the network does" {
   play(() => {
     Cast { cy, ann, bo } = usual_cast()

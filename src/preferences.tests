@@ -96,3 +96,16 @@ test "a topic that's typed is saved in the member's own words" (
     expect ann.send(Server.preferences.mine()).topics.join(", ") == typed.trim()
   })
 }
+
+test "topics that aren't saved yet are still there after a look at the inbox" with test_tabs {
+  play(() => {
+    ann = joined("ann")
+    tab = ann.open_tab("/preferences")
+    tab.type("Topics you welcome", "Sourdough")
+    tab.press("enter")
+    tab.click("Inbox")
+    tab.back()
+    tab.click("Save preferences")
+    expect ann.send(Server.preferences.mine()).topics == ["Sourdough"]
+  })
+}
