@@ -8,6 +8,11 @@ import ../../src/introductions { Introduction }
 
 pub view AnswerButtons(intro: Introduction) {
   var choice: Bool? = none
+
+  // These outlast the dialog, which a stray click closes. They're apart since a no's is private.
+  var yes_note = ""
+  var no_note = ""
+
   live other = if intro.my_part is :giver { intro.receiver.name } else { intro.giver.name }
 
   <footer class="row">
@@ -21,12 +26,14 @@ pub view AnswerButtons(intro: Introduction) {
       </p>
     }
   </footer>
-  if @choice is some(is_yes) {
-    <AnswerDialog intro={intro} is_yes={is_yes} on.close={@choice = none}/>
+  if @choice == true {
+    <AnswerDialog intro={intro} is_yes={true} note={edit @yes_note} on.close={@choice = none}/>
+  } else if @choice == false {
+    <AnswerDialog intro={intro} is_yes={false} note={edit @no_note} on.close={@choice = none}/>
   }
 }
 
-view AnswerDialog(intro: Introduction, is_yes: Bool, on.close) {
+view AnswerDialog(intro: Introduction, is_yes: Bool, edit note: Text, on.close) {
   live word = if is_yes { "yes" } else { "no" }
 
   <Dialog aria-label="Your answer" on.close={on.close()}>
@@ -43,7 +50,7 @@ view AnswerDialog(intro: Introduction, is_yes: Bool, on.close) {
       <div>
         <label>
           "Note (optional)"
-          <textarea name="note" rows="3"></textarea>
+          <textarea name="note" value={edit @note} rows="3"></textarea>
         </label>
         <small class="hint">
           if is_yes {
@@ -54,7 +61,7 @@ view AnswerDialog(intro: Introduction, is_yes: Bool, on.close) {
         </small>
       </div>
       <footer>
-        <button type="button" on.click={on.close()}>"Cancel"</button>
+        <button type="button" on.click={@note = ""; on.close()}>"Cancel"</button>
         <button class="primary">"Send my {@word}"</button>
       </footer>
     </form>

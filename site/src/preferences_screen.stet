@@ -1,4 +1,5 @@
 // Where a member says what they can be asked about, and how often.
+import drafts
 import editing { Draft }
 import text_search
 import widgets/combobox { MultiSelect, Option }
@@ -33,6 +34,7 @@ view PreferencesScreen() at "/preferences" in Shell {
       toasts.show("Your preferences are saved.", kind: :success)
     }
   >
+    <drafts.Autosave name="preferences"/>
     <div class="card stack">
       <h2>"What you can be asked"</h2>
       <TopicsField topics={edit @draft.topics}/>
