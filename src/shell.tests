@@ -44,3 +44,11 @@ test "every link on every screen leads to a screen" {
     expect found.has("/introductions/{sent}") and found.has("/proposals/new?ask={ann.id}")
   })
 }
+
+test "a connector's account screen doesn't download their proposals" {
+  play(() => {
+    Cast { cy, ann, bo } = usual_cast()
+    _ = cy.ask(ann, bo)
+    expect not cy.client.open_tab("/account").received_text().contains("first baker")
+  })
+}
