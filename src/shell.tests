@@ -52,3 +52,27 @@ test "a connector's account screen doesn't download their proposals" {
     expect not cy.client.open_tab("/account").received_text().contains("first baker")
   })
 }
+
+test "a screen is sent only the proposals that it shows" {
+  play(() => {
+    Cast { cy, ann, bo } = usual_cast()
+    di = actor("di", :connector)
+    di.welcome(["Hiring"], 1)
+    (asked, sent) = (cy.ask(di, bo), di.ask(ann, bo))
+    path = each<Text>(
+      "/",
+      "/proposals",
+      "/proposals/new",
+      "/members",
+      "/preferences",
+      "/people",
+      "/account",
+      "/introductions/{asked}",
+      "/introductions/{sent}",
+    )
+
+    received = di.client.open_tab(path).received_text()
+    expect received.contains(asked) == (path == "/" or path.ends_with(asked))
+    expect received.contains(sent) == (path == "/proposals" or path.ends_with(sent))
+  })
+}
