@@ -69,6 +69,13 @@ export query sent(user: User, db: State) -> List<Introduction> {
   access.sent_ids(db, user).map(id => look_up(db, user, id))
 }
 
+// How many proposals are waiting for the user's answer.
+export query waiting_count(user: User, db: State) -> Int {
+  inbox(user, db).count(intro => intro.may_answer)
+}
+
+export query has_sent(user: User, db: State) -> Bool { not access.sent_ids(db, user).is_empty() }
+
 // No field of what's shown depends on a note or an address that's kept from the reader, and they
 // get all of the others, each beside the right person.
 spec fn is_fit_to_show(db: State, shown: Introduction, reader_id: Str) -> Bool {

@@ -11,9 +11,8 @@ import ./layout { Layout }
 pub view Shell(children: view()) in Layout {
   live name = await Server.account.my_name()
   live is_connector = await Server.account.is_connector()
-  live inbox = await Server.introductions.inbox()
-  live sent = await Server.introductions.sent()
-  live waiting = @inbox.count(intro => intro.may_answer)
+  live waiting = await Server.introductions.waiting_count()
+  live has_sent = await Server.introductions.has_sent()
 
   task live { await Server.follow_changes() }
 
@@ -26,7 +25,7 @@ pub view Shell(children: view()) in Layout {
           "Inbox"
           if @waiting > 0 { <span class="badge count">"{@waiting}"</span> }
         </NavLink>
-        if @is_connector or not @sent.is_empty() {
+        if @is_connector or @has_sent {
           <NavLink to="proposals"><Icon name={icons.send}/>"Proposals"</NavLink>
         }
         if @is_connector {
