@@ -1,6 +1,5 @@
 // Joining, signing in, and a user's own account.
 import calls
-import unicode
 import server/backend { Password, Session, User }
 import server/members { Member }
 import ../share/joining { anyone_may_join }
@@ -13,8 +12,17 @@ pub type UserName = state.UserName
 
 // A name goes inside the app's own sentences, so it mustn't break their line or turn them around.
 pub fn name_of(db: State, user_id: Str) -> Text {
+  // Other claims call this, and take it that it returns.
+  claim never panics
+  claim terminates
+
   typed = db.names.get(user_id) else return ""
-  unicode.split_where(typed, char => char.is_unsafe_to_print()).join(" ")
+  var shown = ""
+  for char in typed.chars {
+    shown.push_char(if char.is_unsafe_to_print() { ' ' } else { char })
+  }
+
+  shown
 }
 
 // Whether this is someone who has joined, and hasn't been disabled.

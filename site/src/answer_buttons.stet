@@ -61,7 +61,15 @@ view AnswerDialog(intro: Introduction, is_yes: Bool, edit note: Text, on.close) 
         </small>
       </div>
       <footer>
-        <button type="button" on.click={@note = ""; on.close()}>"Cancel"</button>
+        <button
+          type="button"
+          on.click={
+            @note = ""
+            on.close()
+          }
+        >
+          "Cancel"
+        </button>
         <button class="primary">"Send my {@word}"</button>
       </footer>
     </form>
