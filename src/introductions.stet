@@ -83,6 +83,9 @@ spec fn is_fit_to_show(db: State, shown: Introduction, reader_id: Str) -> Bool {
   readable = secrecy.censored_for(saved, reader_id)
   saved.pitch.id_of(shown.my_part) == reader_id
     and shown == describe(db, shown.id, Opened { party: shown.my_part, proposal: readable })
+    and shown.stage == saved.stage()
+    and shown.giver.name == account.name_of(db, saved.pitch.giver_id)
+    and shown.receiver.name == account.name_of(db, saved.pitch.receiver_id)
     and shown.reason == saved.pitch.reason
     and shown.giver_reply?.note == readable.giver_answer?.note
     and shown.receiver_reply?.note == readable.receiver_answer?.note

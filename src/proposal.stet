@@ -37,6 +37,18 @@ pub type Stage =
   | withdrawn
 
 pub fn Proposal.stage(self) -> Stage {
+  // The claims about what's shown call this too, so only these would notice a mistake in it.
+  claim match result {
+    :asking_giver => @giver_answer is none
+    :giver_declined => @giver_answer?.is_yes == false
+    :asking_receiver => @giver_answer?.is_yes == true and @receiver_answer is none
+    :receiver_declined => @giver_answer?.is_yes == true and @receiver_answer?.is_yes == false
+    :introduced => @giver_answer?.is_yes == true and @receiver_answer?.is_yes == true
+    :withdrawn => true
+  }
+
+  claim (result is :withdrawn) == (@withdrawn_at is not none)
+
   if @withdrawn_at is not none { return :withdrawn }
   first = @giver_answer else return :asking_giver
   if not first.is_yes { return :giver_declined }
