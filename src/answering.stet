@@ -26,6 +26,9 @@ export mutation answer(
       and kept.email == (old tx).members.get(user.id)?.name
   }
 
+  // Nor would they stop one yes from being saved on the user's other proposals too.
+  claim secrecy.others_are_unchanged(old db, db, id)
+
   // Whoever's turn it is can always say no, and can say yes unless the other person has left.
   claim succeeds
     == (secrecy.saved_under(old db, id) is some(before)

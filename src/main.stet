@@ -16,8 +16,10 @@ import server/saved_state
 import ./access
 import ./account
 import ./account_mail
+import ./answering
 import ./news
 import ./people
+import ./proposing
 import ./refusals  // so that it's proved
 import ./reset
 import ./routes
@@ -28,6 +30,14 @@ claim never uses private_rows.read_as except [access.open, state.State.rules]
 
 // An index can look inside one too, and any query can search its keys.
 claim never uses private_rows.Private.read_for_index except [state.ProposalIndexes.add_keys]
+
+// The store's rules would let any of a giver's calls say yes for them. Only these three can save a
+// proposal, and each claims to save just what it was sent.
+claim never uses private_rows.Private.new except [
+  answering.answer,
+  proposing.propose,
+  proposing.withdraw,
+]
 
 // Apart from the mail about accounts, there's no way around the claims in news.stet.
 claim never uses jobs.Queue.add except [

@@ -39,6 +39,8 @@ export mutation propose(
         == (giver_id, receiver_id, topic, reason)
   }
 
+  claim if succeeds { secrecy.others_are_unchanged(old db, db, result) }
+
   access.check_is_connector(tx.role)
   check_people(tx, giver_id, receiver_id)
   pitch = Pitch { connector_id: tx.user_id, giver_id, receiver_id, topic, reason, asked_at: tx.now }
@@ -80,6 +82,7 @@ spec fn is_another_member(tx: Tx, id: Str) -> Bool {
 // connector from withdrawing a proposal without knowing that the giver has just said yes.
 export mutation withdraw(user: User, edit db: State, edit tx: Tx, id: Text, seen: Seen<Stage>) {
   claim if succeeds { secrecy.saved_under(db, id)?.withdrawn_at == old tx.now }
+  claim secrecy.others_are_unchanged(old db, db, id)
 
   Opened { party, proposal: saved } = access.find(db, user, id)
   access.check_may_withdraw(saved, party)

@@ -16,6 +16,12 @@ pub spec fn saved_under(db: State, id: Str) -> Proposal? {
   stored.read(private_rows.read_as(stored.owner))
 }
 
+pub spec fn others_are_unchanged(before: State, after: State, id: Str) -> Bool {
+  every other: Text {
+    other == id or saved_under(after, other) == saved_under(before, other)
+  }
+}
+
 // Whether there's such a proposal, and it has been put to this person.
 pub spec fn was_put_to(db: State, id: Str, person_id: Str) -> Bool {
   saved_under(db, id) is some(saved)
