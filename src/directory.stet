@@ -4,6 +4,7 @@ import server/saved_state
 import ./access
 import ./account
 import ./allowance
+import ./roles { Role }
 import ./state { database, State }
 
 // Whether a member can be asked. One who is `busy` can be asked again from that moment.
@@ -26,6 +27,7 @@ export query my_availability(user: User, db: State, now: Now) -> Availability {
 
 // Everyone whom this connector could put in a proposal.
 export query members(user: User, now: Now) -> List<Listing> {
+  claim succeeds == (user.role >= Role.connector.rank())
   claim if succeeds {
     any saved_state.Database<State>.state(_) returned db {
       every listed in result { listed.availability == availability_of(db, listed.id, now) }

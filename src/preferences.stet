@@ -10,6 +10,11 @@ export query mine(user: User, db: State) -> Preferences { preferences_of(db, use
 
 // An Edit can't overwrite a change that was made on another device.
 export mutation save(user: User, edit db: State, change: Edit<Preferences>) -> Preferences {
+  // The store's rules keep to whatever limit is saved, even if it isn't the one that was chosen.
+  claim if succeeds {
+    db.profiles.row(user.id)?.limit == change.over(preferences_of(old db, user)).limit
+  }
+
   Preferences { name, business, topics, limit } = change.over(preferences_of(db, user))
   db.names.put(user.id, name)
   db.profiles.put(user.id, Profile { business, topics: profile.tidy(topics), limit })
