@@ -73,6 +73,13 @@ pub State is saved_state.Stored {
     )
     proved require kept_names
 
+    // A giver decides by the names, so a connector who could change one could redirect a yes.
+    only_invitees = names.all_changes(
+      before.names,
+      (id, _, _) => id == tx.user_id or tx.members.get(id)?.invited != false,
+    )
+    tx.guard_rule("once you've joined, only you can set your name", only_invitees)
+
     only_own_profile = profiles.all_changes(before.profiles, (id, _, _) => id == tx.user_id)
     kept_only_own_profile =
       tx.keeps_rule("only you can set your topics and your limit", only_own_profile)

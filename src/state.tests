@@ -1,5 +1,6 @@
 // These tests break each rule in `State.rules` on purpose. The mutations never do, so nothing else
 // would notice if a rule were weakened or removed.
+import system
 import ./proposal { Answer, Pitch }
 
 const today = Moment.epoch() + 1_000h
@@ -55,6 +56,26 @@ test "only a connector can set someone else's name" {
   expect is_allowed("ann", :member, current => current.names.put("ann", "Ann"))
   expect not is_allowed("bo", :member, current => current.names.put("ann", "Ann"))
   expect is_allowed("bo", :connector, current => current.names.put("ann", "Ann"))
+}
+
+// Hashing one takes an open store.
+fn any_password() -> members.PasswordHash {
+  with Fs, Disk, FileInfo, FileControl = system.FakeDisk.new() {
+    with saved_state.Store = database.open(store_options) {
+      members.hash_password("a-password", database)
+    }
+  }
+}
+
+test "once you've joined, only you can set your name" {
+  has_joined = each(true, false)
+  var tx = saved_state.fake_tx("cy", today, Role.admin.rank())
+  password = if has_joined { any_password() } else { members.no_password() }
+  ann = members.add_account(edit tx, "ann@example.com", password, database)
+  var after = State {}
+  after.names.put(ann.id, "Bo")
+  saved_state.run_rules(State {}, after, edit tx)
+  expect (tx.broken_rule is not none) == has_joined
 }
 
 test "only you can set your topics and your limit" {
