@@ -2,18 +2,21 @@
 A proposal has three people. The **connector** proposes it, the **giver** would be doing the favor and is asked first, and the **receiver** is the second person.
 
 ## Open questions
-- **Should connectors see each other's proposals?** Here each sees only their own, along with every member's total of requests. Connectors can be receivers too. On a shared board, a total that rose with no new row would tell a connector that the hidden proposal was about them.
+- **Should a connector be able to work out that a hidden proposal was about them?** They see the giver's total rise. If the network has nobody else whom it could be for, they know, and in a small one they can guess. Showing only a busy member's date would give less away, and not letting connectors be receivers would end it.
+- **Should a proposal keep the names that it was made with?** Here it shows each person's present name and business, which are their own words and needn't be unique. So a receiver can pass for another member, or put a web address in a name that's then emailed.
+- **Should anyone be able to join?** Here they can, and there's no quota beyond Stet's 100,000 saves a day for each account. Those take 70 MB of memory or more, so enough throwaway accounts could fill a small server. share/joining.stet can make it by invitation only.
+- **Should connectors see each other's proposals?** Here each sees only their own, along with every member's total of requests. Connectors can be receivers too. On a shared board, a total that rose with no new row would tell a connector that the hidden proposal was about them. The cost is that nobody can withdraw a disabled connector's proposals.
 - **Does being the receiver use up a request?** Not here. Topics and the limit apply only to being asked for a favor.
 - **Does the receiver get a say?** Here they do, and the two are introduced only when both have said yes.
 - **Are thirty days counted by the calendar?** Here they're 720 hours, so that the limit means the same in every time zone. The date on which someone can be asked again therefore comes with a time.
 
 ## Rules that always hold
-1. The receiver never sees a proposal, or any sign that one was meant for them, unless the giver has said yes. That holds even if the receiver is a connector or an admin.
+1. The receiver never sees a proposal, or any sign of one, unless the giver has said yes. A receiver who is a connector or an admin sees only what all connectors do, which is that the giver has had a request.
 2. Nobody but its three people ever sees a proposal.
 3. Nobody is asked once they've had as many requests in the last thirty days as their limit allows, even when two connectors send at once.
 4. Every request counts, whichever connector sent it, and even if it was declined or withdrawn.
 5. Nobody is asked about a topic that they don't welcome.
-6. Only you can set your topics and your limit.
+6. Only you can set your topics and your limit, or your name once you've joined.
 7. Only a connector can propose, in their own name, and between two other people.
 8. Nobody can answer for you, and the giver always answers first.
 9. A proposal is never reworded or deleted, and an answer is never changed.
@@ -23,15 +26,17 @@ A proposal has three people. The **connector** proposes it, the **giver** would 
 
 ## Other rules
 - Anyone can join as a **member**. They see their own preferences, the requests made of them and the introductions offered to them. They don't see who else is in the network.
-- A **connector** is a member who can also propose and invite. They see each member's name, business, email address, topics, limit, total of recent requests, and when they can be asked again. They can also list the accounts, and cancel a member's invitation.
+- A **connector** is a member who can also propose and invite. They see each member's name, business, email address, topics, limit, total of recent requests, and when they can be asked again. They can also list the accounts, and cancel a member's invitation, unless an admin has disabled it.
 - An **admin** is a connector who can also give roles and disable accounts. Being one shows no more proposals.
 - A new member welcomes no topics, so they can't be asked until they've chosen one. Their limit starts at 3.
 - A limit is from 0 to 30, and 0 pauses requests. Lowering it, or dropping a topic, doesn't take back requests that were already made.
 - A screen that's out of date can't save preferences or withdraw a proposal. The person is told, and can try again.
-- A member can welcome up to 12 topics, in their own words. Topics that differ only by case or spacing are one topic.
+- Preferences that haven't been saved stay on that device, for that account, until they're saved or discarded.
+- A member can welcome up to 12 topics, in their own words. Enter adds what they typed, and not a suggestion that contains it. Topics that differ only by case or spacing are one topic.
 - The receiver reads the same reason that the giver did. A note that comes with a yes is read by all three. Whoever wrote a note can always read it back.
 - A connector can't repeat a proposal of their own while it's still open. Another connector can propose the same pair, since refusing would give the first proposal away.
 - A request doesn't expire. It waits until it's answered or withdrawn.
 - Someone who is disabled, or hasn't accepted their invitation, can't be put in a proposal. Nobody can say yes to meeting someone who has been disabled.
 - Someone who is no longer a connector can still see and withdraw the proposals that they made.
-- People are emailed when it's their turn, and when a proposal that they can see is answered or withdrawn. An email has names and a link, and never the reason or a note.
+- People are emailed when it's their turn, and when a proposal that they can see is answered or withdrawn. An email has names and a link, and never the reason or a note. One that's held up is still sent as it was written, even if the proposal has moved on.
+- Others see a line break, a control character or a direction mark in a name as a space.

@@ -22,15 +22,18 @@ For every change to the saved data, taking Stet's store on trust:
 For what people are shown:
 - The only way for a query or a mutation to look inside a saved proposal is `access.open`. It opens one only for its three people, and for the receiver only after the giver's yes.
 - Your inbox has exactly the proposals that have been put to you, and your list of sent ones has exactly those that you made. Neither is ever refused.
+- A proposal is shown at the stage that it has reached, with its giver and its receiver the right way round.
 - Nothing that you're shown of a proposal depends on the addresses in it until both have said yes, or on the note with someone else's no, unless you're its connector. The notes and addresses that you may read are all shown.
 - If you try to read, answer or withdraw a proposal that's hidden from you, you're refused just as if there were none. None of those three ever refuses in a way that depends on a proposal's reason, notes or addresses.
 
 For asking and answering:
+- Connectors and admins get the directory, and nobody else does.
+- The limit that's saved for you is the one that you chose.
 - The directory's count is the member's requests in the last thirty days, and each new proposal adds one.
 - A proposal is accepted exactly when the directory would show its giver as free and list its topic, provided that it's from a connector, between two other active members, and doesn't repeat an open one of theirs.
 - If nothing else changes, a busy member is free from exactly the moment that the directory gives, and not before.
 - Whoever's turn it is can say no, and can say yes unless the other person has left.
-- A proposal, an answer or a withdrawal that's accepted is saved as it was sent.
+- A proposal, an answer or a withdrawal that's accepted is saved as it was sent, and changes no other proposal. Nothing else can save one.
 
 For the email about a proposal:
 - It's queued only for someone who may see the proposal as it's then saved, and is sent only to that person's address.
@@ -39,16 +42,18 @@ For the email about a proposal:
 ### Where the proofs stop
 - They trust Stet's libraries to say who is calling and in what role, to make one change at a time, to keep the indexes, and to hand each queued email over unchanged. They say nothing of the page, of panics, or of how long a reply takes.
 - The rules about changes cover this build's, and are also checked at run time before each is saved. Of the rows that another release saved, a start checks only that each proposal is counted.
+- That only you can set your name, once you've joined, isn't proved. It's checked on every change.
 - A proposal's id, its giver and its index keys aren't private, and nor is the address on an account. A new query or refusal could show those, and only the tests would notice.
 - The proof about refusals covers the exports that are listed in src/refusals.stet.
 - The mail about accounts, which is for joining, invitations and passwords, is outside the claims about email.
 
 ## What's only tested
 - That no other reply hints at a hidden proposal, a no's note or someone's address. Each scene is played with two different secrets, and outsiders then try the routes. A connector does see the giver's total go up, but not whom the request was for.
-- That mail does arrive, the order of the lists, and the names and stage that a proposal is shown with. A plain model of the rules checks much of that on generated steps.
+- That mail does arrive, the order of the lists, and the count on the inbox's badge. A plain model of the rules checks the first two on generated steps.
+- That your topics are saved in your own words, and that no name can add a line to an email.
 - That no topic, reason or note reaches the log.
 - Calls that are made at once, each race in some 200 runs or more. So are lost replies, crashes, restarts and screens that are out of date.
-- Accounts and roles, who may read the directory and whom it lists, and everything on the page, including how a busy member's moment is shown as a date.
+- Accounts and roles, whom the directory lists, and everything on the page, including how a busy member's moment is shown as a date.
 
 ## Finding your way
 The server is in src/. Start with proposal.stet for the data, state.stet and state_rules.stet for its rules, access.stet for who sees what, and allowance.stet for the thirty days. secrecy.stet restates who may know what, for the claims alone. The page starts in site/src/app.stet, and its tests are src/*_screen.tests. After changing a saved type, run `stet accept`.
