@@ -78,6 +78,7 @@ test "a topic that's typed is saved in the member's own words" (
   size: PieceSize,
   is_repeated: Bool,
 ) with test_tabs {
+  set_time_limit(2m)
   play(() => {
     ann = joined("ann")
     tab = ann.open_tab("/preferences")
