@@ -1,0 +1,61 @@
+// The server on data that an earlier program saved, when anyone could join and proposals kept no
+// names. Commit 9002dea wrote test/old_data/ in a scene, so a newer build can't write it again.
+//
+// Rae joined by herself, and Cy proposed that Gil help her. Bo was asked to help Gil five times,
+// with a different outcome each time. Di has an invitation. Ed has been mailed a code to join, and
+// Flo's is still waiting to be sent.
+import server/scenarios { anonymous, move_clock }
+import ./account { signed_in }
+import ./directory
+import ./introductions
+import ./main { play_on }
+import ./people
+import ./reset
+
+with scenarios
+
+const first_journal: [u8] = embed "../test/old_data/state.0"
+const second_journal: [u8] = embed "../test/old_data/state.1"
+const journal_end: [u8] = embed "../test/old_data/state.end"
+
+const dis_invitation = "88c979bf1689f4f2d6b5270f4e3b67an"
+
+fn play_on_old_data(scene: fn()) {
+  files: [(Str, [u8])] = [
+    ("data/state.0", first_journal),
+    ("data/state.1", second_journal),
+    ("data/state.end", journal_end),
+  ]
+
+  play_on(files, () => {
+    move_clock(10m)  // to after it was saved
+    scene()
+  })
+}
+
+test "old data still has every account, and its invitation works" {
+  play_on_old_data(() => {
+    expect signed_in("cy").send(Server.people.list()).map(it => "{it.name} {it.role.name}")
+      == ["Admin admin", "Cy connector", "Gil member", "Bo member", "Rae member", "Di member"]
+    anonymous().send(Server.reset.set_password(dis_invitation, "a-password"))
+    for name in ["Admin", "Cy", "Gil", "Bo", "Rae", "Di"] {
+      expect signed_in(name.lower_ascii()).send(Server.account.my_name()) == name
+    }
+  })
+}
+
+test "old data still has every proposal, answer and count" {
+  play_on_old_data(() => {
+    sent = signed_in("cy").send(Server.introductions.sent())
+    expect sent.map(it => it.stage) == [
+      :asking_giver, :asking_receiver, :introduced, :receiver_declined, :withdrawn, :giver_declined,
+    ]
+    expect sent.filter_map(it => it.giver_reply?.note)
+      == ["", "Mornings are best.", "", "Too busy."]
+    expect sent.filter_map(it => it.receiver_reply?.note) == ["", "Not now."]
+    expect signed_in("rae").send(Server.introductions.inbox()).is_empty()
+
+    counts = ["gil", "bo", "rae"].map(it => signed_in(it).send(Server.directory.my_availability()))
+    expect counts.map(it => (it.used, it.limit)) == [(1, 5), (5, 6), (0, 3)]
+  })
+}
