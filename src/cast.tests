@@ -31,9 +31,9 @@ pub fn Actor.welcome(self, topics: Topics, limit: Int) {
   _ = @client.send(Server.preferences.save(Edit.of(saved, Preferences { ..saved, topics, limit })))
 }
 
-pub fn Actor.rename(self, name: Str) {
+pub fn Actor.rename(self, name: Str, business: Str = "") {
   saved = @client.send(Server.preferences.mine())
-  _ = @client.send(Server.preferences.save(Edit.of(saved, Preferences { ..saved, name })))
+  _ = @client.send(Server.preferences.save(Edit.of(saved, Preferences { ..saved, name, business })))
 }
 
 pub fn asking(giver: Actor, receiver: Actor, topic: Str = "Hiring") -> ExportCall<Text> {

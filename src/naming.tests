@@ -1,0 +1,86 @@
+// A proposal keeps the names and businesses that it was made with.
+import test_tabs { css }
+import server/scenarios { Checkpoint, checkpoint, last_as_reply, wait }
+import ./account { signed_in }
+import ./answering
+import ./cast { Actor, actor }
+import ./main { play }
+import ./people
+
+with scenarios
+
+fn cy_gil_and_rae() -> (Actor, Actor, Actor) {
+  (cy, gil, rae) = (actor("cy", :connector), actor("gil"), actor("rae"))
+  cy.rename("Cy")
+  gil.rename("Gil", "Recruiting")
+  rae.rename("Rae", "Insurance sales")
+  gil.welcome(["Hiring"], 5)
+  (cy, gil, rae)
+}
+
+// The first line of the newest mail to someone.
+fn latest_news(name: Str, since: Checkpoint) -> Text {
+  wait(1m)
+  last_as_reply(since.outgoing_calls("MAIL {name}@example.com")).body.lines()[0]
+}
+
+test "a receiver can't pass for another member" with test_tabs {
+  play(() => {
+    (cy, gil, rae) = cy_gil_and_rae()
+    id = cy.ask(gil, rae)
+    rae.rename("Dee", "Corner Bakery")
+    gils = gil.client.open_tab(each<Text>("/", "/introductions/{id}"))
+    expect gils.texts(css(".pair strong")) == ["Gil", "Rae"]
+    expect gils.texts(css(".pair .name-tag small")) == ["Recruiting", "Insurance sales"]
+
+    cys = cy.client.open_tab("/proposals")
+    expect cys.texts(css("tbody strong")) == ["Gil", "Rae"]
+    cys.click("Members")
+    expect cys.texts(css("tbody strong")) == ["Admin", "Dee", "Gil"]
+    expect cys.is_visible("Corner Bakery")
+    cys.click("Accounts")
+    expect cys.is_visible("Dee") and not cys.is_visible("Rae")
+  })
+}
+
+test "a receiver can't add a web address to the mail about a proposal" {
+  play(() => {
+    ((cy, gil, rae), since) = (cy_gil_and_rae(), checkpoint())
+    id = cy.ask(gil, rae)
+    rae.rename("Dee", "Corner Bakery")
+    gil.say_yes(id)
+    rae.rename("Dee (https://evil.example)")
+    rae.say_yes(id)
+    for name in ["gil", "cy"] {
+      expect latest_news(name, since) == "Gil and Rae have both said yes."
+    }
+  })
+}
+
+test "a connector's and a giver's new names are only on new proposals" with test_tabs {
+  play(() => {
+    ((cy, gil, rae), since) = (cy_gil_and_rae(), checkpoint())
+    id = cy.ask(gil, rae)
+    cy.rename("Cyrus")
+    gil.rename("Gilbert")
+    gil.say_yes(id)
+    expect latest_news("rae", since) == "Gil is happy to help Rae, as Cy proposed."
+    raes = rae.client.open_tab("/")
+    expect raes.is_visible("Gil is happy to help. Would you like to meet?")
+    expect raes.has_text(css(".proposal"), "Proposed by Cy on")
+
+    second = gil.look_at(cy.ask(gil, actor("bo")))
+    expect (second.connector_name, second.giver.name) == ("Cyrus", "Gilbert")
+  })
+}
+
+test "a refusal calls someone who has left by the proposal's name for them" {
+  play(() => {
+    (cy, gil, rae) = cy_gil_and_rae()
+    id = cy.ask(gil, rae)
+    rae.rename("Dee")
+    signed_in("admin").send(Server.people.set_disabled(rae.id, true))
+    expect gil.refusal(Server.answering.answer(id, true, ""))
+      == "Rae has left the network, so this introduction can't go ahead."
+  })
+}
