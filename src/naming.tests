@@ -1,11 +1,13 @@
 // A proposal keeps the names and businesses that it was made with.
 import test_tabs { css }
-import server/scenarios { Checkpoint, checkpoint, last_as_reply, wait }
+import server/scenarios { Checkpoint, checkpoint, kill, last_as_reply, start, wait }
 import ./account { signed_in }
 import ./answering
-import ./cast { Actor, actor }
+import ./cast { Actor, actor, withdrawing }
+import ./introductions
 import ./main { play }
 import ./people
+import ./proposal { Party }
 
 with scenarios
 
@@ -82,5 +84,61 @@ test "a refusal calls someone who has left by the proposal's name for them" {
     signed_in("admin").send(Server.people.set_disabled(rae.id, true))
     expect gil.refusal(Server.answering.answer(id, true, ""))
       == "Rae has left the network, so this introduction can't go ahead."
+  })
+}
+
+fn expect_original_names(readers: [Actor]) {
+  for reader in readers {
+    inbox = reader.client.send(Server.introductions.inbox())
+    for shown in inbox + reader.client.send(Server.introductions.sent()) {
+      expect (shown.connector_name, shown.giver.name, shown.receiver.name) == ("Cy", "Gil", "Rae")
+      expect (shown.giver.business, shown.receiver.business) == ("Recruiting", "Insurance sales")
+      expect reader.look_at(shown.id) == shown
+    }
+  }
+}
+
+// What happens when it's someone's turn. With `other_leaves`, they try a yes and then say no.
+type Turn = yes | no | withdrawal | other_leaves
+
+test "whoever is renamed at whichever stage, no reply or mail about a proposal changes" {
+  set_time_limit(2m)
+  (renamed, turns_before_renaming) = (each<Party>(:connector, :giver, :receiver), each(0..3))
+  play(() => {
+    ((cy, gil, rae), admin, since) = (cy_gil_and_rae(), signed_in("admin"), checkpoint())
+    (everyone, id) = ([cy, gil, rae], cy.ask(gil, rae))
+    for turns_taken in 0..3 {
+      if turns_taken == turns_before_renaming {
+        everyone[Int(renamed)].rename("Impostor", "Impostor & Co")
+        kill()
+        start([])
+      }
+
+      expect_original_names(everyone)
+      stage = cy.look_at(id).stage
+      if stage is not :asking_giver | :asking_receiver { continue }
+      (asked, other, called) = if stage is :asking_giver {
+        (gil, rae, "Rae")
+      } else {
+        (rae, gil, "Gil")
+      }
+
+      match each<Turn>(:yes, :no, :withdrawal, :other_leaves) {
+        :yes => asked.say_yes(id)
+        :no => asked.say_no(id)
+        :withdrawal => cy.client.send(withdrawing(id, stage))
+        :other_leaves => {
+          admin.send(Server.people.set_disabled(other.id, true))
+          expect asked.refusal(Server.answering.answer(id, true, ""))
+            .starts_with("{called} has left")
+          asked.say_no(id)
+          break
+        }
+      }
+    }
+
+    wait(1m)
+    expect since.places_reached("Rae").has(:mail("gil@example.com"))  // So it does search the mail.
+    expect since.places_reached("Impostor") == []
   })
 }
