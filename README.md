@@ -2,6 +2,10 @@
 
 An introduction tracker for a small business network. A **connector** proposes that two members meet. The **giver**, who would be doing the favor, reads the reason first, and only their yes reveals it to the **receiver**. If both say yes, they get each other's email address. Members choose their topics and how many requests they'll consider in any thirty days, and connectors see when a busy member can be asked again. NOTES.md has the rules, and the open questions.
 
+A proposal keeps the names and businesses that it was made with. That has two limits:
+- Proposals that were saved before the app kept these go on showing the present ones.
+- Names needn't be unique, and aren't checked for web addresses. A proposal shows and emails whatever someone was called when it was made.
+
 ## Starting it
 It's written in Stet, and these need Node 22.15 or later.
 

@@ -3,6 +3,7 @@ import calls
 import server/backend { Tx, User }
 import ./access { Opened }
 import ./account
+import ./naming
 import ./news
 import ./proposal { Answer, Note, Party, Proposal }
 import ./secrecy
@@ -61,7 +62,8 @@ spec fn answer_by(saved: Proposal, user_id: Str) -> Answer? {
 fn check_other_is_still_here(db: State, tx: Tx, saved: Proposal, party: Party) {
   other_id = saved.pitch.id_of(if party is :giver { :receiver } else { :giver })
   if not account.is_active(tx.members.get(other_id)) {
-    name = account.name_of(db, other_id)
+    names = naming.names_in(db, saved.pitch)
+    name = if party is :giver { names.receiver } else { names.giver }
     fail calls.invalid("{name} has left the network, so this introduction can't go ahead.")
   }
 }

@@ -1,6 +1,6 @@
 // The people whom the scenes share.
 import calls { Edit, ExportCall, Seen }
-import server/scenarios { TestClient }
+import server/scenarios { Checkpoint, TestClient, last_as_reply, wait }
 import ./answering
 import ./introductions { Introduction }
 import ./people { invited }
@@ -63,4 +63,10 @@ pub fn Actor.look_at(self, id: Str) -> Introduction { @client.send(Server.introd
 pub fn Actor.refusal<T: Owned>(self, call: ExportCall<T>) -> Text {
   _ = @client.send(call) catch error { return error.message }
   "It wasn't refused."
+}
+
+// The first line of the newest mail to someone.
+pub fn latest_news(name: Str, since: Checkpoint) -> Text {
+  wait(1m)
+  last_as_reply(since.outgoing_calls("MAIL {name}@example.com")).body.lines()[0]
 }

@@ -3,6 +3,7 @@ import fields
 import server/backend { User }
 import ./access { Opened }
 import ./account
+import ./naming
 import ./proposal { Answer, Party, Proposal, Stage }
 import ./secrecy
 import ./state { State }
@@ -84,8 +85,10 @@ spec fn is_fit_to_show(db: State, shown: Introduction, reader_id: Str) -> Bool {
   saved.pitch.id_of(shown.my_part) == reader_id
     and shown == describe(db, shown.id, Opened { party: shown.my_part, proposal: readable })
     and shown.stage == saved.stage()
-    and shown.giver.name == account.name_of(db, saved.pitch.giver_id)
-    and shown.receiver.name == account.name_of(db, saved.pitch.receiver_id)
+    and shown.giver.name
+      == (saved.pitch.names?.giver else account.name_of(db, saved.pitch.giver_id))
+    and shown.receiver.name
+      == (saved.pitch.names?.receiver else account.name_of(db, saved.pitch.receiver_id))
     and shown.reason == saved.pitch.reason
     and shown.giver_reply?.note == readable.giver_answer?.note
     and shown.receiver_reply?.note == readable.receiver_answer?.note
@@ -110,14 +113,14 @@ fn describe(db: State, id: Str, opened: Opened) -> Introduction {
   }
 
   Proposal { pitch, giver_answer, receiver_answer, withdrawn_at } = opened.proposal
-  stage = opened.proposal.stage()
+  (stage, names) = (opened.proposal.stage(), naming.names_in(db, pitch))
   Introduction {
     id,
     my_part: opened.party,
     stage,
-    connector_name: account.name_of(db, pitch.connector_id),
-    giver: contact(db, pitch.giver_id, giver_answer, stage),
-    receiver: contact(db, pitch.receiver_id, receiver_answer, stage),
+    connector_name: names.connector,
+    giver: contact(names.giver, names.giver_business, giver_answer, stage),
+    receiver: contact(names.receiver, names.receiver_business, receiver_answer, stage),
     topic: pitch.topic,
     reason: pitch.reason,
     asked_at: pitch.asked_at,
@@ -129,12 +132,8 @@ fn describe(db: State, id: Str, opened: Opened) -> Introduction {
   }
 }
 
-fn contact(db: State, id: Str, answer: Answer?, stage: Stage) -> Contact {
-  Contact {
-    name: account.name_of(db, id),
-    business: db.profile_of(id).business,
-    email: if stage is :introduced { answer?.email } else { none },
-  }
+fn contact(name: Str, business: Str, answer: Answer?, stage: Stage) -> Contact {
+  Contact { name, business, email: if stage is :introduced { answer?.email } else { none } }
 }
 
 fn reply(answer: Answer, author: Party, reader: Party) -> Reply {

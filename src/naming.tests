@@ -1,9 +1,9 @@
 // A proposal keeps the names and businesses that it was made with.
 import test_tabs { css }
-import server/scenarios { Checkpoint, checkpoint, kill, last_as_reply, start, wait }
+import server/scenarios { checkpoint, kill, start, wait }
 import ./account { signed_in }
 import ./answering
-import ./cast { Actor, actor, withdrawing }
+import ./cast { Actor, actor, latest_news, withdrawing }
 import ./introductions
 import ./main { play }
 import ./people
@@ -18,12 +18,6 @@ fn cy_gil_and_rae() -> (Actor, Actor, Actor) {
   rae.rename("Rae", "Insurance sales")
   gil.welcome(["Hiring"], 5)
   (cy, gil, rae)
-}
-
-// The first line of the newest mail to someone.
-fn latest_news(name: Str, since: Checkpoint) -> Text {
-  wait(1m)
-  last_as_reply(since.outgoing_calls("MAIL {name}@example.com")).body.lines()[0]
 }
 
 test "a receiver can't pass for another member" with test_tabs {
@@ -84,6 +78,13 @@ test "a refusal calls someone who has left by the proposal's name for them" {
     signed_in("admin").send(Server.people.set_disabled(rae.id, true))
     expect gil.refusal(Server.answering.answer(id, true, ""))
       == "Rae has left the network, so this introduction can't go ahead."
+  })
+}
+
+test "Preferences tells even someone with no proposal what a new name applies to" with test_tabs {
+  play(() => {
+    tab = actor("rae").client.open_tab("/preferences")
+    expect tab.is_visible("A new name or business applies only to new proposals.")
   })
 }
 

@@ -8,9 +8,9 @@ import server/jobs
 import server/mail
 import server/members
 import ./access
-import ./account
 import ./mail_settings { Mailer }
-import ./proposal { Proposal }
+import ./naming
+import ./proposal { Names, Proposal }
 import ./secrecy
 import ./state { database, State }
 
@@ -60,9 +60,7 @@ fn subject(saved: Proposal, to_id: Str) -> Str {
 }
 
 fn sentence(db: State, saved: Proposal) -> Text {
-  connector = account.name_of(db, saved.pitch.connector_id)
-  giver = account.name_of(db, saved.pitch.giver_id)
-  receiver = account.name_of(db, saved.pitch.receiver_id)
+  Names { connector, giver, receiver, .. } = naming.names_in(db, saved.pitch)
   match saved.stage() {
     :asking_giver =>
       "{connector} asks if you'd help {receiver}, who hears nothing unless you say yes."

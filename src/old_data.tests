@@ -4,12 +4,13 @@
 // Rae joined by herself, and Cy proposed that Gil help her. Bo was asked to help Gil five times,
 // with a different outcome each time. Di has an invitation. Ed has been mailed a code to join, and
 // Flo's is still waiting to be sent.
-import server/scenarios { anonymous, move_clock }
+import server/scenarios { anonymous, checkpoint, move_clock, wait }
 import ./account { signed_in }
+import ./cast { Actor, latest_news }
 import ./directory
 import ./introductions
 import ./main { play_on }
-import ./people
+import ./people { id_of }
 import ./reset
 
 with scenarios
@@ -57,5 +58,26 @@ test "old data still has every proposal, answer and count" {
 
     counts = ["gil", "bo", "rae"].map(it => signed_in(it).send(Server.directory.my_availability()))
     expect counts.map(it => (it.used, it.limit)) == [(1, 5), (5, 6), (0, 3)]
+  })
+}
+
+fn returning(name: Str) -> Actor {
+  Actor { client: signed_in(name), id: id_of(signed_in("admin"), name) }
+}
+
+test "an old proposal goes on showing present names, even once it's been answered" {
+  play_on_old_data(() => {
+    wait(48h)  // Every scene uses the same idempotency keys, so the old one's have to expire.
+    (gil, rae, since) = (returning("gil"), returning("rae"), checkpoint())
+    id = copy gil.client.send(Server.introductions.inbox())[0].id
+    expect gil.look_at(id).receiver.business == "Insurance sales"
+    rae.rename("Rachel")
+    expect gil.look_at(id).receiver.name == "Rachel"
+
+    gil.say_yes(id)
+    expect latest_news("rae", since) == "Gil is happy to help Rachel, as Cy proposed."
+    rae.rename("Ray", "Pensions")
+    shown = gil.look_at(id).receiver
+    expect (shown.name, shown.business) == ("Ray", "Pensions")
   })
 }

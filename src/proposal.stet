@@ -9,6 +9,15 @@ pub type Note = Text where it.char_count() <= 500, "Keep the note to 500 charact
 // `email` is where the person could be reached when they answered.
 pub data Answer { is_yes: Bool, note: Note, email: Text, at: Moment }
 
+// What a proposal's people were called, and what they did, when it was made.
+pub data Names {
+  connector: Text,
+  giver: Text,
+  giver_business: Text,
+  receiver: Text,
+  receiver_business: Text,
+}
+
 // The part of a proposal that never changes.
 pub data Pitch {
   connector_id: Text,
@@ -17,6 +26,7 @@ pub data Pitch {
   topic: Topic,
   reason: Reason,
   asked_at: Moment,
+  names: Names? = none,  // It's none only if it was saved before proposals kept their names.
 } where giver_id != receiver_id and connector_id != giver_id and connector_id != receiver_id
 
 pub data Proposal {

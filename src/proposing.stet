@@ -6,6 +6,7 @@ import ./access { Opened }
 import ./account
 import ./allowance
 import ./directory
+import ./naming
 import ./news
 import ./profile { Topic }
 import ./proposal { Pitch, Proposal, Reason, Stage }
@@ -43,7 +44,16 @@ export mutation propose(
 
   access.check_is_connector(tx.role)
   check_people(tx, giver_id, receiver_id)
-  pitch = Pitch { connector_id: tx.user_id, giver_id, receiver_id, topic, reason, asked_at: tx.now }
+  pitch = Pitch {
+    connector_id: tx.user_id,
+    giver_id,
+    receiver_id,
+    topic,
+    reason,
+    asked_at: tx.now,
+    names: naming.present_names(db, tx.user_id, giver_id, receiver_id),
+  }
+
   check_not_a_repeat(db, user, pitch)
   check_can_be_asked(db, pitch)
 

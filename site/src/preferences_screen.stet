@@ -54,6 +54,7 @@ view PreferencesScreen() at "/preferences" in Shell {
         value={edit @draft.business}
         placeholder="Such as: Owner, Corner Bakery"
       />
+      <small class="muted">"A new name or business applies only to new proposals."</small>
     </div>
     <footer><button class="primary">"Save preferences"</button></footer>
   </form>
