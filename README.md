@@ -27,21 +27,23 @@ For what people are shown:
 - The only way for a query or a mutation to look inside a saved proposal is `access.open`. It opens one only for its three people, and for the receiver only after the giver's yes.
 - Your inbox has exactly the proposals that have been put to you, and your list of sent ones has exactly those that you made. Neither is ever refused.
 - A proposal is shown at the stage that it has reached, with its giver and its receiver the right way round.
+- It's shown with the three names and two businesses that it has kept, or with the present ones if it's too old to have any.
 - Nothing that you're shown of a proposal depends on the addresses in it until both have said yes, or on the note with someone else's no, unless you're its connector. The notes and addresses that you may read are all shown.
-- If you try to read, answer or withdraw a proposal that's hidden from you, you're refused just as if there were none. None of those three ever refuses in a way that depends on a proposal's reason, notes or addresses.
+- If you try to read, answer or withdraw a proposal that's hidden from you, you're refused just as if there were none. None of those three ever refuses in a way that depends on a proposal's reason, notes or addresses, or on anyone's present name if the proposal has kept its own.
 
 For asking and answering:
 - Connectors and admins get the directory, and nobody else does.
 - The limit that's saved for you is the one that you chose.
 - The directory's count is the member's requests in the last thirty days, and each new proposal adds one.
 - A proposal is accepted exactly when the directory would show its giver as free and list its topic, provided that it's from a connector, between two other active members, and doesn't repeat an open one of theirs.
+- A new proposal keeps the names and businesses that its people have at that moment.
 - If nothing else changes, a busy member is free from exactly the moment that the directory gives, and not before.
 - Whoever's turn it is can say no, and can say yes unless the other person has left.
 - A proposal, an answer or a withdrawal that's accepted is saved as it was sent, and changes no other proposal. Nothing else can save one.
 
 For the email about a proposal:
 - It's queued only for someone who may see the proposal as it's then saved, and is sent only to that person's address.
-- Its subject and text don't depend on the proposal's topic, reason, notes or addresses.
+- Its subject and text don't depend on the proposal's topic, reason, notes or addresses, or on anyone's present name or business if the proposal has kept its own.
 
 ### Where the proofs stop
 - They trust Stet's libraries to say who is calling and in what role, to make one change at a time, to keep the indexes, and to hand each queued email over unchanged. They say nothing of the page, of panics, or of how long a reply takes.
@@ -54,6 +56,8 @@ For the email about a proposal:
 ## What's only tested
 - That no other reply hints at a hidden proposal, a no's note or someone's address. Each scene is played with two different secrets, and outsiders then try the routes. A connector does see the giver's total go up, but not whom the request was for.
 - That mail does arrive, the order of the lists, and the count on the inbox's badge. A plain model of the rules checks the first two on generated steps.
+- That an email or a refusal puts each of a proposal's names in the right place.
+- That data from before proposals kept their names still loads, with every account, proposal, answer and count.
 - That your topics are saved in your own words, and that no name can add a line to an email.
 - That no topic, reason or note reaches the log.
 - Calls that are made at once, each race in some 200 runs or more. So are lost replies, crashes, restarts and screens that are out of date.

@@ -2,9 +2,8 @@
 import fields
 import server/backend { User }
 import ./access { Opened }
-import ./account
 import ./naming
-import ./proposal { Answer, Party, Proposal, Stage }
+import ./proposal { Answer, Names, Party, Pitch, Proposal, Stage }
 import ./secrecy
 import ./state { State }
 
@@ -85,16 +84,26 @@ spec fn is_fit_to_show(db: State, shown: Introduction, reader_id: Str) -> Bool {
   saved.pitch.id_of(shown.my_part) == reader_id
     and shown == describe(db, shown.id, Opened { party: shown.my_part, proposal: readable })
     and shown.stage == saved.stage()
-    and shown.giver.name
-      == (saved.pitch.names?.giver else account.name_of(db, saved.pitch.giver_id))
-    and shown.receiver.name
-      == (saved.pitch.names?.receiver else account.name_of(db, saved.pitch.receiver_id))
+    and has_its_names(db, shown, saved.pitch)
     and shown.reason == saved.pitch.reason
     and shown.giver_reply?.note == readable.giver_answer?.note
     and shown.receiver_reply?.note == readable.receiver_answer?.note
     and (saved.stage() is not :introduced
       or (shown.giver.email == saved.giver_answer?.email
         and shown.receiver.email == saved.receiver_answer?.email))
+}
+
+// They're the ones that the proposal has kept, or the present ones if it's too old to have any.
+spec fn has_its_names(db: State, shown: Introduction, pitch: Pitch) -> Bool {
+  names = Names {
+    connector: shown.connector_name,
+    giver: shown.giver.name,
+    giver_business: shown.giver.business,
+    receiver: shown.receiver.name,
+    receiver_business: shown.receiver.business,
+  }
+
+  if pitch.names is some(kept) { names == kept } else { secrecy.are_present(names, db, pitch) }
 }
 
 fn look_up(db: State, user: User, id: Str) -> Introduction {

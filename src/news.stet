@@ -44,6 +44,14 @@ fn queue(_db: State, edit tx: Tx, news: News) {
   proved require secrecy.saved_under(_db, news.proposal_id) is some(saved)
     and news == compose(_db, news.proposal_id, secrecy.outline(saved), news.to_id)
 
+  // If the proposal has kept its names, it would read the same whatever anyone was called now.
+  proved require if secrecy.saved_under(_db, news.proposal_id) is some(saved)
+      and saved.pitch.names is not none {
+    every other_db: State {
+      news == compose(other_db, news.proposal_id, saved, news.to_id)
+    }
+  }
+
   Outbox {}.add(edit tx, news.to_id, news)
 }
 

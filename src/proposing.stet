@@ -40,6 +40,13 @@ export mutation propose(
         == (giver_id, receiver_id, topic, reason)
   }
 
+  // It keeps the names that its people have now. The store's rules never let those change.
+  claim if succeeds {
+    secrecy.saved_under(db, result)?.pitch is some(kept)
+      and kept.names is some(names)
+      and secrecy.are_present(names, old db, kept)
+  }
+
   claim if succeeds { secrecy.others_are_unchanged(old db, db, result) }
 
   access.check_is_connector(tx.role)

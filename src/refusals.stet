@@ -22,7 +22,11 @@ pub fn is_refused_alike(
   other_db: State,
   tx: Tx,
 ) -> ProofOnly<Bool> fails nothing {
-  proved require identical(other_db.names, db.names)
+  // People's present names may differ too, unless the proposal is too old to have kept its own.
+  proved require if known_of(db, id, user.id) is some(known) and known.pitch.names is none {
+    identical(other_db.names, db.names)
+  }
+
   proved require known_of(other_db, id, user.id) == known_of(db, id, user.id)
   claim result
 

@@ -1,7 +1,8 @@
 // Who may know what, as NOTES.md puts it. Only claims use this. It calls none of the code that they
 // judge, so that one slip can't change both.
 import server/private_rows { Private }
-import ./proposal { Answer, Pitch, Proposal }
+import ./account
+import ./proposal { Answer, Names, Pitch, Proposal }
 import ./state { State }
 
 // Rules 1 and 2.
@@ -41,6 +42,15 @@ pub spec fn outline(saved: Proposal) -> Proposal {
     receiver_answer: saved.receiver_answer.map(answer => Answer { ..answer, note: "", email: "" }),
     withdrawn_at: saved.withdrawn_at,
   }
+}
+
+// Rule 13. Whether these are what a proposal's people are called, and what they do, in `db`.
+pub spec fn are_present(names: Names, db: State, pitch: Pitch) -> Bool {
+  names.connector == account.name_of(db, pitch.connector_id)
+    and names.giver == account.name_of(db, pitch.giver_id)
+    and names.receiver == account.name_of(db, pitch.receiver_id)
+    and names.giver_business == (db.profiles.row(pitch.giver_id)?.business else "")
+    and names.receiver_business == (db.profiles.row(pitch.receiver_id)?.business else "")
 }
 
 // Rules 11 and 12. This is a proposal without the addresses and notes that are kept from a reader.

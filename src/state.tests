@@ -1,7 +1,7 @@
 // These tests break each rule in `State.rules` on purpose. The mutations never do, so nothing else
 // would notice if a rule were weakened or removed.
 import system
-import ./proposal { Answer, Pitch }
+import ./proposal { Answer, Names, Pitch }
 
 const today = Moment.epoch() + 1_000h
 const yes = Answer { is_yes: true, note: "", email: "", at: today }
@@ -127,6 +127,25 @@ test "a proposal is never reworded or deleted, and an answer is never changed" {
   expect not may_change("cy", unanswered, Proposal { pitch: Pitch { ..usual, reason: "Other" } })
   expect not is_allowed("cy", current => current.proposals.remove("1"))
   expect not may_change("ann", declined, accepted) and not may_change("ann", accepted, declined)
+}
+
+test "an answer can't give a proposal names, change them or drop them" {
+  names = Names {
+    connector: "Cy",
+    giver: "Ann",
+    giver_business: "",
+    receiver: "Bo",
+    receiver_business: "",
+  }
+
+  pitches = [
+    usual,
+    Pitch { ..usual, names },
+    Pitch { ..usual, names: Names { ..names, receiver: "Di" } },
+  ]
+  (was, now) = (pitches[each(0..3)], pitches[each(0..3)])
+  expect may_change("ann", Proposal { pitch: was }, Proposal { ..accepted, pitch: now })
+    == (was == now)
 }
 
 test "only its connector withdraws a proposal, only while it's open, and for good" {
