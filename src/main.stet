@@ -4,6 +4,7 @@
 import cores
 import settings
 import system
+import server/account as logins
 import server/backend
 import server/built_page
 import server/compression
@@ -11,6 +12,8 @@ import server/config
 import server/earlier_pages
 import server/http
 import server/jobs
+import server/members
+import server/password_reset
 import server/private_rows
 import server/saved_state
 import ./access
@@ -48,6 +51,15 @@ claim never uses jobs.Queue.add except [
 ]
 
 claim never uses Net.connect except [news.send, account_mail.send_codes, account_mail.send_links]
+
+// Apart from the admin in the settings, an account comes only from an invitation, which takes a
+// connector. The rest of these are Stet's other ways to add one.
+claim never uses password_reset.invite except [people.Invitation.save]
+claim never uses password_reset.invite_by_hand
+claim never uses logins.sign_up_with_rules  // Every sign-up with a password calls this.
+claim never uses members.sign_up_with_identity
+claim never uses members.sign_up_as_guest
+claim never uses members.add_account
 
 fn main() {
   system.private_file_modes()  // so that this machine's other users can't read what it saves
