@@ -3,7 +3,6 @@ A proposal has three people. The **connector** proposes it, the **giver** would 
 
 ## Open questions
 - **Should a connector be able to work out that a hidden proposal was about them?** They see the giver's total rise. If the network has nobody else whom it could be for, they know, and in a small one they can guess. Showing only a busy member's date would give less away, and not letting connectors be receivers would end it.
-- **Should anyone be able to join?** Here they can, and there's no quota beyond Stet's 100,000 saves a day for each account. Those take 70 MB of memory or more, so enough throwaway accounts could fill a small server. share/joining.stet can make it by invitation only.
 - **Should connectors see each other's proposals?** Here each sees only their own, along with every member's total of requests. Connectors can be receivers too. On a shared board, a total that rose with no new row would tell a connector that the hidden proposal was about them. The cost is that nobody can withdraw a disabled connector's proposals.
 - **Does being the receiver use up a request?** Not here. Topics and the limit apply only to being asked for a favor.
 - **Does the receiver get a say?** Here they do, and the two are introduced only when both have said yes.
@@ -23,9 +22,12 @@ A proposal has three people. The **connector** proposes it, the **giver** would 
 11. A proposal shows the giver and the receiver each other's email address only when both have said yes.
 12. A note that comes with a no is read only by the connector.
 13. A proposal keeps its three people's names, and the giver's and the receiver's businesses, as they were when it was made. Every screen, refusal and email about it uses those, whatever anyone does later. One that was saved before proposals kept their names shows the present ones.
+14. Apart from an admin who is named in the server's settings, nobody gets a new account without a connector's or an admin's invitation. Any other attempt to join is refused and sends no mail, in the same way whether or not the address has an account.
+15. Data that an earlier version saved still loads, with every account, proposal, answer and count.
 
 ## Other rules
-- Anyone can join as a **member**. They see their own preferences, the requests made of them and the introductions offered to them. They don't see who else is in the network.
+- The welcome page tells a visitor to ask a connector for an invitation, and offers no way to create an account. The app sets no quota on accounts or invitations.
+- A **member** sees their own preferences, the requests made of them and the introductions offered to them. They don't see who else is in the network.
 - A **connector** is a member who can also propose and invite. They see each member's name, business, email address, topics, limit, total of recent requests, and when they can be asked again. They can also list the accounts, and cancel a member's invitation, unless an admin has disabled it.
 - An **admin** is a connector who can also give roles and disable accounts. Being one shows no more proposals.
 - The directory, the accounts and new proposals use present names and businesses. Preferences tells everyone that a new one applies only to new proposals.

@@ -13,7 +13,11 @@ It's written in Stet, and these need Node 22.15 or later.
     stet test
     stet prove
 
-Sign in as that admin, and use Accounts to invite people or make them connectors. Anyone can join as a member too, unless share/joining.stet says otherwise. Until mail is set up, each email is printed instead. The server also starts with no settings, but then nobody can give out roles. Admins can demote or disable each other.
+Sign in as that admin, and use Accounts to invite people or make them connectors. People join only by a connector's or an admin's invitation. Admins can demote or disable each other.
+
+A new server needs two things before anybody can be invited:
+- **An admin,** from ADMIN_EMAIL and ADMIN_PASSWORD. It starts without them, but then nobody can sign in.
+- **Mail,** since an invitation is an emailed link. `stet run` prints each email until mail is set up. The built server doesn't, and refuses every invitation and password reset until it has SMTP, MAIL_FROM and SITE_URL, which "Putting it online" explains.
 
 ## What's proved
 For every change to the saved data, taking Stet's store on trust:
@@ -22,6 +26,9 @@ For every change to the saved data, taking Stet's store on trust:
 - Only you can set your topics and your limit.
 - Only a connector can propose, in their own name.
 - The giver answers first, and the receiver only after a yes. Nobody answers for another, and only its connector can withdraw an open proposal. Nothing else about a proposal ever changes.
+
+For accounts, as the compiler checks:
+- Apart from adding the admin in the settings, only an invitation, which takes a connector or an admin, calls any of Stet's ways to add an account. The list of those ways, in src/main.stet, is kept by hand.
 
 For what people are shown:
 - The only way for a query or a mutation to look inside a saved proposal is `access.open`. It opens one only for its three people, and for the receiver only after the giver's yes.
@@ -51,13 +58,14 @@ For the email about a proposal:
 - That only you can set your name, once you've joined, isn't proved. It's checked on every change.
 - A proposal's id, its giver and its index keys aren't private, and nor is the address on an account. A new query or refusal could show those, and only the tests would notice.
 - The proof about refusals covers the exports that are listed in src/refusals.stet.
-- The mail about accounts, which is for joining, invitations and passwords, is outside the claims about email.
+- The mail about accounts, which is for invitations and passwords, is outside the claims about email.
 
 ## What's only tested
 - That no other reply hints at a hidden proposal, a no's note or someone's address. Each scene is played with two different secrets, and outsiders then try the routes. A connector does see the giver's total go up, but not whom the request was for.
 - That mail does arrive, the order of the lists, and the count on the inbox's badge. A plain model of the rules checks the first two on generated steps.
 - That an email or a refusal puts each of a proposal's names in the right place.
 - That data from before proposals kept their names still loads, with every account, proposal, answer and count.
+- That a request to join is refused alike for any address, and sends no mail.
 - That your topics are saved in your own words, and that no name can add a line to an email.
 - That no topic, reason or note reaches the log.
 - Calls that are made at once, each race in some 200 runs or more. So are lost replies, crashes, restarts and screens that are out of date.
@@ -76,4 +84,4 @@ For a hosting service, run `stet release --verify --target x86_64-linux-gnu` and
 - STET_BEHIND_PROXY=https says that a proxy in front of it handles TLS. With no proxy, as on a local network, set it to `none`. Passwords and cookies then travel unencrypted.
 - DATA is the folder that it saves in, which has to be on a disk that lasts. After the first start, set DATA_THERE=1, so that it won't start empty if that disk is missing. Back it up with `out/backup --from FOLDER --to NEW_FOLDER`, and never with cp.
 - ADMIN_EMAIL and ADMIN_PASSWORD add an admin. Use an address that's yours, since its mail can reset the password. If no admin can sign in, a new address adds another.
-- SMTP is the mail relay's HOST:PORT, and SMTP_LOGIN is user:password@HOST if it needs a login. MAIL_FROM is the sender's address, and SITE_URL is where a mail's links lead.
+- SMTP is the mail relay's HOST:PORT, and SMTP_LOGIN is user:password@HOST if it needs a login. MAIL_FROM is the sender's address, and SITE_URL is where a mail's links lead. Nobody can be invited until mail is set up.

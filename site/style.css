@@ -99,7 +99,6 @@ label[for] { margin-bottom: .4rem }
 .sign-in-again[open] { display: grid; gap: 1rem }
 .sign-in-again > .row { order: -1 }
 .sign-in-again::backdrop { background: var(--background) }
-fieldset[name=code] { display: contents }
 
 @media (width < 68rem) {
   .with-aside { grid-template-columns: minmax(0, 1fr) }

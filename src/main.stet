@@ -17,7 +17,6 @@ import server/password_reset
 import server/private_rows
 import server/saved_state
 import ./access
-import ./account
 import ./account_mail
 import ./answering
 import ./news
@@ -43,14 +42,9 @@ claim never uses private_rows.Private.new except [
 ]
 
 // Apart from the mail about accounts, there's no way around the claims in news.stet.
-claim never uses jobs.Queue.add except [
-  news.queue,
-  account.join,
-  people.Invitation.save,
-  reset.send_link,
-]
+claim never uses jobs.Queue.add except [news.queue, people.Invitation.save, reset.send_link]
 
-claim never uses Net.connect except [news.send, account_mail.send_codes, account_mail.send_links]
+claim never uses Net.connect except [news.send, account_mail.send_links]
 
 // Apart from the admin in the settings, an account comes only from an invitation, which takes a
 // connector. The rest of these are Stet's other ways to add one.

@@ -5,7 +5,7 @@
 // with a different outcome each time. Di has an invitation. Ed has been mailed a code to join, and
 // Flo's is still waiting to be sent.
 import server/scenarios { anonymous, checkpoint, move_clock, wait }
-import ./account { signed_in }
+import ./account { post_join, signed_in }
 import ./cast { Actor, latest_news }
 import ./directory
 import ./introductions
@@ -19,6 +19,7 @@ const first_journal: [u8] = embed "../test/old_data/state.0"
 const second_journal: [u8] = embed "../test/old_data/state.1"
 const journal_end: [u8] = embed "../test/old_data/state.end"
 
+const eds_code = "iuje-jec8-f8hm"
 const dis_invitation = "88c979bf1689f4f2d6b5270f4e3b67an"
 
 fn play_on_old_data(scene: fn()) {
@@ -79,5 +80,17 @@ test "an old proposal goes on showing present names, even once it's been answere
     rae.rename("Ray", "Pensions")
     shown = gil.look_at(id).receiver
     expect (shown.name, shown.business) == ("Ray", "Pensions")
+  })
+}
+
+test "someone who had begun to join gets no mail, and can't finish" {
+  play_on_old_data(() => {
+    since = checkpoint()
+    expect post_join("ed", eds_code).contains("You need an invitation to join.")
+    expect anonymous().send(Server.reset.set_password(eds_code, "a-password")) fails _
+    anonymous().send(Server.reset.send_link("ed@example.com"))
+    wait(24h)
+    expect since.outgoing_calls("MAIL").is_empty()
+    expect signed_in("cy").send(Server.people.list()).size == 6
   })
 }
