@@ -1,7 +1,7 @@
 // The layout on a phone, which takes a real browser.
 import test_tabs { BrowserTab, css }
 import server/scenarios
-import ./cast { Actor, Cast, usual_cast }
+import ./cast { Actor, Cast, actor, asking, usual_cast }
 import ./main { play }
 
 with scenarios, test_tabs
@@ -20,5 +20,58 @@ test "the directory has each topic's word whole, and a long one doesn't widen th
     heights = tab.bounding_boxes(css(".topics .badge")).map(box => box.height)
     expect heights[1] == heights[0] and heights[2] == heights[0]
     expect not tab.overflows_horizontally(css("html, .data-table"))
+  })
+}
+
+test "a word in the directory breaks only if it needs more than the whole row" {
+  set_time_limit(2m)
+  play(() => {
+    Cast { cy, ann, .. } = usual_cast()
+    tab = on_a_phone(cy, "/members")
+    for size in 1..=40 by 3 {
+      word = "B".repeat(size)  // This sorts between Admin and bo.
+      ann.rename(word, word)
+      ann.welcome([word], 2)
+      tab.reload()
+      row = "tbody tr:nth-child(2)"
+      for part in [".topics .badge", ".name-tag strong", ".name-tag small"] {
+        box = tab.bounding_box(css("{row} {part}", text: word))
+        is_one_line = box.height < 30.0
+        expect is_one_line or box.width >= tab.bounding_box(css("table")).width
+      }
+
+      expect not tab.overflows_horizontally(css("html, .data-table"))
+    }
+  })
+}
+
+test "the longest words don't make any screen scroll sideways" {
+  set_time_limit(2m)
+  play(() => {
+    (cy, di, bo) = (actor("cy", :connector), actor("di", :connector), actor("bo"))
+    topic = "W".repeat(40)
+    for person in [cy, di, bo] {
+      person.rename("W".repeat(100), "W".repeat(100))
+      person.welcome([topic], 30)
+    }
+
+    (id, _) = (cy.client.send(asking(di, bo, topic)), di.client.send(asking(cy, bo, topic)))
+    tab = on_a_phone(cy, "/")
+    var too_wide: List<Text> = []
+    paths: List<Text> = [
+      "/",
+      "/proposals",
+      "/proposals/new?ask={di.id}",
+      "/introductions/{id}",
+      "/members",
+      "/preferences",
+      "/people",
+    ]
+    for path in paths {
+      tab.visit(path)
+      if tab.overflows_horizontally(css("html, .data-table")) { too_wide.push(path) }
+    }
+
+    expect too_wide == []
   })
 }
