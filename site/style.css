@@ -113,4 +113,15 @@ label[for] { margin-bottom: .4rem }
   .assurance { width: 100% }
   .pair { grid-template-columns: 1fr; gap: .9rem }
   .pair > svg { display: none }
+
+  /* A word that doesn't fit is broken, so that it can't widen the page. */
+  main :is(h1, .badge, .status), .propose :is(label, footer button) {
+    max-width: 100%; height: auto; white-space: normal; overflow-wrap: anywhere;
+  }
+
+  /* In the directory it's first given the whole row. */
+  .directory td:has(> .topics) { flex-basis: 100% }
+  .directory td:has(> .name-tag) { min-width: auto; max-width: 100% }
+  .directory .name-tag { flex-wrap: wrap }
+  .directory .name-tag > div { flex: 1; grid-template-columns: 100%; min-width: auto; max-width: 100%; overflow-wrap: break-word }
 }
