@@ -2,6 +2,7 @@
 import test_tabs { BrowserTab, css }
 import server/scenarios
 import ./cast { Actor, Cast, actor, asking, usual_cast }
+import ./high_street { high_street }
 import ./main { play }
 
 with scenarios, test_tabs
@@ -73,5 +74,21 @@ test "the longest words don't make any screen scroll sideways" {
     }
 
     expect too_wide == []
+  })
+}
+
+test "Proposals has all four totals, and its first proposal begins in the top half" {
+  play(() => {
+    tab = on_a_phone(high_street().connector, "/proposals")
+    expect tab.texts(css(".stats > div")) == [
+      "Waiting for a first yes 2",
+      "Waiting for a second yes 1",
+      "Introduced 1",
+      "Declined or withdrawn 2",
+    ]
+    first = tab.bounding_box(css("tbody tr:first-child"))
+    expect tab.bounding_boxes(css(".stats > div")).all(total => total.y + total.height <= first.y)
+    expect not tab.overflows_horizontally(css("html, .stats, .stats > div"))
+    expect first.y < 400.0
   })
 }
