@@ -1,6 +1,6 @@
 // The layout on a phone, which takes a real browser.
-import test_tabs { BrowserTab, css }
-import server/scenarios
+import test_tabs { BrowserTab, css, open_blank_tab }
+import server/scenarios { wait }
 import ./cast { Actor, Cast, actor, asking, usual_cast }
 import ./high_street { high_street }
 import ./main { play }
@@ -8,8 +8,11 @@ import ./main { play }
 with scenarios, test_tabs
 
 fn on_a_phone(person: Actor, path: Str) -> BrowserTab {
-  tab = person.client.open_tab(path)
+  person.client.open_tab("/", browser: "phone").close()
+  tab = open_blank_tab(browser: "phone")
+  tab.add_touch_screen()  // Controls are taller for a finger.
   tab.resize(390, 800)
+  tab.visit(path)
   tab
 }
 
@@ -91,4 +94,40 @@ test "Proposals has all four totals, and its first proposal begins in the top ha
     expect not tab.overflows_horizontally(css("html, .stats, .stats > div"))
     expect first.y < 400.0
   })
+}
+
+test "however a list is searched, filtered or sorted, it begins in the top half" {
+  set_time_limit(2m)
+  play(() => {
+    tab = on_a_phone(high_street().connector, "/members")
+    expect_rows_in_top_half(tab)
+    tab.click("Proposals")
+    expect_rows_in_top_half(tab)
+
+    tab.type("Sort by", "Topic, ascending")
+    expect tab.texts(css("tbody .badge"))[..3] == ["Bookkeeping", "Finding suppliers", "Funding"]
+    expect_rows_in_top_half(tab)
+
+    for (choice, rows) in [
+      ("Waiting for a first yes", 2),
+      ("Waiting for a second yes", 3),
+      ("Declined or withdrawn", 5),
+    ] {
+      tab.click(css(".table-toolbar button", showing: "Where it stands"))
+      tab.click(css("label", showing: choice))
+      tab.press("escape")
+      expect tab.count(css("tbody tr")) == rows
+      expect_rows_in_top_half(tab)
+    }
+
+    tab.type(css("input[type=search]"), "amara")
+    wait(1s)
+    expect tab.texts(css("tbody .badge")) == ["Bookkeeping"]
+    expect_rows_in_top_half(tab)
+  })
+}
+
+fn expect_rows_in_top_half(tab: BrowserTab) {
+  expect tab.bounding_box(css("tbody tr:first-child")).y < 400.0
+  expect not tab.overflows_horizontally(css("html"))
 }
