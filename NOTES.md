@@ -44,3 +44,4 @@ A proposal has three people. The **connector** proposes it, the **giver** would 
 - People are emailed when it's their turn, and when a proposal that they can see is answered or withdrawn. An email has names and a link, and never the reason or a note. One that's held up is still sent as it was written, even if the proposal has moved on.
 - Others see a line break, a control character or a direction mark in a name as a space.
 - On a phone, the directory breaks a word only if it's wider than the whole row, and no long word makes a screen scroll sideways.
+- On a phone, Proposals keeps its four totals, its search, its filter and its sorting, and the first proposal begins in the top half of the screen.

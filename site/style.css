@@ -124,4 +124,16 @@ label[for] { margin-bottom: .4rem }
   .directory td:has(> .name-tag) { min-width: auto; max-width: 100% }
   .directory .name-tag { flex-wrap: wrap }
   .directory .name-tag > div { flex: 1; grid-template-columns: 100%; min-width: auto; max-width: 100%; overflow-wrap: break-word }
+
+  /* Proposals has a row each for its title and button, its totals, and its search and filter. */
+  .board-header { display: grid; grid-template-columns: 1fr auto; gap: .25rem; align-items: center }
+  .board-header hgroup { display: contents }
+  .board-header p { grid-area: 2 / span 2 }
+  .stats { grid-template-columns: repeat(4, 1fr); gap: 0 .6rem; margin-block: .75rem }
+  .stats > div { display: grid; align-content: space-between; gap: 0; padding-block: .4rem 0 }
+  .stats dt { font-size: .8rem; line-height: 1.2 }
+  .stats dd { font-size: 1.3rem }
+  .stats + .table-layout { gap: .25rem; margin-top: 0 }
+  .stats + .table-layout .table-toolbar > * { flex: none }
+  .stats + .table-layout .table-toolbar > input { flex: 1; width: 0; min-width: 6rem }
 }

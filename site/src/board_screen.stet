@@ -42,14 +42,15 @@ view BoardScreen() at "/proposals" in Shell {
   live table = data_table.table(@rows, row => row.intro.id, @columns)
 
   <title>"Your proposals · Ask Them First"</title>
-  <header>
+  <header class="board-header">
     <hgroup>
       <h1>"Your proposals"</h1>
       <p>"Each is private to you and the people who have been asked."</p>
     </hgroup>
     if @is_connector {
-      <a class="button primary" href="/proposals/new">
-        <Icon name={icons.plus}/>"Propose an introduction"
+      <a class="button primary" href="/proposals/new" aria-label="Propose an introduction">
+        <Icon name={icons.plus}/>
+        <span>"Propose" <span class="wide-only">" an introduction"</span></span>
       </a>
     }
   </header>
