@@ -2,11 +2,7 @@
 A proposal has three people. The **connector** proposes it, the **giver** would be doing the favor and is asked first, and the **receiver** is the second person.
 
 ## Open questions
-- **Should a connector be able to work out that a hidden proposal was about them?** They see the giver's total rise. If the network has nobody else whom it could be for, they know, and in a small one they can guess. Showing only a busy member's date would give less away, and not letting connectors be receivers would end it.
-- **Should connectors see each other's proposals?** Here each sees only their own, along with every member's total of requests. Connectors can be receivers too. On a shared board, a total that rose with no new row would tell a connector that the hidden proposal was about them. The cost is that nobody can withdraw a disabled connector's proposals.
-- **Does being the receiver use up a request?** Not here. Topics and the limit apply only to being asked for a favor.
-- **Does the receiver get a say?** Here they do, and the two are introduced only when both have said yes.
-- **Are thirty days counted by the calendar?** Here they're 720 hours, so that the limit means the same in every time zone. The date on which someone can be asked again therefore comes with a time.
+None.
 
 ## Rules that always hold
 1. The receiver never sees a proposal, or any sign of one, unless the giver has said yes. A receiver who is a connector or an admin sees only what all connectors do, which is that the giver has had a request.
@@ -20,10 +16,15 @@ A proposal has three people. The **connector** proposes it, the **giver** would 
 9. A proposal is never reworded or deleted, and an answer is never changed.
 10. Only its connector can withdraw a proposal, and only while it's waiting for an answer. Nobody can answer it after that.
 11. A proposal shows the giver and the receiver each other's email address only when both have said yes.
-12. A note that comes with a no is read only by the connector.
+12. A note that comes with a no is read only by its author and the connector.
 13. A proposal keeps its three people's names, and the giver's and the receiver's businesses, as they were when it was made. Every screen, refusal and email about it uses those, whatever anyone does later. One that was saved before proposals kept their names shows the present ones.
 14. Apart from an admin who is named in the server's settings, nobody gets a new account without a connector's or an admin's invitation. Any other attempt to join is refused and sends no mail, in the same way whether or not the address has an account.
 15. Data that an earlier version saved still loads, with every account, proposal, answer and count.
+16. Connectors can be receivers. All connectors see each member's total of requests, and the date on which they can be asked again, and get no other sign of a hidden proposal.
+17. A connector's list has only the proposals that they made. So nobody can withdraw a disabled connector's.
+18. Being the receiver uses up no request. Topics and the limit apply only to being asked for a favor.
+19. The receiver has a say. The two are introduced only when both have said yes.
+20. Thirty days are 720 hours, in every time zone. So the date on which someone can be asked again comes with a time.
 
 ## Other rules
 - The welcome page tells a visitor to ask a connector for an invitation, and offers no way to create an account. The app sets no quota on accounts or invitations.
@@ -36,7 +37,7 @@ A proposal has three people. The **connector** proposes it, the **giver** would 
 - A screen that's out of date can't save preferences or withdraw a proposal. The person is told, and can try again.
 - Preferences that haven't been saved stay on that device, for that account, until they're saved or discarded.
 - A member can welcome up to 12 topics, in their own words. Enter adds what they typed, and not a suggestion that contains it. Topics that differ only by case or spacing are one topic.
-- The receiver reads the same reason that the giver did. A note that comes with a yes is read by all three. Whoever wrote a note can always read it back.
+- The receiver reads the same reason that the giver did. A note that comes with a yes is read by all three.
 - A connector can't repeat a proposal of their own while it's still open. Another connector can propose the same pair, since refusing would give the first proposal away.
 - A request doesn't expire. It waits until it's answered or withdrawn.
 - Someone who is disabled, or hasn't accepted their invitation, can't be put in a proposal. Nobody can say yes to meeting someone who has been disabled.

@@ -1,6 +1,6 @@
 # Ask Them First
 
-An introduction tracker for a small business network. A **connector** proposes that two members meet. The **giver**, who would be doing the favor, reads the reason first, and only their yes reveals it to the **receiver**. If both say yes, they get each other's email address. Members choose their topics and how many requests they'll consider in any thirty days, and connectors see when a busy member can be asked again. NOTES.md has the rules, and the open questions.
+An introduction tracker for a small business network. A **connector** proposes that two members meet. The **giver**, who would be doing the favor, reads the reason first, and only their yes reveals it to the **receiver**. If both say yes, they get each other's email address. Members choose their topics and how many requests they'll consider in any thirty days, and connectors see when a busy member can be asked again. NOTES.md has the rules.
 
 A proposal keeps the names and businesses that it was made with. That has two limits:
 - Proposals that were saved before the app kept these go on showing the present ones.
@@ -69,10 +69,10 @@ For the email about a proposal:
 - That your topics are saved in your own words, and that no name can add a line to an email.
 - That no topic, reason or note reaches the log.
 - Calls that are made at once, each race in some 200 runs or more. So are lost replies, crashes, restarts and screens that are out of date.
-- Accounts and roles, whom the directory lists, and everything on the page, including how a busy member's moment is shown as a date.
+- Accounts and roles, whom the directory lists, and everything on the page, including how a busy member's moment is shown as a date. The layout on a phone is measured in Chromium.
 
 ## Finding your way
-The server is in src/. Start with proposal.stet for the data, state.stet and state_rules.stet for its rules, access.stet for who sees what, and allowance.stet for the thirty days. secrecy.stet restates who may know what, for the claims alone. The page starts in site/src/app.stet, and its tests are src/*_screen.tests. After changing a saved type, run `stet accept`.
+The server is in src/. Start with proposal.stet for the data, state.stet and state_rules.stet for its rules, access.stet for who sees what, naming.stet for the names that a proposal keeps, and allowance.stet for the thirty days. secrecy.stet restates who may know what, for the claims alone. The page starts in site/src/app.stet, and its tests are src/*_screen.tests. After changing a saved type, run `stet accept`.
 
 The page uses Stet's look, data table, combobox, dialog, menus, toasts, avatars and icons. It leaves out tabs, since the table's filter already narrows the proposals, and tooltips, since who will read what has to be visible on a phone too.
 
@@ -85,3 +85,5 @@ For a hosting service, run `stet release --verify --target x86_64-linux-gnu` and
 - DATA is the folder that it saves in, which has to be on a disk that lasts. After the first start, set DATA_THERE=1, so that it won't start empty if that disk is missing. Back it up with `out/backup --from FOLDER --to NEW_FOLDER`, and never with cp.
 - ADMIN_EMAIL and ADMIN_PASSWORD add an admin. Use an address that's yours, since its mail can reset the password. If no admin can sign in, a new address adds another.
 - SMTP is the mail relay's HOST:PORT, and SMTP_LOGIN is user:password@HOST if it needs a login. MAIL_FROM is the sender's address, and SITE_URL is where a mail's links lead. Nobody can be invited until mail is set up.
+
+Back up before you upgrade from a version whose proposals kept no names. Once a new proposal is saved, that version refuses the data.
