@@ -109,6 +109,14 @@ label[for] { margin-bottom: .4rem }
   .welcome { grid-template-columns: minmax(0, 24rem); justify-content: center }
 }
 
+/* The table's rows are cards here, and a word may take all of one's width before it's broken. */
+@media (width <= 48rem) {
+  .directory td:has(> .topics) { flex-basis: 100% }
+  .directory td:has(> .name-tag) { min-width: auto; max-width: 100% }
+  .directory .name-tag { flex-wrap: wrap }
+  .directory .name-tag > div { flex: 1; grid-template-columns: 100%; min-width: auto; max-width: 100%; overflow-wrap: break-word }
+}
+
 @media (width < 40rem) {
   .assurance { width: 100% }
   .pair { grid-template-columns: 1fr; gap: .9rem }
@@ -118,12 +126,6 @@ label[for] { margin-bottom: .4rem }
   main :is(h1, .badge, .status), .propose :is(label, footer button) {
     max-width: 100%; height: auto; white-space: normal; overflow-wrap: anywhere;
   }
-
-  /* In the directory it's first given the whole row. */
-  .directory td:has(> .topics) { flex-basis: 100% }
-  .directory td:has(> .name-tag) { min-width: auto; max-width: 100% }
-  .directory .name-tag { flex-wrap: wrap }
-  .directory .name-tag > div { flex: 1; grid-template-columns: 100%; min-width: auto; max-width: 100%; overflow-wrap: break-word }
 
   /* Proposals has a row each for its title and button, its totals, and its search and filter. */
   .board-header { display: grid; grid-template-columns: 1fr auto; gap: .25rem; align-items: center }

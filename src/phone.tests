@@ -19,10 +19,14 @@ fn on_a_phone(person: Actor, path: Str) -> BrowserTab {
 test "the directory has each topic's word whole, and a long one doesn't widen the page" {
   play(() => {
     Cast { cy, ann, .. } = usual_cast()
-    ann.welcome(["PR", "Bookkeeping", "Telecommunications", "W".repeat(40)], 2)
+    ann.welcome(
+      ["PR", "Bookkeeping", "Telecommunications", "Antidisestablishmentarianisms", "W".repeat(40)],
+      2,
+    )
     tab = on_a_phone(cy, "/members")
+    tab.resize(each(390, 667), 800)  // The second is as wide as a phone on its side.
     heights = tab.bounding_boxes(css(".topics .badge")).map(box => box.height)
-    expect heights[1] == heights[0] and heights[2] == heights[0]
+    expect heights[1..4].all(height => height == heights[0])
     expect not tab.overflows_horizontally(css("html, .data-table"))
   })
 }
