@@ -17,7 +17,7 @@ Sign in as that admin, and use Accounts to invite people or make them connectors
 
 A new server needs two things before anybody can be invited:
 - **An admin,** from ADMIN_EMAIL and ADMIN_PASSWORD. It starts without them, but then nobody can sign in.
-- **Mail,** since an invitation is an emailed link. `stet run` prints each email until mail is set up. The built server doesn't, and refuses every invitation and password reset until it has SMTP, MAIL_FROM and SITE_URL, which "Putting it online" explains.
+- **Mail,** since an invitation is an emailed link. `stet run` prints each email until mail is set up. The built server doesn't, and refuses every invitation and password reset until it has SMTP, MAIL_FROM and SITE_URL, which "Putting it online" explains. To try it on your own machine, SMTP=log has it print them.
 
 ## What's proved
 For every change to the saved data, taking Stet's store on trust:
