@@ -28,7 +28,7 @@ For every change to the saved data, taking Stet's store on trust:
 - The giver answers first, and the receiver only after a yes. Nobody answers for another, and only its connector can withdraw an open proposal. Nothing else about a proposal ever changes.
 
 For accounts, as the compiler checks:
-- Apart from adding the admin in the settings, only an invitation, which takes a connector or an admin, calls any of Stet's ways to add an account. The list of those ways, in src/main.stet, is kept by hand.
+- Apart from adding the admin in the settings, only an invitation calls any of Stet's ways to add an account. The list of those ways, in src/main.stet, is kept by hand, and who may invite is only tested.
 
 For what people are shown:
 - The only way for a query or a mutation to look inside a saved proposal is `access.open`. It opens one only for its three people, and for the receiver only after the giver's yes.
