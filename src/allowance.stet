@@ -34,6 +34,26 @@ pub fn next_opening(asked: [Moment], limit: Int, now: Moment) -> Moment? {
   moment
 }
 
+// When a proposal would be asked if `ahead` others were in line before it, or none during a pause.
+// That assumes that the limit stays, and that each is asked at its first opening.
+pub fn expected_turn(asked: [Moment], limit: Int, now: Moment, ahead: Size) -> Moment? {
+  claim (result is none) == (limit <= 0)
+  claim if ahead == 0 { result == next_opening(asked, limit, now) }
+  claim if result is some(turn) {
+    next_opening(asked, limit, now) is some(first) and first <= turn
+  }
+
+  var turn = try next_opening(asked, limit, now)
+  var counting: List<Moment> = asked
+  for _ in 0..ahead {
+    // Dropping those that have aged out keeps a long line quick.
+    counting = counting.filter(at => turn < at + thirty_days) + [turn]
+    turn = try next_opening(counting, limit, turn)
+  }
+
+  turn
+}
+
 // The first moment after `now` at which a request stops counting.
 fn next_expiry(asked: [Moment], now: Moment) -> Moment {
   require used(asked, now) > 0

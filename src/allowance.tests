@@ -29,3 +29,35 @@ test "a paused member has no opening, and one who was never asked has one now" {
 test "setting the clock back makes no room" {
   expect next_opening([day(100)], 1, day(5)) == day(130)
 }
+
+// Day 1 is March 1, so these are the dates of a member who was asked on March 1 and March 5.
+test "each place in line counts those ahead of it from when they'd be asked" {
+  asked = [day(1), day(5)]
+  expect [0, 1, 2, 3, 4].filter_map(ahead => expected_turn(asked, 2, day(10), ahead))
+    == [31, 35, 61, 65, 91].map(day)
+  expect [0, 1, 2].filter_map(ahead => expected_turn(asked, 1, day(12), ahead))
+    == [35, 65, 95].map(day)
+  expect [0, 1, 2, 3].filter_map(ahead => expected_turn(asked, 4, day(12), ahead))
+    == [12, 12, 31, 35].map(day)
+  expect expected_turn(asked, 0, day(12), each(0..3)) is none
+}
+
+type SmallLimit = Int where 1 <= it <= 5
+type Day = Int where 0 <= it <= 90
+
+// The earlier requests may be unsorted, tied, over the limit or in the future.
+test "a line that's served day by day keeps every expected date" (
+  earlier: List<Day>,
+  limit: SmallLimit,
+  start: Day,
+) {
+  var today: Int = start, served: List<Int> = []
+  for ahead in 0..12 {
+    while earlier.count(it => today - it < 30) + served.count(it => today - it < 30) >= limit {
+      today += 1
+    }
+
+    expect expected_turn(earlier.map(it => day(it)), limit, day(start), ahead) == day(today)
+    served.push(today)
+  }
+}
