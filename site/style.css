@@ -131,7 +131,7 @@ label[for] { margin-bottom: .4rem }
   .board-header { display: grid; grid-template-columns: 1fr auto; gap: .25rem; align-items: center }
   .board-header hgroup { display: contents }
   .board-header p { grid-area: 2 / span 2 }
-  .stats { grid-template-columns: repeat(4, 1fr); gap: 0 .6rem; margin-block: .75rem }
+  .stats { grid-template-columns: repeat(5, 1fr); gap: 0 .6rem; margin-block: .75rem }
   .stats > div { display: grid; align-content: space-between; gap: 0; padding-block: .4rem 0 }
   .stats dt { font-size: .8rem; line-height: 1.2 }
   .stats dd { font-size: 1.3rem }

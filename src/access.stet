@@ -23,17 +23,25 @@ pub fn open(user: User, stored: Private<Proposal>) -> Opened? {
     opened.proposal.giver_answer is some(answer) and answer.is_yes
   }
 
+  // Only its connector gets one that hasn't been put to the giver.
+  claim if result is some(opened) and opened.proposal.pitch.connector_id != user.id {
+    opened.proposal.turn is none | some(:asked(_))
+  }
+
   saved = try stored.read(private_rows.read_as(stored.owner))
   Opened { party: try part_in(saved, user.id), proposal: saved }
 }
 
 fn part_in(saved: Proposal, user_id: Str) -> Party? {
   claim (result == :connector) == (user_id == saved.pitch.connector_id)
-  claim (result == :giver) == (user_id == saved.pitch.giver_id)
+  claim (result == :giver) == (user_id == saved.pitch.giver_id and saved.was_asked())
   claim (result == :receiver)
-    == (user_id == saved.pitch.receiver_id and saved.giver_answer?.is_yes == true)
+    == (user_id == saved.pitch.receiver_id
+      and saved.was_asked()
+      and saved.giver_answer?.is_yes == true)
 
   if user_id == saved.pitch.connector_id { return :connector }
+  if not saved.was_asked() { return none }
   if user_id == saved.pitch.giver_id { return :giver }
   if user_id == saved.pitch.receiver_id and saved.giver_said_yes() { return :receiver }
   none
@@ -44,6 +52,7 @@ pub fn audience(saved: Proposal) -> List<Text> {
   claim every id in result { part_in(saved, id) is not none }
   claim every id: Text { result.has(id) == secrecy.may_know_of(saved, id) }
 
+  if not saved.was_asked() { return [saved.pitch.connector_id] }
   var ids: List<Text> = [saved.pitch.connector_id, saved.pitch.giver_id]
   if saved.giver_said_yes() { ids.push(saved.pitch.receiver_id) }
   ids
@@ -89,7 +98,7 @@ pub fn check_may_answer(saved: Proposal, party: Party) {
 }
 
 pub fn may_withdraw(saved: Proposal, party: Party) -> Bool {
-  party is :connector and saved.waiting_for() is not none
+  party is :connector and saved.is_open()
 }
 
 pub fn check_may_withdraw(saved: Proposal, party: Party) {
@@ -99,7 +108,7 @@ pub fn check_may_withdraw(saved: Proposal, party: Party) {
     fail calls.forbidden("Only its connector can withdraw a proposal.")
   }
 
-  if saved.waiting_for() is none {
+  if not saved.is_open() {
     fail calls.invalid("This is already closed, so it can't be withdrawn.")
   }
 }

@@ -12,7 +12,7 @@ with scenarios, test_tabs
 test "a connector sees where each of their own proposals stands, newest first" {
   play(() => {
     tab = high_street().connector.client.open_tab("/proposals")
-    expect tab.texts(css(".stats dd")) == ["2", "1", "1", "2"]
+    expect tab.texts(css(".stats dd")) == ["0", "2", "1", "1", "2"]
     expect tab.texts(css("tbody .status")) == [
       "Waiting for Ben Lindqvist",
       "Waiting for Amara Okafor",
@@ -36,9 +36,9 @@ test "the board starts empty, and follows each answer as it comes" {
     expect tab.is_visible("You haven't proposed an introduction yet.")
     id = cy.ask(ann, bo)
     ann.say_yes(id)
-    expect becomes_true(10s, () => tab.texts(css(".stats dd")) == ["0", "1", "0", "0"])
+    expect becomes_true(10s, () => tab.texts(css(".stats dd")) == ["0", "0", "1", "0", "0"])
     bo.say_no(id)
-    expect becomes_true(10s, () => tab.texts(css(".stats dd")) == ["0", "0", "0", "1"])
+    expect becomes_true(10s, () => tab.texts(css(".stats dd")) == ["0", "0", "0", "0", "1"])
     expect tab.is_visible("bo declined")
   })
 }

@@ -45,6 +45,14 @@ pub fn Actor.ask(self, giver: Actor, receiver: Actor) -> Text {
   @client.send(asking(giver, receiver))
 }
 
+pub fn lining_up(giver: Actor, receiver: Actor, topic: Str = "Hiring") -> ExportCall<Text> {
+  Server.proposing.wait_in_line(giver.id, receiver.id, topic, "They need a first baker.")
+}
+
+pub fn Actor.line_up(self, giver: Actor, receiver: Actor, topic: Str = "Hiring") -> Text {
+  @client.send(lining_up(giver, receiver, topic))
+}
+
 pub fn Actor.say_yes(self, id: Str, note: Str = "") {
   @client.send(Server.answering.answer(id, true, note))
 }
@@ -58,6 +66,10 @@ pub fn withdrawing(id: Str, seen: Stage = :asking_giver) -> ExportCall<()> {
 }
 
 pub fn Actor.look_at(self, id: Str) -> Introduction { @client.send(Server.introductions.one(id)) }
+
+pub fn Actor.asked_at(self, id: Str) -> Moment {
+  @look_at(id).asked_at else panic("it hasn't been asked")
+}
 
 // Returns the message with which the server refuses this call.
 pub fn Actor.refusal<T: Owned>(self, call: ExportCall<T>) -> Text {

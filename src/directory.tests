@@ -28,9 +28,9 @@ test "only connectors get the directory, and it has only people who can be propo
 test "a busy member's date follows their limit, and counts other connectors' requests" {
   play(() => {
     Cast { cy, ann, bo } = usual_cast()
-    first = ann.look_at(cy.ask(ann, bo)).asked_at
+    first = ann.asked_at(cy.ask(ann, bo))
     wait(72h)
-    second = ann.look_at(actor("di", :connector).ask(ann, bo)).asked_at
+    second = ann.asked_at(actor("di", :connector).ask(ann, bo))
     expect availability(cy, ann)
       == Availability { topics: ["Hiring"], limit: 2, used: 2, opening: :busy(first + 720h) }
 
@@ -61,6 +61,6 @@ test "a busy member is refused a second before the moment that's shown, and aske
 
     set_clock(shown)
     expect availability(cy_again, ann)?.opening == :available
-    expect cy_again.look_at(cy_again.ask(ann, bo)).asked_at < shown + 1s
+    expect cy_again.asked_at(cy_again.ask(ann, bo)) < shown + 1s
   })
 }

@@ -19,7 +19,8 @@ pub data Introduction {
   receiver: Contact,
   topic: Text,
   reason: Text,
-  asked_at: Moment,
+  proposed_at: Moment,
+  asked_at: Moment?,
   giver_reply: Reply?,
   receiver_reply: Reply?,
   withdrawn_at: Moment?,
@@ -121,7 +122,7 @@ fn describe(db: State, id: Str, opened: Opened) -> Introduction {
     result.receiver_reply?.note == ""
   }
 
-  Proposal { pitch, giver_answer, receiver_answer, withdrawn_at } = opened.proposal
+  Proposal { pitch, giver_answer, receiver_answer, withdrawn_at, .. } = opened.proposal
   (stage, names) = (opened.proposal.stage(), naming.names_in(db, pitch))
   Introduction {
     id,
@@ -132,7 +133,8 @@ fn describe(db: State, id: Str, opened: Opened) -> Introduction {
     receiver: contact(names.receiver, names.receiver_business, receiver_answer, stage),
     topic: pitch.topic,
     reason: pitch.reason,
-    asked_at: pitch.asked_at,
+    proposed_at: pitch.made_at,
+    asked_at: opened.proposal.asked_at(),
     giver_reply: giver_answer.map(answer => reply(answer, :giver, opened.party)),
     receiver_reply: receiver_answer.map(answer => reply(answer, :receiver, opened.party)),
     withdrawn_at,

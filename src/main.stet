@@ -28,16 +28,21 @@ import ./routes
 import ./state { database }
 
 // Only access.open, and the rules that judge each change, can look inside a saved proposal.
-claim never uses private_rows.read_as except [access.open, state.State.rules]
+claim never uses private_rows.read_as except [
+  access.open,
+  state.State.rules,
+  state.State.invariants,
+]
 
 // An index can look inside one too, and any query can search its keys.
 claim never uses private_rows.Private.read_for_index except [state.ProposalIndexes.add_keys]
 
-// The store's rules would let any of a giver's calls say yes for them. Only these three can save a
+// The store's rules would let any of a giver's calls say yes for them. Only these can save a
 // proposal, and each claims to save just what it was sent.
 claim never uses private_rows.Private.new except [
   answering.answer,
   proposing.propose,
+  proposing.wait_in_line,
   proposing.withdraw,
 ]
 

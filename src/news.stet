@@ -70,6 +70,7 @@ fn subject(saved: Proposal, to_id: Str) -> Str {
 fn sentence(db: State, saved: Proposal) -> Text {
   Names { connector, giver, receiver, .. } = naming.names_in(db, saved.pitch)
   match saved.stage() {
+    :in_line => "Your proposal that {giver} help {receiver} is in line."
     :asking_giver =>
       "{connector} asks if you'd help {receiver}, who hears nothing unless you say yes."
     :asking_receiver => "{giver} is happy to help {receiver}, as {connector} proposed."

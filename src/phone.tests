@@ -84,14 +84,15 @@ test "the longest words don't make any screen scroll sideways" {
   })
 }
 
-test "Proposals has all four totals, and its first proposal begins in the top half" {
+test "Proposals has all five totals, and its first proposal begins in the top half" {
   play(() => {
     tab = on_a_phone(high_street().connector, "/proposals")
     expect tab.texts(css(".stats > div")) == [
+      "In line 0",
       "Waiting for a first yes 2",
       "Waiting for a second yes 1",
       "Introduced 1",
-      "Declined or withdrawn 2",
+      "Closed 2",
     ]
     first = tab.bounding_box(css("tbody tr:first-child"))
     expect tab.bounding_boxes(css(".stats > div")).all(total => total.y + total.height <= first.y)
@@ -115,7 +116,7 @@ test "however a list is searched, filtered or sorted, it begins in the top half"
     for (choice, rows) in [
       ("Waiting for a first yes", 2),
       ("Waiting for a second yes", 3),
-      ("Declined or withdrawn", 5),
+      ("Closed", 5),
     ] {
       tab.click(css(".table-toolbar button", showing: "Where it stands"))
       tab.click(css("label", showing: choice))

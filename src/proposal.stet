@@ -1,4 +1,5 @@
 // A proposed introduction, as it's saved. The giver would be doing the favor, and is asked first.
+import server/store
 import ./profile { Topic }
 
 pub type Reason = Text
@@ -25,20 +26,27 @@ pub data Pitch {
   receiver_id: Text,
   topic: Topic,
   reason: Reason,
-  asked_at: Moment,
+  made_at: Moment,
   names: Names? = none,  // It's none only if it was saved before proposals kept their names.
 } where giver_id != receiver_id and connector_id != giver_id and connector_id != receiver_id
+
+pub Pitch is store.Row { made_at as "asked_at" }  // Before there were lines, the two were the same.
+
+// What came of joining the giver's line. It stays `awaited` if it's withdrawn before its turn.
+pub type Turn = awaited | asked(Moment)
 
 pub data Proposal {
   pitch: Pitch,
   giver_answer: Answer? = none,
   receiver_answer: Answer? = none,
   withdrawn_at: Moment? = none,
+  turn: Turn? = none,  // It's none if the giver was asked at once.
 }
 
 pub type Party = connector | giver | receiver
 
 pub type Stage =
+  | in_line
   | asking_giver
   | asking_receiver
   | introduced
@@ -46,9 +54,26 @@ pub type Stage =
   | receiver_declined
   | withdrawn
 
+// When it was put to its giver, if it has been.
+pub fn Proposal.asked_at(self) -> Moment? {
+  match @turn {
+    none => @pitch.made_at
+    some(:asked(at)) => at
+    some(:awaited) => none
+  }
+}
+
+pub fn Proposal.was_asked(self) -> Bool {
+  // The rules and the mutations both call this, so only this claim would notice a mistake in it.
+  claim result == (@turn is none | some(:asked(_)))
+
+  @asked_at() is not none
+}
+
 pub fn Proposal.stage(self) -> Stage {
   // The claims about what's shown call this too, so only these would notice a mistake in it.
   claim match result {
+    :in_line => @turn is some(:awaited)
     :asking_giver => @giver_answer is none
     :giver_declined => @giver_answer?.is_yes == false
     :asking_receiver => @giver_answer?.is_yes == true and @receiver_answer is none
@@ -58,20 +83,23 @@ pub fn Proposal.stage(self) -> Stage {
   }
 
   claim (result is :withdrawn) == (@withdrawn_at is not none)
+  claim result is :withdrawn or (result is :in_line) != @was_asked()
 
   if @withdrawn_at is not none { return :withdrawn }
+  if @turn is some(:awaited) { return :in_line }
   first = @giver_answer else return :asking_giver
   if not first.is_yes { return :giver_declined }
   second = @receiver_answer else return :asking_receiver
   if second.is_yes { :introduced } else { :receiver_declined }
 }
 
-// Whose answer it's waiting for, or none if it's closed.
+// Whose answer it's waiting for, or none if it's in line or closed.
 pub fn Proposal.waiting_for(self) -> Party? {
   // The rules and the mutations both call this, so only these claims would notice a mistake in it.
-  claim (result == :giver) == (@withdrawn_at is none and @giver_answer is none)
+  spec is_live = @was_asked() and @withdrawn_at is none
+  claim (result == :giver) == (is_live and @giver_answer is none)
   claim (result == :receiver)
-    == (@withdrawn_at is none and @giver_answer?.is_yes == true and @receiver_answer is none)
+    == (is_live and @giver_answer?.is_yes == true and @receiver_answer is none)
   claim result != :connector
 
   match @stage() {
@@ -80,6 +108,10 @@ pub fn Proposal.waiting_for(self) -> Party? {
     else => none
   }
 }
+
+pub fn Proposal.is_in_line(self) -> Bool { @turn is some(:awaited) and @withdrawn_at is none }
+
+pub fn Proposal.is_open(self) -> Bool { @is_in_line() or @waiting_for() is not none }
 
 pub fn Proposal.giver_said_yes(self) -> Bool { @giver_answer?.is_yes == true }
 

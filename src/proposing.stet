@@ -6,6 +6,7 @@ import ./access { Opened }
 import ./account
 import ./allowance
 import ./directory
+import ./line
 import ./naming
 import ./news
 import ./profile { Topic }
@@ -33,22 +34,52 @@ export mutation propose(
     directory.availability_of(db, giver_id, old tx.now).used == shown.used + 1
   }
 
-  // The store's rules can't see a request, so they wouldn't notice if its two people were swapped.
   claim if succeeds {
-    secrecy.saved_under(db, result)?.pitch is some(kept)
-      and (kept.giver_id, kept.receiver_id, kept.topic, kept.reason)
-        == (giver_id, receiver_id, topic, reason)
+    is_saved_as_sent(old db, db, result, giver_id, receiver_id, topic, reason)
   }
 
-  // It keeps the names that its people have now. The store's rules never let those change.
+  claim if succeeds { secrecy.saved_under(db, result)?.asked_at() == old tx.now }
+
+  pitch = checked_pitch(db, tx, user, giver_id, receiver_id, topic, reason)
+  check_can_be_asked(db, pitch)
+  ask_at_once(edit db, edit tx, pitch)
+}
+
+// Like `propose`, but if the giver is busy, the proposal joins the back of their line.
+export mutation wait_in_line(
+  user: User,
+  edit db: State,
+  edit tx: Tx,
+  giver_id: Text,
+  receiver_id: Text,
+  topic: Topic,
+  reason: Reason,
+) -> Text {
   claim if succeeds {
-    secrecy.saved_under(db, result)?.pitch is some(kept)
-      and kept.names is some(names)
-      and secrecy.are_present(names, old db, kept)
+    is_saved_as_sent(old db, db, result, giver_id, receiver_id, topic, reason)
   }
 
-  claim if succeeds { secrecy.others_are_unchanged(old db, db, result) }
+  pitch = checked_pitch(db, tx, user, giver_id, receiver_id, topic, reason)
+  check_is_not_paused(db, pitch)
+  check_is_welcome(db, pitch)
+  if is_free(db, giver_id, tx.now) { return ask_at_once(edit db, edit tx, pitch) }
 
+  check_share_of_line(db, user, pitch)
+  id = tx.new_id()
+  db.proposals.insert(id, Private(giver_id, Proposal { pitch, turn: :awaited }))
+  id
+}
+
+// Makes the checks that don't depend on the giver's preferences.
+fn checked_pitch(
+  db: State,
+  tx: Tx,
+  user: User,
+  giver_id: Text,
+  receiver_id: Text,
+  topic: Topic,
+  reason: Reason,
+) -> Pitch {
   access.check_is_connector(tx.role)
   check_people(tx, giver_id, receiver_id)
   pitch = Pitch {
@@ -57,18 +88,41 @@ export mutation propose(
     receiver_id,
     topic,
     reason,
-    asked_at: tx.now,
+    made_at: tx.now,
     names: naming.present_names(db, tx.user_id, giver_id, receiver_id),
   }
 
   check_not_a_repeat(db, user, pitch)
-  check_can_be_asked(db, pitch)
+  pitch
+}
 
+fn ask_at_once(edit db: State, edit tx: Tx, pitch: Pitch) -> Text {
   (id, added) = (tx.new_id(), Proposal { pitch })
-  db.proposals.insert(id, Private(giver_id, added))
-  db.requests.put(giver_id, db.times_asked(giver_id) + [pitch.asked_at])
+  db.proposals.insert(id, Private(pitch.giver_id, added))
+  db.count_request(pitch.giver_id, tx.now)
   news.announce(db, edit tx, id, added)
   id
+}
+
+// The store's rules can't see a request, so they wouldn't notice if its two people were swapped.
+// It also keeps the names that its people have now, which the rules never let change.
+spec fn is_saved_as_sent(
+  before: State,
+  after: State,
+  id: Str,
+  giver_id: Str,
+  receiver_id: Str,
+  topic: Str,
+  reason: Str,
+) -> Bool {
+  secrecy.saved_under(after, id)?.pitch is some(kept)
+    and kept.giver_id == giver_id
+    and kept.receiver_id == receiver_id
+    and kept.topic == topic
+    and kept.reason == reason
+    and kept.names is some(names)
+    and secrecy.are_present(names, before, kept)
+    and secrecy.others_are_unchanged(before, after, id)
 }
 
 // It's from a connector, between two other people who are here, and doesn't repeat an open one.
@@ -78,7 +132,7 @@ spec fn is_in_order(db: State, tx: Tx, user_id: Str, giver_id: Str, receiver_id:
       and earlier.pitch.connector_id == user_id
       and earlier.pitch.giver_id == giver_id
       and earlier.pitch.receiver_id == receiver_id
-      and earlier.waiting_for() is not none
+      and earlier.is_open()
   }
 
   tx.role >= Role.connector.rank()
@@ -95,8 +149,8 @@ spec fn is_another_member(tx: Tx, id: Str) -> Bool {
     and not member.disabled
 }
 
-// The request still counts against the giver's limit, since they've been asked. `seen` keeps a
-// connector from withdrawing a proposal without knowing that the giver has just said yes.
+// If the giver has been asked, the request still counts against their limit. `seen` keeps a
+// connector from withdrawing a proposal without knowing that they've just been asked, or said yes.
 export mutation withdraw(user: User, edit db: State, edit tx: Tx, id: Text, seen: Seen<Stage>) {
   claim if succeeds { secrecy.saved_under(db, id)?.withdrawn_at == old tx.now }
   claim secrecy.others_are_unchanged(old db, db, id)
@@ -133,10 +187,25 @@ fn check_not_a_repeat(db: State, user: User, pitch: Pitch) {
     earlier = access.find(db, user, id).proposal
     is_same_pair =
       earlier.pitch.giver_id == pitch.giver_id and earlier.pitch.receiver_id == pitch.receiver_id
-    if is_same_pair and earlier.waiting_for() is not none {
-      fail calls.invalid("You've already proposed this, and it's still waiting for an answer.")
+    if is_same_pair and earlier.is_open() {
+      standing = if earlier.is_in_line() { "in line" } else { "waiting for an answer" }
+      fail calls.invalid("You've already proposed this, and it's still {standing}.")
     }
   }
+}
+
+fn check_share_of_line(db: State, user: User, pitch: Pitch) {
+  sent = access.sent_ids(db, user)
+  if db.line_for(pitch.giver_id).count(id => sent.has(id)) >= 2 {
+    name = account.name_of(db, pitch.giver_id)
+    fail calls.invalid("You already have two proposals in line for {name}.")
+  }
+}
+
+// An opening belongs to the line for as long as anyone is in it.
+fn is_free(db: State, member_id: Str, now: Moment) -> Bool {
+  allowance.has_room(db.times_asked(member_id), db.profile_of(member_id).limit, now)
+    and db.line_for(member_id).is_empty()
 }
 
 // The rules would all hold if every request were refused, so this claims exactly when one isn't.
@@ -144,19 +213,29 @@ fn check_can_be_asked(db: State, pitch: Pitch) {
   spec wishes = db.profile_of(pitch.giver_id)
   claim succeeds
     == (wishes.topics.has(pitch.topic)
-      and allowance.has_room(db.times_asked(pitch.giver_id), wishes.limit, pitch.asked_at))
+      and allowance.has_room(db.times_asked(pitch.giver_id), wishes.limit, pitch.made_at)
+      and db.line_for(pitch.giver_id).is_empty())
 
-  name = account.name_of(db, pitch.giver_id)
-  giver = db.profile_of(pitch.giver_id)
-  opening = allowance.next_opening(db.times_asked(pitch.giver_id), giver.limit, pitch.asked_at)
-    else fail calls.invalid("{name} is taking a break from requests.")
-
-  if opening > pitch.asked_at {
-    wait = roughly(opening - pitch.asked_at)
+  check_is_not_paused(db, pitch)
+  if not is_free(db, pitch.giver_id, pitch.made_at) {
+    turn =
+      line.expected_at_back(db, pitch.giver_id, pitch.made_at) else panic("they haven't paused")
+    (name, wait) = (account.name_of(db, pitch.giver_id), roughly(turn - pitch.made_at))
     fail calls.invalid("{name} has reached their limit, and can be asked again {wait}.")
   }
 
-  if not giver.topics.has(pitch.topic) {
+  check_is_welcome(db, pitch)
+}
+
+fn check_is_not_paused(db: State, pitch: Pitch) {
+  if db.profile_of(pitch.giver_id).limit == 0 {
+    fail calls.invalid("{account.name_of(db, pitch.giver_id)} is taking a break from requests.")
+  }
+}
+
+fn check_is_welcome(db: State, pitch: Pitch) {
+  if not db.profile_of(pitch.giver_id).topics.has(pitch.topic) {
+    name = account.name_of(db, pitch.giver_id)
     fail calls.invalid("{name} doesn't welcome requests about “{pitch.topic}”.")
   }
 }

@@ -5,11 +5,14 @@ import ./account
 import ./proposal { Answer, Names, Pitch, Proposal }
 import ./state { State }
 
-// Rules 1 and 2.
+// Rules 1, 2 and 23.
 pub spec fn may_know_of(saved: Proposal, person_id: Str) -> Bool {
+  has_reached_giver = saved.turn is none | some(:asked(_))
   person_id == saved.pitch.connector_id
-    or person_id == saved.pitch.giver_id
-    or (person_id == saved.pitch.receiver_id and saved.giver_answer?.is_yes == true)
+    or (has_reached_giver and person_id == saved.pitch.giver_id)
+    or (has_reached_giver
+      and person_id == saved.pitch.receiver_id
+      and saved.giver_answer?.is_yes == true)
 }
 
 pub spec fn saved_under(db: State, id: Str) -> Proposal? {
@@ -34,6 +37,13 @@ pub spec fn was_sent_by(db: State, id: Str, person_id: Str) -> Bool {
   saved_under(db, id) is some(saved) and person_id == saved.pitch.connector_id
 }
 
+pub spec fn is_in_line_for(db: State, id: Str, giver_id: Str) -> Bool {
+  saved_under(db, id) is some(saved)
+    and saved.pitch.giver_id == giver_id
+    and saved.turn is some(:awaited)
+    and saved.withdrawn_at is none
+}
+
 // A proposal's people and how far it has got, with all of its words and addresses blanked out.
 pub spec fn outline(saved: Proposal) -> Proposal {
   Proposal {
@@ -41,6 +51,7 @@ pub spec fn outline(saved: Proposal) -> Proposal {
     giver_answer: saved.giver_answer.map(answer => Answer { ..answer, note: "", email: "" }),
     receiver_answer: saved.receiver_answer.map(answer => Answer { ..answer, note: "", email: "" }),
     withdrawn_at: saved.withdrawn_at,
+    turn: saved.turn,
   }
 }
 

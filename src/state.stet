@@ -15,13 +15,20 @@ import ./roles { Role }
 pub type UserName = Text
   where not it.is_blank() and it.char_count() <= 100, "Enter a name of up to 100 characters."
 
-// `sent` is by the connector's id, and `inbox` by the id of each person who has been asked.
-pub data ProposalIndexes { sent: store.Index<Text>, inbox: store.Index<Text> }
+// `sent` is by the connector's id, and `inbox` by the id of each person who has been asked. `line`
+// has those that are in line, by the giver's id.
+pub data ProposalIndexes {
+  sent: store.Index<Text>,
+  inbox: store.Index<Text>,
+  line: store.Index<Text>,
+}
 
 pub ProposalIndexes is store.Indexes<Text, Private<Proposal>> {
   fn add_keys(edit self, _id: Text, stored: Private<Proposal>) {
     saved = stored.read_for_index(@inbox)
     @sent.add(saved.pitch.connector_id)
+    if saved.is_in_line() { @line.add(saved.pitch.giver_id) }
+    if not saved.was_asked() { return }
     @inbox.add(saved.pitch.giver_id)
     if saved.giver_said_yes() { @inbox.add(saved.pitch.receiver_id) }
   }
@@ -98,8 +105,13 @@ pub State is saved_state.Stored {
     proved require kept_within_limit
 
     giver_first = proposals_begin_with_the_giver(before, after, tx.now)
-    kept_giver_first = tx.keeps_rule("a proposal begins by asking its giver", giver_first)
+    kept_giver_first =
+      tx.keeps_rule("a proposal begins with its giver, or in their line", giver_first)
     proved require kept_giver_first
+
+    in_order = nobody_jumps_the_line(before, after)
+    kept_in_order = tx.keeps_rule("nobody jumps the line", in_order)
+    proved require kept_in_order
 
     in_turn = proposals_move_in_turn(before, after, tx.user_id)
     kept_in_turn = tx.keeps_rule("a proposal is only ever answered in turn, or withdrawn", in_turn)
@@ -110,12 +122,13 @@ pub State is saved_state.Stored {
     all_counted = after.proposals.totals_match(
       before.proposals,
       key: stored => stored.owner,
-      amount: _ => 1,
+      amount: stored => if unlock(stored).was_asked() { 1 } else { 0 },
       totals: after.requests,
       totals_before: before.requests,
       total: times => times.size,
     )
-    kept_all_counted = checks.keeps_rule("every proposal counts as a request", all_counted)
+    kept_all_counted =
+      checks.keeps_rule("just the proposals that were asked count as requests", all_counted)
     proved require kept_all_counted
   }
 }
@@ -128,6 +141,16 @@ pub fn State.profile_of(self, member_id: Str) -> Profile {
 }
 
 pub fn State.times_asked(self, member_id: Str) -> List<Moment> { @requests.get(member_id) else [] }
+
+pub fn State.count_request(edit self, member_id: Str, now: Moment) {
+  @requests.put(member_id, @times_asked(member_id) + [now])
+}
+
+// The ids of the proposals that are in a member's line, from its front. Ids sort in the order
+// saved.
+pub fn State.line_for(self, member_id: Str) -> List<Text> {
+  @proposals.all_with_key(it => it.line, member_id).keys()
+}
 
 // The row keeps its owner.
 pub fn State.replace_proposal(edit self, id: Str, changed: Proposal) {

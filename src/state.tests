@@ -14,19 +14,20 @@ const usual = Pitch {
   receiver_id: "bo",
   topic: "Hiring",
   reason: "Bo is hiring.",
-  asked_at: today,
+  made_at: today,
 }
 
 const unanswered = Proposal { pitch: usual }
 const accepted = Proposal { pitch: usual, giver_answer: yes }
 const declined = Proposal { pitch: usual, giver_answer: no }
 const withdrawn = Proposal { pitch: usual, withdrawn_at: today }
+const in_line = Proposal { pitch: usual, turn: :awaited }
 const introduced = Proposal { ..accepted, receiver_answer: yes }
 
-// Saves a new proposal and counts it, with none of the mutation's checks.
+// Saves a new proposal and counts any request, with none of the mutation's checks.
 fn force(edit current: State, id: Str, added: Proposal = unanswered) {
   current.proposals.insert(id, Private("ann", added))
-  current.requests.put("ann", current.times_asked("ann") + [added.pitch.asked_at])
+  if added.asked_at() is some(at) { current.count_request("ann", at) }
 }
 
 // Returns whether the rules let `user_id` make this edit, when Ann has had the one request `saved`.
@@ -154,4 +155,30 @@ test "only its connector withdraws a proposal, only while it's open, and for goo
   expect not may_change("cy", introduced, Proposal { ..introduced, withdrawn_at: today })
   expect not may_change("cy", withdrawn, unanswered)
   expect not may_change("ann", withdrawn, Proposal { ..withdrawn, giver_answer: yes })
+}
+
+test "a proposal joins a line only unanswered and uncounted, and on a welcome topic" {
+  expect is_allowed("cy", limit: 1, current => force(edit current, "2", in_line))
+  expect not is_allowed("cy", :member, current => force(edit current, "2", in_line))
+  expect not may_add(Proposal { ..in_line, giver_answer: yes })
+  expect not may_add(Proposal { ..in_line, pitch: Pitch { ..usual, topic: "Funding" } })
+  expect not may_add(Proposal { ..in_line, turn: :asked(today) })
+  expect not is_allowed("cy", current => {
+    force(edit current, "2", in_line)
+    current.count_request("ann", today)
+  })
+}
+
+test "a proposal in line can't be answered, and only its connector can withdraw it" {
+  expect not may_change("ann", in_line, Proposal { ..in_line, giver_answer: yes })
+  gone = Proposal { ..in_line, withdrawn_at: today }
+  expect may_change("cy", in_line, gone)
+  expect not may_change(each("ann", "bo", "di", ""), in_line, gone)
+  expect not may_change("cy", gone, in_line)
+}
+
+test "an ordinary proposal can't take an opening while anyone is in line" {
+  expect not is_allowed("cy", saved: in_line, current => force(edit current, "2"))
+  gone = Proposal { ..in_line, withdrawn_at: today }
+  expect is_allowed("cy", saved: gone, current => force(edit current, "2"))
 }

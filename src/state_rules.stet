@@ -29,8 +29,19 @@ fn limits_are_kept(before: State, after: State, now: Moment) -> Bool {
 fn proposals_begin_with_the_giver(before: State, after: State, now: Moment) -> Bool {
   after.proposals.all_changes(before.proposals, (_, old_row, new_row) => {
     (none, some(added)) = (old_row, new_row) else return true
-    Proposal { pitch, .. } = unlock(added)
-    unlock(added) == Proposal { pitch } and added.owner == pitch.giver_id and pitch.asked_at == now
+    saved = unlock(added)
+    is_new = saved == Proposal { pitch: saved.pitch, turn: none }
+      or saved == Proposal { pitch: saved.pitch, turn: :awaited }
+    is_new and added.owner == saved.pitch.giver_id and saved.pitch.made_at == now
+  })
+}
+
+fn nobody_jumps_the_line(before: State, after: State) -> Bool {
+  after.proposals.all_changes(before.proposals, (id, old_row, new_row) => {
+    saved = unlock(new_row else return true)
+    was_asked_before = old_row is some(was) and unlock(was).was_asked()
+    if was_asked_before or not saved.was_asked() { return true }
+    after.line_for(saved.pitch.giver_id).all(other => other > id)
   })
 }
 
@@ -50,9 +61,9 @@ fn is_one_step(was: Proposal, now: Proposal, user_id: Str) -> Bool {
       == Proposal { ..was, giver_answer: now.giver_answer }
     some(:receiver) if user_id == was.pitch.receiver_id => now
       == Proposal { ..was, receiver_answer: now.receiver_answer }
-    some(_) if user_id == was.pitch.connector_id => now
-      == Proposal { ..was, withdrawn_at: now.withdrawn_at }
-    else => false
+    else => was.is_open()
+      and user_id == was.pitch.connector_id
+      and now == Proposal { ..was, withdrawn_at: now.withdrawn_at }
   }
 }
 

@@ -10,16 +10,18 @@ import ./shell { Shell }
 import ./wording
 
 table Progress | label: Str {
+  in_line      | "In line"
   first_ask    | "Waiting for a first yes"
   second_ask   | "Waiting for a second yes"
   introduced   | "Introduced"
-  closed       | "Declined or withdrawn"
+  closed       | "Closed"
 }
 
 table progress_of(stage: Stage) -> Progress {
-  :asking_giver                                       => :first_ask
-  :asking_receiver                                    => :second_ask
-  :introduced                                         => :introduced
+  :in_line         => :in_line
+  :asking_giver    => :first_ask
+  :asking_receiver => :second_ask
+  :introduced      => :introduced
   :giver_declined or :receiver_declined or :withdrawn => :closed
 }
 
@@ -79,6 +81,6 @@ view BoardCell(intro: Introduction, field: Str) {
     "intro.receiver.name" => <NameTag name={intro.receiver.name}/>
     "intro.topic" => <span class="badge">{intro.topic}</span>
     "progress" => <Status intro={intro}/>
-    else => "{wording.day(intro.asked_at)}"
+    else => if intro.asked_at is some(at) { "{wording.day(at)}" }
   }
 }

@@ -52,7 +52,10 @@ view EarlierRow(intro: Introduction) {
 
   <li>
     <a href="/introductions/{intro.id}">
-      <NameTag name={@other.name} detail="{@kind} · {intro.topic} · {wording.day(intro.asked_at)}"/>
+      <NameTag
+        name={@other.name}
+        detail="{@kind} · {intro.topic} · {wording.day(intro.proposed_at)}"
+      />
       <Status intro={intro}/>
     </a>
   </li>

@@ -11,7 +11,7 @@ pub view ProposalCard(intro: Introduction, children: view()) {
       <h3>{headline(intro)}</h3>
       <p>
         <span class="badge primary">{intro.topic}</span>
-        " Proposed by {wording.object(intro, :connector)} on {wording.day(intro.asked_at)}"
+        " Proposed by {wording.object(intro, :connector)} on {wording.day(intro.proposed_at)}"
       </p>
     </hgroup>
     <div class="pair">

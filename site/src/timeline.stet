@@ -7,17 +7,15 @@ type Mark = done | stopped | waiting
 
 pub view Timeline(intro: Introduction) {
   <ol class="timeline">
-    <Step
-      mark={:done}
-      text="{subject(intro, :connector)} asked {object(intro, :giver)}"
-      at={intro.asked_at}
-    />
+    if intro.asked_at is some(at) {
+      <Step mark={:done} text="{subject(intro, :connector)} asked {object(intro, :giver)}" at={at}/>
+    }
     <AnswerStep who={subject(intro, :giver)} reply={intro.giver_reply}/>
     <AnswerStep who={subject(intro, :receiver)} reply={intro.receiver_reply}/>
     if intro.withdrawn_at is some(at) {
       <Step mark={:stopped} text="{subject(intro, :connector)} withdrew it" at={at}/>
     }
-    if intro.stage is :asking_giver | :asking_receiver {
+    if intro.stage is :in_line | :asking_giver | :asking_receiver {
       <Step mark={:waiting} text={wording.status(intro)}/>
     } else if intro.giver_reply?.is_yes != true {
       <Step mark={:stopped} text="{intro.receiver.name} was never told"/>

@@ -20,6 +20,7 @@ pub fn object(intro: Introduction, party: Party) -> Text {
 
 pub fn status(intro: Introduction) -> Text {
   match intro.stage {
+    :in_line => "In line"
     :asking_giver => "Waiting for {object(intro, :giver)}"
     :asking_receiver => "Waiting for {object(intro, :receiver)}"
     :introduced => "Introduced"
@@ -30,6 +31,7 @@ pub fn status(intro: Introduction) -> Text {
 }
 
 pub table tone(stage: Stage) -> Literal {
+  :in_line                          => "primary"
   :asking_giver or :asking_receiver => "warning"
   :introduced                       => "success"
   else                              => "closed"

@@ -1,0 +1,72 @@
+// A busy member with three proposals in line, for the tests of lines and for screenshots.
+import time
+import server/scenarios { Checkpoint, checkpoint, move_clock, wait }
+import ./cast { Actor, actor }
+import ./directory { Availability }
+import ./introductions
+import ./proposal { Stage }
+import ./roles { Role }
+
+// Cy and Di are connectors. Gil welcomes Hiring and Leases, with a limit of 2, and declined
+// requests on March 1 and 5. On March 10, A, B and C joined his line, and `since` is from just
+// before that.
+pub data GilsLine {
+  cy: Actor,
+  di: Actor,
+  gil: Actor,
+  rae: Actor,
+  bo: Actor,
+  a: Text,  // Cy's, that Gil help Rae, about Hiring
+  b: Text,  // Di's, that Gil help Bo, about Leases
+  c: Text,  // Cy's, that Gil help Bo, about Hiring
+  since: Checkpoint,
+}
+
+pub fn gils_line() -> GilsLine {
+  (cy, di) = (named("Cy", :connector), named("Di", :connector))
+  (gil, rae, bo) = (named("Gil"), named("Rae"), named("Bo"))
+  gil.welcome(["Hiring", "Leases"], 2)
+  gil.say_no(cy.ask(gil, rae))
+  set_clock("03-05")
+  gil.say_no(di.ask(gil, bo))
+  wait(1m)  // for the mail to go out
+  set_clock("03-10")
+
+  since = checkpoint()
+  (a, b, c) = (cy.line_up(gil, rae), di.line_up(gil, bo, "Leases"), cy.line_up(gil, bo))
+  GilsLine { cy, di, gil, rae, bo, a, b, c, since }
+}
+
+fn named(name: Str, role: Role = :member) -> Actor {
+  added = actor(name.lower_ascii(), role)
+  added.rename(name)
+  added
+}
+
+// Moves the clock on to 9:00 UTC on a day of 2027, such as "03-31".
+pub fn set_clock(day: Str) {
+  moment = time.parse("2027-{day}T09:00:00Z") else panic("there's no such day")
+  move_clock(Duration.from_ms(moment.ms() - checkpoint().at))
+}
+
+// Of A, B and C.
+pub fn GilsLine.stages(self) -> List<Stage> {
+  [@cy.look_at(@a).stage, @di.look_at(@b).stage, @cy.look_at(@c).stage]
+}
+
+pub fn GilsLine.gils_own(self) -> Availability {
+  @gil.client.send(Server.directory.my_availability())
+}
+
+// The proposals that are waiting for Gil's answer, from the top of his inbox.
+pub fn GilsLine.put_to_gil(self) -> List<Text> {
+  @gil.client.send(Server.introductions.inbox()).filter(it => it.may_answer).map(it => it.id)
+}
+
+// A name for each email about a proposal that has gone out since March 10.
+pub fn GilsLine.mailed(self) -> List<Text> {
+  wait(5s)
+  ["bo", "cy", "di", "gil", "rae"].flat_map(
+    name => @since.outgoing_calls("MAIL {name}@example.com").map(_ => Text(name))
+  )
+}
