@@ -1,6 +1,7 @@
 // A busy member with three proposals in line, for the tests of lines and for screenshots.
 import time
 import server/scenarios { Checkpoint, checkpoint, move_clock, wait }
+import ./account { signed_in }
 import ./cast { Actor, actor }
 import ./directory { Availability }
 import ./introductions
@@ -47,6 +48,19 @@ fn named(name: Str, role: Role = :member) -> Actor {
 pub fn set_clock(day: Str) {
   moment = time.parse("2027-{day}T09:00:00Z") else panic("there's no such day")
   move_clock(Duration.from_ms(moment.ms() - checkpoint().at))
+}
+
+// Moves on to that day, and allows the minute in which a turn has to be taken. Everyone signs in
+// again afterwards, since a session doesn't last that long.
+pub fn GilsLine.go_to(edit self, day: Str) {
+  set_clock(day)
+  wait(1m)
+  @sign_in_again()
+}
+
+pub fn GilsLine.sign_in_again(edit self) {
+  (@cy.client, @di.client) = (signed_in("cy"), signed_in("di"))
+  (@gil.client, @rae.client, @bo.client) = (signed_in("gil"), signed_in("rae"), signed_in("bo"))
 }
 
 // Of A, B and C.

@@ -1,14 +1,16 @@
 // Waiting in line. Each scene starts from gils_line.tests.
 import sim
 import tasks
-import server/scenarios
+import time
+import server/scenarios { checkpoint, kill, move_clock, start, wait }
 import ./account { signed_in }
 import ./answering
-import ./cast { Cast, actor, asking, lining_up, usual_cast, withdrawing }
+import ./cast { Cast, actor, asking, latest_news, lining_up, usual_cast, withdrawing }
 import ./gils_line { GilsLine, gils_line, set_clock }
 import ./introductions
 import ./main { play }
 import ./people
+import ./proposal { Party }
 
 with scenarios
 
@@ -106,5 +108,174 @@ test "a withdrawal from the line costs nothing, and the giver never learns of it
     expect scene.mailed() == [] and scene.gils_own().used == 2
     expect gil.client.send(Server.introductions.inbox()).size == 2
     expect gil.refusal(Server.introductions.one(a)) == "There's no such proposal."
+  })
+}
+
+test "its turn comes with nobody signed in, and it then goes on like any other proposal" {
+  play(() => {
+    var scene = gils_line()
+    set_clock("03-20")
+    scene.rae.rename("Rachel")
+    set_clock("03-31")
+    wait(55s)
+    expect scene.mailed() == ["cy", "gil"]
+    expect latest_news("gil", scene.since)
+      == "Cy asks if you'd help Rae, who hears nothing unless you say yes."
+    expect latest_news("cy", scene.since)
+      == "Your proposal's turn has come, and Gil has been asked to help Rae."
+
+    scene.sign_in_again()
+    GilsLine { gil, rae, a, .. } = scene
+    expect scene.put_to_gil() == [a] and gil.look_at(a).receiver.name == "Rae"
+    expect scene.gils_own().used == 2 and scene.stages() == [:asking_giver, :in_line, :in_line]
+    expect time.date(gil.asked_at(a)) == time.Date.parse("2027-03-31")
+    expect rae.refusal(Server.introductions.one(a)) == "There's no such proposal."
+    gil.say_yes(a)
+    rae.say_yes(a)
+    expect gil.look_at(a).receiver.email == "rae@example.com"
+  })
+}
+
+test "an ordinary proposal that's sent at the very opening doesn't get it" (_order: sim.Seed) {
+  play(() => {
+    var scene = gils_line()
+    some(:busy(opening)) = some(scene.gils_own().opening) else panic("he's at his limit")
+    scene.go_to("03-30")
+    move_clock(Duration.from_ms(opening.ms() - checkpoint().at))
+    simulate(only: [], () => {
+      expect scene.di.refusal(asking(scene.gil, scene.rae)).starts_with("Gil has reached their")
+      wait(1m)
+      expect scene.put_to_gil() == [scene.a]
+    })
+  })
+}
+
+test "a raised limit takes as many as it has room for, in order" {
+  play(() => {
+    scene = gils_line()
+    set_clock("03-12")
+    scene.gil.welcome(["Hiring", "Leases"], 4)
+    wait(1m)
+    expect scene.put_to_gil() == [scene.b, scene.a] and scene.gils_own().used == 4
+    expect scene.mailed() == ["cy", "di", "gil", "gil"]
+  })
+}
+
+test "a lowered limit puts the next turn off" {
+  play(() => {
+    var scene = gils_line()
+    scene.gil.welcome(["Hiring", "Leases"], 1)
+    scene.go_to("04-03")
+    expect scene.put_to_gil() == []
+    scene.go_to("04-04")
+    expect scene.put_to_gil() == [scene.a]
+  })
+}
+
+test "a withdrawal from a screen that still shows it in line is stopped once it's been asked" {
+  play(() => {
+    var scene = gils_line()
+    scene.go_to("03-31")
+    expect scene.cy.client.send(withdrawing(scene.a, :in_line)) fails error
+      and error.code == "changed_elsewhere"
+    expect scene.put_to_gil() == [scene.a]
+  })
+}
+
+test "a dropped topic is judged only at each turn, and a lapse is for good" {
+  play(() => {
+    var scene = gils_line()
+    scene.gil.welcome(["Leases"], 2)
+    scene.go_to("03-30")
+    expect scene.stages() == [:in_line, :in_line, :in_line]
+
+    scene.go_to("03-31")
+    expect scene.stages() == [:not_asked, :asking_giver, :in_line]
+    expect scene.mailed() == ["cy", "di", "gil"] and scene.gils_own().used == 2
+    expect latest_news("cy", scene.since)
+      == "Your proposal that Gil help Rae has lapsed, and neither will be told."
+    for outsider in [scene.gil, scene.rae] {
+      expect outsider.refusal(Server.introductions.one(scene.a)) == "There's no such proposal."
+    }
+
+    expect scene.cy.refusal(withdrawing(scene.a, :not_asked)).starts_with("This is already closed")
+    scene.go_to("04-02")
+    scene.gil.welcome(["Leases", each<Text>("Hiring", "HIRING")], 2)
+    scene.go_to("04-04")
+    expect scene.stages() == [:not_asked, :asking_giver, :asking_giver]
+  })
+}
+
+test "a former connector's proposals lapse one turn at a time, and use no request" {
+  play(() => {
+    var scene = gils_line()
+    signed_in("admin").send(Server.people.set_role(scene.cy.id, :member))
+    scene.go_to("03-31")
+    expect scene.stages() == [:not_asked, :asking_giver, :in_line]
+    scene.go_to("04-04")
+    expect scene.stages() == [:not_asked, :asking_giver, :not_asked]
+    expect (scene.gils_own().used, scene.gils_own().opening) == (1, :available)
+    expect scene.gil.look_at(scene.di.ask(scene.gil, scene.rae)).may_answer
+  })
+}
+
+test "it lapses if any of its three people is disabled at its turn, and not if they're back by then" {
+  (party, is_back_in_time) = (each<Party>(:connector, :giver, :receiver), each(false, true))
+  play(() => {
+    var scene = gils_line()
+    id = copy [scene.cy, scene.gil, scene.rae][Int(party)].id
+    signed_in("admin").send(Server.people.set_disabled(id, true))
+    set_clock(if is_back_in_time { "03-30" } else { "03-31" })
+    wait(1m)
+    signed_in("admin").send(Server.people.set_disabled(id, false))
+    scene.go_to("04-01")
+    expect scene.stages() == match (is_back_in_time, party) {
+      (true, _) => [:asking_giver, :in_line, :in_line]
+      (_, :giver) => [:not_asked, :not_asked, :not_asked]
+      else => [:not_asked, :asking_giver, :in_line]
+    }
+  })
+}
+
+test "a pause holds the line, however long it lasts" {
+  play(() => {
+    var scene = gils_line()
+    scene.gil.welcome(["Hiring", "Leases"], 0)
+    scene.go_to(each("04-10", "12-31"))
+    expect scene.stages() == [:in_line, :in_line, :in_line] and scene.mailed() == []
+    scene.gil.welcome(["Hiring", "Leases"], 2)
+    wait(1m)
+    expect scene.stages() == [:asking_giver, :asking_giver, :in_line]
+  })
+}
+
+test "turns that were missed are taken when the server starts, and only once" {
+  play(() => {
+    var scene = gils_line()
+    set_clock("03-30")
+    kill()
+    set_clock("05-10")
+    for _ in 0..2 {
+      start([])
+      wait(1m)
+      expect scene.mailed() == ["cy", "di", "gil", "gil"]
+      scene.sign_in_again()
+      expect scene.put_to_gil() == [scene.b, scene.a] and scene.gils_own().used == 2
+      kill()
+    }
+  })
+}
+
+test "each is asked and counted once, even if the server crashes or its disk fails" {
+  set_time_limit(2m)
+  play(() => {
+    var scene = gils_line()
+    simulate(() => {
+      set_clock("04-05")
+      wait(5s)
+    })
+
+    scene.go_to("04-06")
+    expect scene.put_to_gil() == [scene.b, scene.a] and scene.gils_own().used == 2
   })
 }

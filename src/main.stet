@@ -19,6 +19,7 @@ import server/saved_state
 import ./access
 import ./account_mail
 import ./answering
+import ./line
 import ./news
 import ./people
 import ./proposing
@@ -27,9 +28,11 @@ import ./reset
 import ./routes
 import ./state { database }
 
-// Only access.open, and the rules that judge each change, can look inside a saved proposal.
+// Only access.open, the job that gives a line its turns, and the rules that judge each change can
+// look inside a saved proposal.
 claim never uses private_rows.read_as except [
   access.open,
+  line.take_turn,
   state.State.rules,
   state.State.invariants,
 ]
@@ -41,6 +44,7 @@ claim never uses private_rows.Private.read_for_index except [state.ProposalIndex
 // proposal, and each claims to save just what it was sent.
 claim never uses private_rows.Private.new except [
   answering.answer,
+  line.take_turn,
   proposing.propose,
   proposing.wait_in_line,
   proposing.withdraw,

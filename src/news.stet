@@ -56,7 +56,7 @@ fn queue(_db: State, edit tx: Tx, news: News) {
 }
 
 fn compose(db: State, proposal_id: Str, saved: Proposal, to_id: Str) -> News {
-  News { to_id, proposal_id, subject: subject(saved, to_id), sentence: sentence(db, saved) }
+  News { to_id, proposal_id, subject: subject(saved, to_id), sentence: sentence(db, saved, to_id) }
 }
 
 fn subject(saved: Proposal, to_id: Str) -> Str {
@@ -67,10 +67,13 @@ fn subject(saved: Proposal, to_id: Str) -> Str {
   }
 }
 
-fn sentence(db: State, saved: Proposal) -> Text {
+fn sentence(db: State, saved: Proposal, to_id: Str) -> Text {
   Names { connector, giver, receiver, .. } = naming.names_in(db, saved.pitch)
   match saved.stage() {
     :in_line => "Your proposal that {giver} help {receiver} is in line."
+    :not_asked => "Your proposal that {giver} help {receiver} has lapsed, and neither will be told."
+    :asking_giver if to_id == saved.pitch.connector_id =>
+      "Your proposal's turn has come, and {giver} has been asked to help {receiver}."
     :asking_giver =>
       "{connector} asks if you'd help {receiver}, who hears nothing unless you say yes."
     :asking_receiver => "{giver} is happy to help {receiver}, as {connector} proposed."

@@ -1,6 +1,7 @@
 // A member's own name, topics and limit.
 import calls { Edit }
-import server/backend { User }
+import server/backend { Now, User }
+import ./line
 import ./profile { Business, Limit, Profile, Topics }
 import ./state { State, UserName }
 
@@ -9,7 +10,7 @@ pub data Preferences { name: UserName, business: Business, topics: Topics, limit
 export query mine(user: User, db: State) -> Preferences { preferences_of(db, user) }
 
 // An Edit can't overwrite a change that was made on another device.
-export mutation save(user: User, edit db: State, change: Edit<Preferences>) -> Preferences {
+export mutation save(user: User, edit db: State, now: Now, change: Edit<Preferences>) -> Preferences {
   // The store's rules keep to whatever limit is saved, even if it isn't the one that was chosen.
   claim if succeeds {
     db.profiles.row(user.id)?.limit == change.over(preferences_of(old db, user)).limit
@@ -18,6 +19,7 @@ export mutation save(user: User, edit db: State, change: Edit<Preferences>) -> P
   Preferences { name, business, topics, limit } = change.over(preferences_of(db, user))
   db.names.put(user.id, name)
   db.profiles.put(user.id, Profile { business, topics: profile.tidy(topics), limit })
+  line.book_next_turn(edit db, user.id, now)
   preferences_of(db, user)
 }
 

@@ -13,6 +13,11 @@ pub type Limit = Int where 0 <= it <= 30, "Choose a number from 0 to 30."
 
 pub data Profile { business: Business = "", topics: Topics = [], limit: Limit = 3 }
 
+// The member may have retyped the topic with other capitals since it was chosen from their list.
+pub fn Profile.still_welcomes(self, topic: Str) -> Bool {
+  @topics.any(it => unicode.name_key(it) == unicode.name_key(topic))
+}
+
 // Removes stray spaces, and keeps only the first of any topics that differ just by case.
 pub fn tidy(topics: Topics) -> Topics {
   var by_key = Map<Text, Topic>()

@@ -33,7 +33,10 @@ pub data Pitch {
 pub Pitch is store.Row { made_at as "asked_at" }  // Before there were lines, the two were the same.
 
 // What came of joining the giver's line. It stays `awaited` if it's withdrawn before its turn.
-pub type Turn = awaited | asked(Moment)
+pub type Turn = awaited | asked(Moment) | lapsed(Lapse, at: Moment)
+
+// Why a proposal wasn't asked when its turn came.
+pub type Lapse = connector_demoted | connector_left | giver_left | receiver_left | topic_dropped
 
 pub data Proposal {
   pitch: Pitch,
@@ -53,13 +56,14 @@ pub type Stage =
   | giver_declined
   | receiver_declined
   | withdrawn
+  | not_asked
 
 // When it was put to its giver, if it has been.
 pub fn Proposal.asked_at(self) -> Moment? {
   match @turn {
     none => @pitch.made_at
     some(:asked(at)) => at
-    some(:awaited) => none
+    some(:awaited | :lapsed(_, _)) => none
   }
 }
 
@@ -79,14 +83,16 @@ pub fn Proposal.stage(self) -> Stage {
     :asking_receiver => @giver_answer?.is_yes == true and @receiver_answer is none
     :receiver_declined => @giver_answer?.is_yes == true and @receiver_answer?.is_yes == false
     :introduced => @giver_answer?.is_yes == true and @receiver_answer?.is_yes == true
+    :not_asked => @turn is some(:lapsed(_, _))
     :withdrawn => true
   }
 
   claim (result is :withdrawn) == (@withdrawn_at is not none)
-  claim result is :withdrawn or (result is :in_line) != @was_asked()
+  claim result is :withdrawn or (result is :in_line | :not_asked) != @was_asked()
 
   if @withdrawn_at is not none { return :withdrawn }
   if @turn is some(:awaited) { return :in_line }
+  if @turn is some(:lapsed(_, _)) { return :not_asked }
   first = @giver_answer else return :asking_giver
   if not first.is_yes { return :giver_declined }
   second = @receiver_answer else return :asking_receiver

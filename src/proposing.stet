@@ -67,6 +67,7 @@ export mutation wait_in_line(
   check_share_of_line(db, user, pitch)
   id = tx.new_id()
   db.proposals.insert(id, Private(giver_id, Proposal { pitch, turn: :awaited }))
+  line.book_next_turn(edit db, giver_id, tx.now)
   id
 }
 

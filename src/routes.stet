@@ -6,6 +6,7 @@ import ./account_mail
 import ./answering
 import ./directory
 import ./introductions
+import ./line
 import ./news
 import ./people
 import ./preferences
@@ -32,6 +33,7 @@ pub fn add(edit router: backend.Router) {
   reset.add_routes(edit router)
   backend.add_sign_out(edit router, database)
   router.background(() => account_mail.send_links(database))
+  router.background(() => line.take_turns())
   router.background(() => news.send_queued())
 }
 

@@ -8,7 +8,7 @@ import server/saved_state
 import server/store
 import ./allowance
 import ./profile { Profile }
-import ./proposal { Proposal }
+import ./proposal { Lapse, Pitch, Proposal }
 import ./roles { Role }
 
 // A form shows the message that follows each `where`.
@@ -34,6 +34,12 @@ pub ProposalIndexes is store.Indexes<Text, Private<Proposal>> {
   }
 }
 
+pub data TurnIndexes { due: store.Due }
+
+pub TurnIndexes is store.Indexes<Text, Moment> {
+  fn add_keys(edit self, _member_id: Text, at: Moment) { @due.add(at) }
+}
+
 pub type State {
   // By user id. Show these to others, and not email addresses.
   pub names: store.Table<Text, UserName> = store.Table(),
@@ -46,6 +52,9 @@ pub type State {
   // When each member has been asked, by their id. Limits are worked out from this alone, so they
   // can't give away whom a request was for, or how it was answered.
   pub requests: store.Table<Text, List<Moment>> = store.Table(),
+
+  // When the front of each member's line is next looked at, by their id. line.stet keeps this.
+  pub turns: store.Table<Text, Moment, store.InMemory, TurnIndexes> = store.Table(),
 }
 
 pub State is store.Tables
@@ -71,7 +80,7 @@ pub State is saved_state.Stored {
   // This runs after every change, whichever mutation, job or sign-up made it. If a rule is broken,
   // nothing is saved. Each `proved require` has `stet prove` show that no change can break it.
   fn rules(before: State, after: State, edit tx: saved_state.Tx) {
-    State { names, profiles, proposals: _, requests: _ } = after
+    State { names, profiles, proposals: _, requests: _, turns: _ } = after
 
     only_own_name = names.all_changes(before.names, (id, _, _) => id == tx.user_id)
     kept_names = tx.keeps_rule(
@@ -113,8 +122,12 @@ pub State is saved_state.Stored {
     kept_in_order = tx.keeps_rule("nobody jumps the line", in_order)
     proved require kept_in_order
 
-    in_turn = proposals_move_in_turn(before, after, tx.user_id)
-    kept_in_turn = tx.keeps_rule("a proposal is only ever answered in turn, or withdrawn", in_turn)
+    on_time = turns_are_booked(before, after, tx.now)
+    kept_on_time = tx.keeps_rule("a line is looked at as soon as its member has room", on_time)
+    proved require kept_on_time
+
+    in_turn = proposals_move_in_turn(before, after, tx)
+    kept_in_turn = tx.keeps_rule("a proposal only ever moves on in turn, or is withdrawn", in_turn)
     proved require kept_in_turn
   }
 

@@ -1,7 +1,7 @@
 // These tests break each rule in `State.rules` on purpose. The mutations never do, so nothing else
 // would notice if a rule were weakened or removed.
 import system
-import ./proposal { Answer, Names, Pitch }
+import ./proposal { Answer, Names, Turn }
 
 const today = Moment.epoch() + 1_000h
 const yes = Answer { is_yes: true, note: "", email: "", at: today }
@@ -28,6 +28,7 @@ const introduced = Proposal { ..accepted, receiver_answer: yes }
 fn force(edit current: State, id: Str, added: Proposal = unanswered) {
   current.proposals.insert(id, Private("ann", added))
   if added.asked_at() is some(at) { current.count_request("ann", at) }
+  current.turns.put("ann", today)
 }
 
 // Returns whether the rules let `user_id` make this edit, when Ann has had the one request `saved`.
@@ -181,4 +182,77 @@ test "an ordinary proposal can't take an opening while anyone is in line" {
   expect not is_allowed("cy", saved: in_line, current => force(edit current, "2"))
   gone = Proposal { ..in_line, withdrawn_at: today }
   expect is_allowed("cy", saved: gone, current => force(edit current, "2"))
+}
+
+// Ann, Bo and Cy's accounts, and two of Cy's proposals in Ann's line, which are "2" and "3".
+type Lined { before: State, tx: saved_state.Tx, waiting: Proposal }
+
+fn Lined.new(limit: Int = 2, connector_role: Role = :connector) -> Lined {
+  var tx = saved_state.fake_tx("", today), before = State {}
+  password = any_password()
+  ids = [("cy", connector_role), ("ann", Role.member), ("bo", Role.member)].map(((name, role)) => {
+    added = members.add_account(edit tx, "{name}@example.com", password, database)
+    members.set_role(edit tx, added.id, role.rank(), members.allowed_by_app(), database)
+    Text(added.id)
+  })
+
+  pitch = Pitch { ..usual, connector_id: ids[0], giver_id: ids[1], receiver_id: ids[2] }
+  waiting = Proposal { pitch, turn: :awaited }
+  before.profiles.put(pitch.giver_id, Profile { topics: ["Hiring"], limit })
+  before.proposals.put("1", Private(pitch.giver_id, Proposal { pitch }))
+  before.count_request(pitch.giver_id, today)
+  for id in ["2", "3"] { before.proposals.put(id, Private(pitch.giver_id, waiting)) }
+  before.turns.put(pitch.giver_id, today)
+  Lined { before, tx, waiting }
+}
+
+// Whether the rules let a job give this proposal this turn.
+fn Lined.may_take(self, id: Str, turn: Turn, is_counted: Bool = true) -> Bool {
+  var after = copy @before, tx = copy @tx
+  after.replace_proposal(id, Proposal { ..@waiting, turn })
+  if is_counted and turn is :asked(_) { after.count_request(@waiting.pitch.giver_id, today) }
+  saved_state.run_rules(@before, after, edit tx)
+  tx.broken_rule is none
+}
+
+test "only the first in line is asked, only while there's room, and it counts from then" {
+  expect Lined().may_take("2", :asked(today))
+  expect not Lined().may_take("3", :asked(today))
+  expect not Lined(limit: each(0, 1)).may_take("2", :asked(today))
+  expect not Lined().may_take("2", :asked(today - 1h))
+  expect not Lined().may_take("2", :asked(today), is_counted: false)
+}
+
+test "a proposal lapses only at its turn, for a true reason, and then can't be asked instead" {
+  demoted = Turn.lapsed(:connector_demoted, today)
+  expect Lined(connector_role: :member).may_take("2", demoted)
+  expect not Lined(connector_role: :member).may_take("2", :asked(today))
+  expect not Lined(connector_role: :member).may_take("3", demoted)
+  expect not Lined(limit: 1, connector_role: :member).may_take("2", demoted)
+  for why in Lapse.all { expect not Lined().may_take("2", :lapsed(why, today)) }
+
+  var dropped = Lined()
+  dropped.before.profiles.put(dropped.waiting.pitch.giver_id, Profile { topics: ["Leases"] })
+  expect dropped.may_take("2", :lapsed(:topic_dropped, today))
+  expect not dropped.may_take("2", :asked(today))
+}
+
+test "a proposal's turn comes only once" {
+  earlier = each<Turn>(:asked(today - 1h), :lapsed(:topic_dropped, today))
+  var lined = Lined(limit: 5)
+  lined.before.replace_proposal("2", Proposal { ..lined.waiting, turn: earlier })
+  expect not lined.may_take("2", :asked(today)) and not lined.may_take("2", :awaited)
+}
+
+test "a line can't be left waiting past an opening" {
+  late = today + 1h
+  expect not is_allowed("ann", saved: in_line, current => current.turns.remove("ann"))
+  expect not is_allowed("ann", saved: in_line, current => current.turns.put("ann", late))
+  expect is_allowed("ann", saved: in_line, limit: 0, current => current.turns.remove("ann"))
+  for (booked, is_in_time) in [(today + 720h, true), (today + 721h, false)] {
+    expect is_in_time == is_allowed("cy", limit: 1, current => {
+      force(edit current, "2", in_line)
+      current.turns.put("ann", booked)
+    })
+  }
 }

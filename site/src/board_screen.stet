@@ -22,7 +22,7 @@ table progress_of(stage: Stage) -> Progress {
   :asking_giver    => :first_ask
   :asking_receiver => :second_ask
   :introduced      => :introduced
-  :giver_declined or :receiver_declined or :withdrawn => :closed
+  :giver_declined or :receiver_declined or :withdrawn or :not_asked => :closed
 }
 
 // What the table searches, sorts and filters by.

@@ -27,6 +27,7 @@ pub fn status(intro: Introduction) -> Text {
     :giver_declined => "{subject(intro, :giver)} declined"
     :receiver_declined => "{subject(intro, :receiver)} declined"
     :withdrawn => "Withdrawn"
+    :not_asked => "Not asked"
   }
 }
 
