@@ -4,6 +4,7 @@ import server/saved_state
 import ./access
 import ./account
 import ./allowance
+import ./line
 import ./roles { Role }
 import ./state { database, State }
 
@@ -19,8 +20,10 @@ pub data Listing {
   business: Text,
   email: Text,
   availability: Availability,
+  in_line: Int,
 }
 
+// This leaves out the user's line, of which they see no sign.
 export query my_availability(user: User, db: State, now: Now) -> Availability {
   availability_of(db, user.id, now)
 }
@@ -29,8 +32,15 @@ export query my_availability(user: User, db: State, now: Now) -> Availability {
 export query members(user: User, now: Now) -> List<Listing> {
   claim succeeds == (user.role >= Role.connector.rank())
   claim if succeeds {
+    every listed in result { listed.id != user.id }
+  }
+
+  claim if succeeds {
     any saved_state.Database<State>.state(_) returned db {
-      every listed in result { listed.availability == availability_of(db, listed.id, now) }
+      every listed in result {
+        listed.availability == behind_the_line(db, listed.id, now)
+          and listed.in_line == db.line_for(listed.id).size
+      }
     }
   }
 
@@ -42,11 +52,33 @@ export query members(user: User, now: Now) -> List<Listing> {
     name: account.name_of(db, member.id),
     business: db.profile_of(member.id).business,
     email: member.name,
-    availability: availability_of(db, member.id, now),
+    availability: behind_the_line(db, member.id, now),
+    in_line: db.line_for(member.id).size,
   })
 }
 
-// `proposing.propose` claims to accept a request for just the members and topics that this offers.
+// What connectors are shown, whose date is the one that a new proposal would get at the back of the
+// line. `proposing.propose` claims to accept a request for just the members and topics that it
+// offers.
+pub fn behind_the_line(db: State, member_id: Str, now: Moment) -> Availability {
+  spec own = availability_of(db, member_id, now)
+  claim result == Availability { ..own, opening: result.opening }
+  claim if db.line_for(member_id).is_empty() or own.opening is :paused | :no_topics {
+    result.opening == own.opening
+  } else {
+    result.opening is :busy(turn) and turn == line.expected_at_back(db, member_id, now)
+  }
+
+  var shown = availability_of(db, member_id, now)
+  if shown.opening is :available | :busy(_) and not db.line_for(member_id).is_empty() {
+    shown.opening =
+      :busy(line.expected_at_back(db, member_id, now) else panic("they haven't paused"))
+  }
+
+  shown
+}
+
+// As it would be with nobody in line.
 pub fn availability_of(db: State, member_id: Str, now: Moment) -> Availability {
   claim result.used == (db.requests.row(member_id) else []).count(at => now < at + 24h * 30)
   claim result.topics == (db.profiles.row(member_id)?.topics else []).map(topic => Text(topic))

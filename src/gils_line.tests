@@ -3,7 +3,7 @@ import time
 import server/scenarios { Checkpoint, checkpoint, move_clock, wait }
 import ./account { signed_in }
 import ./cast { Actor, actor }
-import ./directory { Availability }
+import ./directory { Availability, Opening }
 import ./introductions
 import ./proposal { Stage }
 import ./roles { Role }
@@ -67,6 +67,36 @@ pub fn GilsLine.sign_in_again(edit self) {
 pub fn GilsLine.stages(self) -> List<Stage> {
   [@cy.look_at(@a).stage, @di.look_at(@b).stage, @cy.look_at(@c).stage]
 }
+
+// The place and the expected day that the connectors are shown, for those of A, B and C that have
+// one.
+pub fn GilsLine.places(self) -> List<Text> {
+  [("A", @cy.look_at(@a)), ("B", @di.look_at(@b)), ("C", @cy.look_at(@c))].filter_map(
+    ((name, intro)) => {
+      place = try intro.wait?.place
+      Text("{name} {place.number} {place.expected_at.map(day_of) else "no date"}")
+    }
+  )
+}
+
+// Gil, as the directory has him.
+pub fn GilsLine.listed(self) -> Text {
+  members = @di.client.send(Server.directory.members())
+  gil = members.first_where(it => it.id == @gil.id) else panic("he's a member")
+  Availability { used, limit, opening, .. } = gil.availability
+  "{used} of {limit}, {gil.in_line} in line, {describe(opening)}"
+}
+
+pub fn describe(opening: Opening) -> Text {
+  match opening {
+    :busy(until) => day_of(until)
+    :available => "free"
+    :paused => "paused"
+    :no_topics => "no topics"
+  }
+}
+
+fn day_of(moment: Moment) -> Text { "{time.date(moment)}".replace("2027-", "") }
 
 pub fn GilsLine.gils_own(self) -> Availability {
   @gil.client.send(Server.directory.my_availability())

@@ -1,14 +1,19 @@
 // Proposals as each of their three people may read them.
 import fields
-import server/backend { User }
+import server/backend { Now, User }
 import ./access { Opened }
+import ./line { Place }
 import ./naming
-import ./proposal { Answer, Names, Party, Pitch, Proposal, Stage }
+import ./proposal { Answer, Lapse, Names, Party, Pitch, Proposal, Stage }
 import ./secrecy
 import ./state { State }
 
 pub data Contact { name: Text, business: Text, email: Text? }
 pub data Reply { is_yes: Bool, note: Text, at: Moment }
+
+// What its connector is told about a proposal that joined a line. It has a place only while it's
+// there.
+pub data Wait { place: Place? = none, lapse: Lapse? = none, lapsed_at: Moment? = none }
 
 pub data Introduction {
   key id: Text,
@@ -19,8 +24,9 @@ pub data Introduction {
   receiver: Contact,
   topic: Text,
   reason: Text,
-  proposed_at: Moment,
+  proposed_at: Moment,  // For all but its connector, this is when the giver was asked.
   asked_at: Moment?,
+  wait: Wait?,
   giver_reply: Reply?,
   receiver_reply: Reply?,
   withdrawn_at: Moment?,
@@ -31,16 +37,17 @@ pub data Introduction {
 // The page shows these in a table.
 pub Contact is fields.Fields
 pub Reply is fields.Fields
+pub Wait is fields.Fields
 pub Introduction is fields.Fields
 
-export query one(user: User, db: State, id: Text) -> Introduction {
+export query one(user: User, db: State, now: Now, id: Text) -> Introduction {
   claim succeeds == (secrecy.was_put_to(db, id, user.id) or secrecy.was_sent_by(db, id, user.id))
-  claim if succeeds { is_fit_to_show(db, result, user.id) }
+  claim if succeeds { is_fit_to_show(db, result, user.id, now) }
 
-  look_up(db, user, id)
+  look_up(db, user, id, now)
 }
 
-export query inbox(user: User, db: State) -> List<Introduction> {
+export query inbox(user: User, db: State, now: Now) -> List<Introduction> {
   claim succeeds  // A refusal would be a sign of a hidden proposal.
   claim if succeeds {
     every id: Text {
@@ -49,13 +56,16 @@ export query inbox(user: User, db: State) -> List<Introduction> {
   }
 
   claim if succeeds {
-    every shown in result { is_fit_to_show(db, shown, user.id) }
+    every shown in result { is_fit_to_show(db, shown, user.id, now) }
   }
 
-  access.inbox_ids(db, user).map(id => look_up(db, user, id))
+  // One that waited in line goes by when it was asked, and not by its id.
+  access.inbox_ids(db, user)
+    .map(id => look_up(db, user, id, now))
+    .sorted_by(it => -it.proposed_at.ms())
 }
 
-export query sent(user: User, db: State) -> List<Introduction> {
+export query sent(user: User, db: State, now: Now) -> List<Introduction> {
   claim succeeds
   claim if succeeds {
     every id: Text {
@@ -64,26 +74,26 @@ export query sent(user: User, db: State) -> List<Introduction> {
   }
 
   claim if succeeds {
-    every shown in result { is_fit_to_show(db, shown, user.id) }
+    every shown in result { is_fit_to_show(db, shown, user.id, now) }
   }
 
-  access.sent_ids(db, user).map(id => look_up(db, user, id))
+  access.sent_ids(db, user).map(id => look_up(db, user, id, now))
 }
 
 // How many proposals are waiting for the user's answer.
-export query waiting_count(user: User, db: State) -> Int {
-  inbox(user, db).count(intro => intro.may_answer)
+export query waiting_count(user: User, db: State, now: Now) -> Int {
+  inbox(user, db, now).count(intro => intro.may_answer)
 }
 
 export query has_sent(user: User, db: State) -> Bool { not access.sent_ids(db, user).is_empty() }
 
-// No field of what's shown depends on a note or an address that's kept from the reader, and they
-// get all of the others, each beside the right person.
-spec fn is_fit_to_show(db: State, shown: Introduction, reader_id: Str) -> Bool {
+// No field of what's shown depends on a note, an address or a wait that's kept from the reader, and
+// they get all of the others, each beside the right person.
+spec fn is_fit_to_show(db: State, shown: Introduction, reader_id: Str, now: Moment) -> Bool {
   saved = secrecy.saved_under(db, shown.id) else return false
   readable = secrecy.censored_for(saved, reader_id)
   saved.pitch.id_of(shown.my_part) == reader_id
-    and shown == describe(db, shown.id, Opened { party: shown.my_part, proposal: readable })
+    and shown == describe(db, shown.id, Opened { party: shown.my_part, proposal: readable }, now)
     and shown.stage == saved.stage()
     and has_its_names(db, shown, saved.pitch)
     and shown.reason == saved.pitch.reason
@@ -107,11 +117,11 @@ spec fn has_its_names(db: State, shown: Introduction, pitch: Pitch) -> Bool {
   if pitch.names is some(kept) { names == kept } else { secrecy.are_present(names, db, pitch) }
 }
 
-fn look_up(db: State, user: User, id: Str) -> Introduction {
-  describe(db, id, access.find(db, user, id))
+fn look_up(db: State, user: User, id: Str, now: Moment) -> Introduction {
+  describe(db, id, access.find(db, user, id), now)
 }
 
-fn describe(db: State, id: Str, opened: Opened) -> Introduction {
+fn describe(db: State, id: Str, opened: Opened, now: Moment) -> Introduction {
   // No address is given out until both have said yes.
   claim if result.giver.email is not none or result.receiver.email is not none {
     opened.proposal.giver_answer?.is_yes == true and opened.proposal.receiver_answer?.is_yes == true
@@ -122,8 +132,12 @@ fn describe(db: State, id: Str, opened: Opened) -> Introduction {
     result.receiver_reply?.note == ""
   }
 
+  // Only the connector is told of a line.
+  claim if opened.party is not :connector { result.wait is none }
+
   Proposal { pitch, giver_answer, receiver_answer, withdrawn_at, .. } = opened.proposal
   (stage, names) = (opened.proposal.stage(), naming.names_in(db, pitch))
+  (is_connector, asked_at) = (opened.party is :connector, opened.proposal.asked_at())
   Introduction {
     id,
     my_part: opened.party,
@@ -133,13 +147,22 @@ fn describe(db: State, id: Str, opened: Opened) -> Introduction {
     receiver: contact(names.receiver, names.receiver_business, receiver_answer, stage),
     topic: pitch.topic,
     reason: pitch.reason,
-    proposed_at: pitch.made_at,
-    asked_at: opened.proposal.asked_at(),
+    proposed_at: if not is_connector and asked_at is some(at) { at } else { pitch.made_at },
+    asked_at,
+    wait: if is_connector { wait_of(db, id, opened.proposal, now) } else { none },
     giver_reply: giver_answer.map(answer => reply(answer, :giver, opened.party)),
     receiver_reply: receiver_answer.map(answer => reply(answer, :receiver, opened.party)),
     withdrawn_at,
     may_answer: opened.proposal.waiting_for() == opened.party,
     may_withdraw: access.may_withdraw(opened.proposal, opened.party),
+  }
+}
+
+fn wait_of(db: State, id: Str, saved: Proposal, now: Moment) -> Wait? {
+  match try saved.turn {
+    :awaited => Wait { place: line.place_of(db, saved.pitch.giver_id, id, now) }
+    :asked(_) => Wait {}
+    :lapsed(lapse, lapsed_at) => Wait { lapse, lapsed_at }
   }
 }
 

@@ -1,4 +1,5 @@
 // Each member's line, in which proposals wait until the member has room.
+import fields
 import server/backend { Tx }
 import server/jobs
 import server/private_rows
@@ -8,6 +9,18 @@ import ./allowance
 import ./news
 import ./proposal { Lapse, Pitch, Proposal }
 import ./state { database, State }
+
+// `number` is 1 at the front of the line. There's no date during a pause.
+pub data Place { number: Int, expected_at: Moment? }
+
+// The page shows this in a table.
+pub Place is fields.Fields
+
+// Returns none if the proposal isn't in this member's line.
+pub fn place_of(db: State, member_id: Str, id: Str, now: Moment) -> Place? {
+  ahead = try db.line_for(member_id).find(id)
+  Place { number: ahead + 1, expected_at: expected_behind(db, member_id, ahead, now) }
+}
 
 // When a new proposal would be asked if it joined the line now, or none during a pause.
 pub fn expected_at_back(db: State, member_id: Str, now: Moment) -> Moment? {

@@ -6,11 +6,12 @@ import server/scenarios { checkpoint, kill, move_clock, start, wait }
 import ./account { signed_in }
 import ./answering
 import ./cast { Cast, actor, asking, latest_news, lining_up, usual_cast, withdrawing }
-import ./gils_line { GilsLine, gils_line, set_clock }
+import ./directory { Opening }
+import ./gils_line { GilsLine, describe, gils_line, set_clock }
 import ./introductions
 import ./main { play }
 import ./people
-import ./proposal { Party }
+import ./proposal { Lapse, Party }
 
 with scenarios
 
@@ -35,9 +36,21 @@ test "a proposal in line uses no request, sends no mail, and is only its connect
   })
 }
 
+test "connectors see their own places and the back of the line, and the giver sees neither" {
+  play(() => {
+    scene = gils_line()
+    expect scene.places() == ["A 1 03-31", "B 2 04-04", "C 3 04-30"]
+    expect scene.listed() == "2 of 2, 3 in line, 05-04"
+    expect describe(scene.gils_own().opening) == "03-31"
+    expect scene.gils_own().opening
+      == scene.cy.look_at(scene.a).wait?.place?.expected_at.map(at => Opening.busy(at))
+  })
+}
+
 test "a third from one connector, a repeat and an ordinary proposal are all refused" {
   play(() => {
-    GilsLine { cy, di, gil, rae, bo, .. } = gils_line()
+    scene = gils_line()
+    GilsLine { cy, di, gil, rae, bo, .. } = scene
     expect cy.refusal(lining_up(gil, di)) == "You already have two proposals in line for Gil."
     for repeat in [lining_up(gil, bo, "Leases"), asking(gil, bo)] {
       expect di.refusal(repeat) == "You've already proposed this, and it's still in line."
@@ -47,7 +60,9 @@ test "a third from one connector, a repeat and an ordinary proposal are all refu
     expect di.refusal(asking(gil, rae))
       == "Gil has reached their limit, and can be asked again in about 55 days."
     expect di.client.send(Server.introductions.sent()).size == 2
-    expect di.look_at(di.line_up(gil, rae)).stage is :in_line
+    place = di.look_at(di.line_up(gil, rae)).wait?.place else panic("it's in line")
+    expect (place.number, place.expected_at.map(time.date)) == (4, time.Date.parse("2027-05-04"))
+    expect scene.listed() == "2 of 2, 4 in line, 05-30"
   })
 }
 
@@ -105,6 +120,7 @@ test "a withdrawal from the line costs nothing, and the giver never learns of it
     set_clock("03-12")
     cy.client.send(withdrawing(a, :in_line))
     expect scene.stages() == [:withdrawn, :in_line, :in_line]
+    expect scene.places() == ["B 1 03-31", "C 2 04-04"]
     expect scene.mailed() == [] and scene.gils_own().used == 2
     expect gil.client.send(Server.introductions.inbox()).size == 2
     expect gil.refusal(Server.introductions.one(a)) == "There's no such proposal."
@@ -128,6 +144,7 @@ test "its turn comes with nobody signed in, and it then goes on like any other p
     GilsLine { gil, rae, a, .. } = scene
     expect scene.put_to_gil() == [a] and gil.look_at(a).receiver.name == "Rae"
     expect scene.gils_own().used == 2 and scene.stages() == [:asking_giver, :in_line, :in_line]
+    expect scene.places() == ["B 1 04-04", "C 2 04-30"]
     expect time.date(gil.asked_at(a)) == time.Date.parse("2027-03-31")
     expect rae.refusal(Server.introductions.one(a)) == "There's no such proposal."
     gil.say_yes(a)
@@ -157,6 +174,7 @@ test "a raised limit takes as many as it has room for, in order" {
     scene.gil.welcome(["Hiring", "Leases"], 4)
     wait(1m)
     expect scene.put_to_gil() == [scene.b, scene.a] and scene.gils_own().used == 4
+    expect scene.places() == ["C 1 03-31"] and scene.listed() == "4 of 4, 1 in line, 04-04"
     expect scene.mailed() == ["cy", "di", "gil", "gil"]
   })
 }
@@ -165,6 +183,7 @@ test "a lowered limit puts the next turn off" {
   play(() => {
     var scene = gils_line()
     scene.gil.welcome(["Hiring", "Leases"], 1)
+    expect scene.places() == ["A 1 04-04", "B 2 05-04", "C 3 06-03"]
     scene.go_to("04-03")
     expect scene.put_to_gil() == []
     scene.go_to("04-04")
@@ -191,6 +210,7 @@ test "a dropped topic is judged only at each turn, and a lapse is for good" {
 
     scene.go_to("03-31")
     expect scene.stages() == [:not_asked, :asking_giver, :in_line]
+    expect scene.cy.look_at(scene.a).wait?.lapse == :topic_dropped
     expect scene.mailed() == ["cy", "di", "gil"] and scene.gils_own().used == 2
     expect latest_news("cy", scene.since)
       == "Your proposal that Gil help Rae has lapsed, and neither will be told."
@@ -214,7 +234,8 @@ test "a former connector's proposals lapse one turn at a time, and use no reques
     expect scene.stages() == [:not_asked, :asking_giver, :in_line]
     scene.go_to("04-04")
     expect scene.stages() == [:not_asked, :asking_giver, :not_asked]
-    expect (scene.gils_own().used, scene.gils_own().opening) == (1, :available)
+    expect scene.cy.look_at(scene.c).wait?.lapse == :connector_demoted
+    expect scene.listed() == "1 of 2, 0 in line, free"
     expect scene.gil.look_at(scene.di.ask(scene.gil, scene.rae)).may_answer
   })
 }
@@ -234,6 +255,9 @@ test "it lapses if any of its three people is disabled at its turn, and not if t
       (_, :giver) => [:not_asked, :not_asked, :not_asked]
       else => [:not_asked, :asking_giver, :in_line]
     }
+
+    why = [Lapse.connector_left, :giver_left, :receiver_left][Int(party)]
+    expect is_back_in_time or scene.cy.look_at(scene.a).wait?.lapse == why
   })
 }
 
@@ -241,11 +265,14 @@ test "a pause holds the line, however long it lasts" {
   play(() => {
     var scene = gils_line()
     scene.gil.welcome(["Hiring", "Leases"], 0)
-    scene.go_to(each("04-10", "12-31"))
-    expect scene.stages() == [:in_line, :in_line, :in_line] and scene.mailed() == []
+    (day, a_month_later) = each(("04-10", "05-10"), ("11-20", "12-20"))
+    scene.go_to(day)
+    expect scene.places() == ["A 1 no date", "B 2 no date", "C 3 no date"]
+    expect scene.listed() == "0 of 0, 3 in line, paused" and scene.mailed() == []
     scene.gil.welcome(["Hiring", "Leases"], 2)
     wait(1m)
     expect scene.stages() == [:asking_giver, :asking_giver, :in_line]
+    expect scene.places() == ["C 1 {a_month_later}"]
   })
 }
 
@@ -261,6 +288,7 @@ test "turns that were missed are taken when the server starts, and only once" {
       expect scene.mailed() == ["cy", "di", "gil", "gil"]
       scene.sign_in_again()
       expect scene.put_to_gil() == [scene.b, scene.a] and scene.gils_own().used == 2
+      expect scene.places() == ["C 1 06-09"]
       kill()
     }
   })
@@ -277,5 +305,32 @@ test "each is asked and counted once, even if the server crashes or its disk fai
 
     scene.go_to("04-06")
     expect scene.put_to_gil() == [scene.b, scene.a] and scene.gils_own().used == 2
+  })
+}
+
+test "a former connector isn't told that the giver has dropped the topic too" {
+  play(() => {
+    var scene = gils_line()
+    scene.gil.welcome(["Leases"], 2)
+    signed_in("admin").send(Server.people.set_role(scene.cy.id, :member))
+    scene.go_to("03-31")
+    expect scene.cy.look_at(scene.a).wait?.lapse == :connector_demoted
+  })
+}
+
+test "the giver's inbox dates and places a proposal by when it was asked" {
+  play(() => {
+    var scene = gils_line()
+    set_clock("03-20")
+    scene.bo.welcome(["Hiring"], 1)
+    offer = scene.di.ask(scene.bo, scene.gil)
+    scene.bo.say_yes(offer)
+    scene.go_to("03-31")
+    expect scene.put_to_gil() == [scene.a, offer]
+
+    (gils, cys) = (scene.gil.look_at(scene.a), scene.cy.look_at(scene.a))
+    expect gils.proposed_at == gils.asked_at and gils.wait is none
+    expect cys.asked_at == gils.asked_at
+      and time.date(cys.proposed_at) == time.Date.parse("2027-03-10")
   })
 }

@@ -10,7 +10,12 @@ pub data Preferences { name: UserName, business: Business, topics: Topics, limit
 export query mine(user: User, db: State) -> Preferences { preferences_of(db, user) }
 
 // An Edit can't overwrite a change that was made on another device.
-export mutation save(user: User, edit db: State, now: Now, change: Edit<Preferences>) -> Preferences {
+export mutation save(
+  user: User,
+  edit db: State,
+  now: Now,
+  change: Edit<Preferences>,
+) -> Preferences {
   // The store's rules keep to whatever limit is saved, even if it isn't the one that was chosen.
   claim if succeeds {
     db.profiles.row(user.id)?.limit == change.over(preferences_of(old db, user)).limit

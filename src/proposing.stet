@@ -27,7 +27,7 @@ export mutation propose(
   reason: Reason,
 ) -> Text {
   // A proposal that's otherwise in order is accepted exactly when the directory offers it.
-  spec shown = directory.availability_of(old db, giver_id, old tx.now)
+  spec shown = directory.behind_the_line(old db, giver_id, old tx.now)
   spec is_offered = shown.opening is :available and shown.topics.has(topic)
   claim succeeds == (is_offered and is_in_order(old db, old tx, user.id, giver_id, receiver_id))
   claim if succeeds {
@@ -55,8 +55,16 @@ export mutation wait_in_line(
   topic: Topic,
   reason: Reason,
 ) -> Text {
+  spec shown = directory.behind_the_line(old db, giver_id, old tx.now)
+  spec has_a_place = shown.opening is :busy(_) and places_held(old db, user.id, giver_id) < 2
+  spec is_offered = (shown.opening is :available or has_a_place) and shown.topics.has(topic)
+  claim succeeds == (is_offered and is_in_order(old db, old tx, user.id, giver_id, receiver_id))
   claim if succeeds {
     is_saved_as_sent(old db, db, result, giver_id, receiver_id, topic, reason)
+  }
+
+  claim if succeeds {
+    secrecy.is_in_line_for(db, result, giver_id) == (shown.opening is :busy(_))
   }
 
   pitch = checked_pitch(db, tx, user, giver_id, receiver_id, topic, reason)
@@ -143,6 +151,10 @@ spec fn is_in_order(db: State, tx: Tx, user_id: Str, giver_id: Str, receiver_id:
     and not is_repeat
 }
 
+spec fn places_held(db: State, connector_id: Str, giver_id: Str) -> Int {
+  db.line_for(giver_id).count(id => secrecy.was_sent_by(db, id, connector_id))
+}
+
 spec fn is_another_member(tx: Tx, id: Str) -> Bool {
   id != tx.user_id
     and tx.members.get(id) is some(member)
@@ -196,6 +208,8 @@ fn check_not_a_repeat(db: State, user: User, pitch: Pitch) {
 }
 
 fn check_share_of_line(db: State, user: User, pitch: Pitch) {
+  claim succeeds == (places_held(db, user.id, pitch.giver_id) < 2)
+
   sent = access.sent_ids(db, user)
   if db.line_for(pitch.giver_id).count(id => sent.has(id)) >= 2 {
     name = account.name_of(db, pitch.giver_id)

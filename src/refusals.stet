@@ -46,7 +46,7 @@ type Outcome = accepted | refused(CallError) | failed(error.Error)
 fn outcome(user: User, id: Text, call: Call, take db: State, take tx: Tx) -> Outcome {
   {
     match call {
-      :look => _ = introductions.one(user, db, id)
+      :look => _ = introductions.one(user, db, tx.now, id)
       // allow(lost-edit): it's a dry run, and only how it ends is compared.
       :answer(is_yes, note) => answering.answer(user, edit db, edit tx, id, is_yes, note)
       :withdraw(seen) => proposing.withdraw(user, edit db, edit tx, id, seen)

@@ -64,10 +64,12 @@ pub spec fn are_present(names: Names, db: State, pitch: Pitch) -> Bool {
     and names.receiver_business == (db.profiles.row(pitch.receiver_id)?.business else "")
 }
 
-// Rules 11 and 12. This is a proposal without the addresses and notes that are kept from a reader.
+// Rules 11, 12 and 23. This is a proposal without the addresses, the notes and the wait in line
+// that are kept from a reader.
 pub spec fn censored_for(saved: Proposal, reader_id: Str) -> Proposal {
+  known = if reader_id == saved.pitch.connector_id { saved } else { as_if_asked_at_once(saved) }
   Proposal {
-    ..saved,
+    ..known,
     giver_answer: saved.giver_answer.map(
       answer => censored_answer(saved, answer, saved.pitch.giver_id, reader_id)
     ),
@@ -75,6 +77,11 @@ pub spec fn censored_for(saved: Proposal, reader_id: Str) -> Proposal {
       answer => censored_answer(saved, answer, saved.pitch.receiver_id, reader_id)
     ),
   }
+}
+
+spec fn as_if_asked_at_once(saved: Proposal) -> Proposal {
+  some(:asked(made_at)) = saved.turn else return saved
+  Proposal { ..saved, pitch: Pitch { ..saved.pitch, made_at }, turn: none }
 }
 
 spec fn censored_answer(saved: Proposal, answer: Answer, author_id: Str, reader_id: Str) -> Answer {
