@@ -21,7 +21,7 @@ test "each member is listed with everyone's requests, and when they can be asked
       "No topics chosen", "Can be asked again Mar 31, 2027", "Can be asked now", "Can be asked now",
       "Can be asked now", "Taking a break",
     ]
-    expect tab.count(css("tbody a")) == 3
+    expect tab.texts(css("tbody a")) == ["Wait in line", "Ask", "Ask", "Ask"]
     tab.click("Availability")
     expect tab.texts(css("tbody strong"))[3] == "Amara Okafor"
   })

@@ -24,7 +24,7 @@ fn usage(used: Int, limit: Int) -> Text {
   }
 }
 
-pub view OpeningStatus(opening: Opening) {
+pub view OpeningStatus(opening: Opening, in_line: Int = 0) {
   <div class="opening">
     match opening {
       :available => <span class="status success">"Can be asked now"</span>
@@ -37,6 +37,7 @@ pub view OpeningStatus(opening: Opening) {
       :paused => <span class="status closed">"Taking a break"</span>
       :no_topics => <span class="status closed">"No topics chosen"</span>
     }
+    if in_line > 0 { <small class="line-length">"{in_line} in line"</small> }
   </div>
 }
 

@@ -39,7 +39,7 @@ view MembersScreen() at "/members" in Shell {
     data_table.column("topics", "Welcomes", sortable: false, cell_class: "wrap"),
     data_table.column("used", "Last 30 days", searchable: false),
     data_table.column("opening", "Availability", searchable: false),
-    data_table.actions_column("Ask", width: 72),
+    data_table.actions_column("Ask", width: 120),
   ]
   live table = data_table.table(@rows, row => row.id, @columns, default_sort: "name")
 
@@ -69,10 +69,18 @@ view MemberCell(member: Listing, field: Str) {
     "name" => <NameTag name={member.name} detail={member.business}/>
     "topics" => <TopicList topics={member.availability.topics}/>
     "used" => <Meter availability={member.availability}/>
-    "opening" => <OpeningStatus opening={member.availability.opening}/>
+    "opening" => <OpeningStatus opening={member.availability.opening} in_line={member.in_line}/>
     else => if member.availability.opening is :available {
       <a class="button small" href="/proposals/new?ask={member.id}" aria-label="Ask {member.name}">
         "Ask"
+      </a>
+    } else if member.availability.opening is :busy(_) {
+      <a
+        class="button small"
+        href="/proposals/new?ask={member.id}"
+        aria-label="Wait in line for {member.name}"
+      >
+        "Wait in line"
       </a>
     }
   }

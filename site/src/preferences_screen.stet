@@ -44,6 +44,7 @@ view PreferencesScreen() at "/preferences" in Shell {
         <small class="hint">
           "This counts every connector's requests together, even those you decline. Enter 0 to take a break."
         </small>
+        <small class="hint">"Raising your limit may bring requests at once."</small>
       </div>
     </div>
     <div class="card stack">

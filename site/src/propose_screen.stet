@@ -41,13 +41,14 @@ view ProposalForm(members: [Listing], ask: Text?) {
   var draft = Draft<Entries>.blank().preset((edit new) => new.giver_id.set(ask))
   live giver = members.first_where(member => member.id == @draft.giver_id.value())
   live is_unavailable = @giver is some(chosen) and chosen.availability.opening is not :available
+  live is_busy = @giver?.availability.opening is some(:busy(_))
 
   <form
     class="card propose"
     edits={edit @draft}
     key={ask}
     on.submit={
-      id = await send(form)
+      id = await send(@is_busy, form)
       form.reset()
       router.push("/introductions/{id}")
     }
@@ -74,19 +75,32 @@ view ProposalForm(members: [Listing], ask: Text?) {
         "Say what the favor is. After a yes, the other person reads this too."
       </small>
     </div>
+    if @is_busy {
+      <small class="hint">
+        "If you wait in line, they'll be asked in its turn. Only you can see it until then."
+      </small>
+    }
     <footer>
+      // These are two buttons, so that a press that's meant for one never does the other's job.
       <button class="primary" disabled={@is_unavailable}>
         <Icon name={icons.send}/>
         "Ask {@giver?.name else "them"} first"
       </button>
+      if @is_busy {
+        <button class="primary"><Icon name={icons.hourglass}/>"Wait in line"</button>
+      }
     </footer>
   </form>
 }
 
-fn send(entries: Entries) -> Text {
+fn send(is_waiting: Bool, entries: Entries) -> Text {
   Entries { giver_id: some(giver_id), receiver_id: some(receiver_id), topic, reason } =
     entries else fail calls.invalid("Choose both people.")
-  await Server.proposing.propose(giver_id, receiver_id, topic, reason)
+  if is_waiting {
+    await Server.proposing.wait_in_line(giver_id, receiver_id, topic, reason)
+  } else {
+    await Server.proposing.propose(giver_id, receiver_id, topic, reason)
+  }
 }
 
 view MemberField(
@@ -131,7 +145,7 @@ view GiverDetails(giver: Listing, edit topic: Draft<ChosenTopic>) {
   <div class="giver-details">
     <NameTag name={giver.name} detail={giver.business}/>
     <Meter availability={giver.availability}/>
-    <OpeningStatus opening={giver.availability.opening}/>
+    <OpeningStatus opening={giver.availability.opening} in_line={giver.in_line}/>
   </div>
   if not giver.availability.topics.is_empty() {
     <fieldset name="topic">

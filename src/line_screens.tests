@@ -1,0 +1,84 @@
+// Waiting in line, through the page. Gil's requests came just after 9:00, so times round up to
+// 9:01.
+import test_tabs { BrowserTab, css }
+import server/scenarios { becomes_true, wait }
+import ./cast { Cast, actor, usual_cast }
+import ./gils_line { GilsLine, gils_line }
+import ./introductions
+import ./main { play }
+
+with scenarios, test_tabs
+
+// Fills in the rest of a form whose giver has been chosen.
+fn fill_in(tab: BrowserTab, receiver: Str) {
+  tab.click("Hiring")
+  tab.type("Who would they be helping?", receiver)
+  tab.click("{receiver} ({receiver.lower_ascii()}@example.com)")
+  tab.type("Why should they meet?", "A first hire.")
+}
+
+test "the directory and the form show the line, and a connector joins it once" {
+  play(() => {
+    tab = gils_line().di.client.open_tab("/members")
+    expect tab.texts(css("tbody tr:has(.line-length) :is(strong, .meter small, .opening > *)"))
+      == ["Gil", "2 of 2 used", "Can be asked again May 4, 2027", "from 9:01 AM", "3 in line"]
+    tab.click("Wait in line for Gil")
+    expect tab.texts(css(".opening > *"))
+      == ["Can be asked again May 4, 2027", "from 9:01 AM", "3 in line"]
+    expect tab.is_disabled("Ask Gil first")
+
+    fill_in(tab, "Rae")
+    tab.set_network(each(:ok, :lost_reply(1), :repeat(5s)))
+    tab.click("Wait in line")
+    wait(45s)
+    expect tab.texts(css(".pair strong")) == ["Gil", "Rae"]
+    tab.click("Members")
+    expect tab.is_visible("4 in line") and tab.is_visible("Can be asked again May 30, 2027")
+  })
+}
+
+test "a connector who loses the last opening joins no line until they choose to" {
+  play(() => {
+    Cast { cy, ann, bo } = usual_cast()
+    di = actor("di", :connector)
+    ann.welcome(["Hiring"], 1)
+    tab = di.client.open_tab("/proposals/new?ask={ann.id}")
+    fill_in(tab, "bo")
+    expect not tab.is_visible("Wait in line")
+    tab.set_network(:late_request(2s))
+    tab.click("Ask ann first")
+    _ = cy.ask(ann, bo)
+    expect becomes_true(10s, () => tab.screen().contains("ann has reached their limit"))
+    expect di.client.send(Server.introductions.sent()).is_empty()
+
+    tab.set_network(:ok)
+    tab.click("Wait in line")
+    expect di.client.send(Server.introductions.sent()).map(it => (it.stage, it.reason))
+      == [(:in_line, "A first hire.")]
+  })
+}
+
+test "during a pause, the line's length shows, with no date and no way to join" {
+  play(() => {
+    GilsLine { di, gil, .. } = gils_line()
+    gil.welcome(["Hiring"], 0)
+    tab = di.client.open_tab(each<Text>("/members", "/proposals/new?ask={gil.id}"))
+    expect tab.texts(css(".opening:has(.line-length) > *")) == ["Taking a break", "3 in line"]
+    expect not tab.screen().contains("Wait in line")
+  })
+}
+
+test "a member's own screens show no sign of their line" {
+  play(() => {
+    tab = gils_line().gil.client.open_tab("/")
+    expect tab.texts(css(".opening > *")) == ["Can be asked again Mar 31, 2027", "from 9:01 AM"]
+    expect tab.is_visible("Nobody is waiting on you.") and tab.count(css(".count")) == 0
+  })
+}
+
+test "Preferences tells even someone with no line what raising a limit may do" {
+  play(() => {
+    tab = actor("rae").client.open_tab("/preferences")
+    expect tab.is_visible("Raising your limit may bring requests at once.")
+  })
+}
