@@ -31,6 +31,7 @@ td > .topics, td > .meter { padding-block: .3rem }
 .dots { max-width: 10.5rem }
 .dot { width: .75rem; height: .75rem; border: 1.5px solid var(--primary-text); border-radius: 50% }
 .dot.used { background: var(--primary-text) }
+.expected { display: block; margin-inline-start: .85rem; color: var(--muted-foreground) }
 .status.closed { color: var(--muted-foreground) }
 
 /* A proposal */

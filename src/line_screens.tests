@@ -2,10 +2,12 @@
 // 9:01.
 import test_tabs { BrowserTab, css }
 import server/scenarios { becomes_true, wait }
+import ./account { signed_in }
 import ./cast { Cast, actor, usual_cast }
 import ./gils_line { GilsLine, gils_line }
 import ./introductions
 import ./main { play }
+import ./people
 
 with scenarios, test_tabs
 
@@ -80,5 +82,100 @@ test "Preferences tells even someone with no line what raising a limit may do" {
   play(() => {
     tab = actor("rae").client.open_tab("/preferences")
     expect tab.is_visible("Raising your limit may bring requests at once.")
+  })
+}
+
+const standings = "tbody :is(.status, .expected)"
+const steps = ".timeline :is(strong, small, .note)"
+
+test "Proposals has a total and a filter for those in line, and each one's place and date" {
+  play(() => {
+    GilsLine { cy, di, gil, .. } = gils_line()
+    expect di.client.open_tab("/proposals").texts(css(standings))
+      == ["2nd in line", "Expected Apr 4, 2027, 9:01 AM", "Gil declined"]
+
+    tab = cy.client.open_tab("/proposals")
+    expect tab.texts(css(".stats dt"))[0] == "In line"
+    expect tab.texts(css(".stats dd")) == ["2", "0", "0", "0", "1"]
+    tab.click(css(".table-toolbar button", showing: "Where it stands"))
+    tab.click(css("label", showing: "In line"))
+    expect tab.texts(css(standings)) == [
+      "3rd in line",
+      "Expected Apr 30, 2027, 9:01 AM",
+      "1st in line",
+      "Expected Mar 31, 2027, 9:01 AM",
+    ]
+
+    gil.welcome(["Hiring"], 0)
+    held = "Held while they take a break"
+    expect becomes_true(
+      10s,
+      () => tab.texts(css(standings)) == ["3rd in line", held, "1st in line", held],
+    )
+  })
+}
+
+test "only the connector's timeline has when it joined the line" {
+  play(() => {
+    var scene = gils_line()
+    scene.go_to("03-31")
+    cys = scene.cy.client.open_tab("/introductions/{scene.a}")
+    expect cys.texts(css(steps)) == [
+      "It joined the line",
+      "Mar 10, 2027, 9:00 AM",
+      "Gil was asked",
+      "Mar 31, 2027, 9:00 AM",
+      "Waiting for Gil",
+    ]
+
+    gils = scene.gil.client.open_tab("/introductions/{scene.a}")
+    expect gils.texts(css(steps)) == ["Cy asked you", "Mar 31, 2027, 9:00 AM", "Waiting for you"]
+    expect not gils.screen().contains("Mar 10")
+  })
+}
+
+test "one that lapsed is among the closed, and its screen says why" {
+  is_topic_dropped = each(true, false)
+  play(() => {
+    var scene = gils_line()
+    if is_topic_dropped {
+      scene.gil.welcome(["Leases"], 2)
+    } else {
+      signed_in("admin").send(Server.people.set_role(scene.cy.id, :member))
+    }
+
+    scene.go_to("03-31")
+    tab = scene.cy.client.open_tab("/proposals")
+    expect tab.texts(css(".stats > div")).last() == "Closed 2" and tab.is_visible("Not asked")
+    tab.visit("/introductions/{scene.a}")
+    why = if is_topic_dropped {
+      "Gil no longer welcomed “Hiring”."
+    } else {
+      "You were no longer a connector."
+    }
+
+    expect tab.texts(css(steps))[2..]
+      == ["It lapsed at its turn", "Mar 31, 2027, 9:00 AM", why, "Gil and Rae were never told"]
+    expect not tab.is_visible("Withdraw")
+  })
+}
+
+test "a connector withdraws from the line, unless it's asked while they're confirming" {
+  is_asked_meanwhile = each(false, true)
+  play(() => {
+    GilsLine { cy, gil, a, .. } = gils_line()
+    tab = cy.client.open_tab("/introductions/{a}")
+    expect tab.is_visible("1st in line") and tab.is_visible("Expected Mar 31, 2027, 9:01 AM")
+    tab.click("Withdraw")
+    expect tab.screen().contains("It won't count toward Gil's limit")
+    if is_asked_meanwhile { gil.welcome(["Hiring"], 3) }
+    wait(5s)
+    tab.click("Withdraw it")
+    if is_asked_meanwhile {
+      expect tab.screen().contains("has changed since") and gil.look_at(a).may_answer
+    } else {
+      expect tab.texts(css(".timeline strong"))
+        == ["It joined the line", "You withdrew it", "Gil and Rae were never told"]
+    }
   })
 }

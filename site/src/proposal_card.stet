@@ -48,4 +48,5 @@ pub view NameTag(name: Str, detail: Str = "") {
 
 pub view Status(intro: Introduction) {
   <span class="status {wording.tone(intro.stage)}">{wording.status(intro)}</span>
+  if wording.expectation(intro) is some(text) { <small class="expected">{text}</small> }
 }

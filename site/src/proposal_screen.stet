@@ -56,8 +56,12 @@ view WithdrawButton(intro: Introduction) {
     skip if running
 
     effect = if @is_hidden { "will never hear of it" } else { "will be told too" }
-    detail =
+    detail = if intro.stage is :in_line {
+      "It won't count toward {intro.giver.name}'s limit, and neither of them will ever hear of it."
+    } else {
       "It will still count toward {intro.giver.name}'s limit. {intro.receiver.name} {effect}."
+    }
+
     if await dialog.confirm(
       "Withdraw this proposal?",
       detail: detail,
@@ -70,7 +74,9 @@ view WithdrawButton(intro: Introduction) {
 
   <footer class="row">
     <button on.click={withdraw()}>"Withdraw"</button>
-    if @is_hidden {
+    if intro.stage is :in_line {
+      <p class="assurance end"><Icon name={icons.lock}/>"So far, only you can see this."</p>
+    } else if @is_hidden {
       <p class="assurance end">
         <Icon name={icons.lock}/>"{intro.receiver.name} can't see this yet."
       </p>
