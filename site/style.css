@@ -13,7 +13,8 @@
 .whoami { justify-content: space-between }
 .whoami a { display: flex; align-items: center; gap: .5rem; color: inherit; text-decoration: none }
 .count { background: var(--primary); color: var(--primary-foreground) }
-.stats { margin-bottom: 1rem }
+.stats { grid-template-columns: repeat(5, 1fr); column-gap: 1rem; margin-bottom: 1rem }
+.stats > div { display: grid; align-content: space-between }
 .with-aside { display: grid; grid-template-columns: minmax(0, 1fr) 19rem; gap: 2rem; align-items: start }
 .later { margin-top: 1.25rem }
 .hint { display: block; margin-top: .35rem; color: var(--muted-foreground) }
@@ -110,8 +111,15 @@ label[for] { margin-bottom: .4rem }
   .welcome { grid-template-columns: minmax(0, 24rem); justify-content: center }
 }
 
-/* The table's rows are cards here, and a word may take all of one's width before it's broken. */
-@media (width <= 48rem) {
+/* No word can widen a table so far that its last columns are cut off. */
+.in-pane :is(.badge, .status) { max-width: 100%; height: auto; white-space: normal; overflow-wrap: anywhere }
+
+@container (width > 48rem) {
+  .in-pane .badge { width: max-content; max-width: 19cqw }
+}
+
+/* A table's rows are cards here, and a word may take all of one's width before it's broken. */
+@container (width <= 48rem) {
   .directory td:has(> .topics) { flex-basis: 100% }
   .directory td:has(> .name-tag) { min-width: auto; max-width: 100% }
   .directory .name-tag { flex-wrap: wrap }
@@ -122,6 +130,7 @@ label[for] { margin-bottom: .4rem }
   .assurance { width: 100% }
   .pair { grid-template-columns: 1fr; gap: .9rem }
   .pair > svg { display: none }
+  .propose footer button { flex-basis: 100% }
 
   /* A word that doesn't fit is broken, so that it can't widen the page. */
   main :is(h1, .badge, .status), .propose :is(label, footer button) {
@@ -132,8 +141,8 @@ label[for] { margin-bottom: .4rem }
   .board-header { display: grid; grid-template-columns: 1fr auto; gap: .25rem; align-items: center }
   .board-header hgroup { display: contents }
   .board-header p { grid-area: 2 / span 2 }
-  .stats { grid-template-columns: repeat(5, 1fr); gap: 0 .6rem; margin-block: .75rem }
-  .stats > div { display: grid; align-content: space-between; gap: 0; padding-block: .4rem 0 }
+  .stats { gap: 0 .6rem; margin-block: .75rem }
+  .stats > div { gap: 0; padding-block: .4rem 0 }
   .stats dt { font-size: .8rem; line-height: 1.2 }
   .stats dd { font-size: 1.3rem }
   .stats + .table-layout { gap: .25rem; margin-top: 0 }

@@ -1,7 +1,8 @@
 // The layout on a phone, which takes a real browser.
 import test_tabs { BrowserTab, css, open_blank_tab }
 import server/scenarios { wait }
-import ./cast { Actor, Cast, actor, asking, usual_cast }
+import ./cast { Actor, Cast, actor, asking, usual_cast, withdrawing }
+import ./gils_line { gils_line }
 import ./high_street { high_street }
 import ./main { play }
 
@@ -33,13 +34,15 @@ test "the directory has each topic's word whole, and a long one doesn't widen th
 
 test "a word in the directory breaks only if it needs more than the whole row" {
   set_time_limit(2m)
+  limit = each(1, 2)  // At 1 she's busy, and her row has the wider button.
   play(() => {
-    Cast { cy, ann, .. } = usual_cast()
+    Cast { cy, ann, bo } = usual_cast()
+    _ = cy.ask(ann, bo)
     tab = on_a_phone(cy, "/members")
     for size in 1..=40 by 3 {
       word = "B".repeat(size)  // This sorts between Admin and bo.
       ann.rename(word, word)
-      ann.welcome([word], 2)
+      ann.welcome([word], limit)
       tab.reload()
       row = "tbody tr:nth-child(2)"
       for part in [".topics .badge", ".name-tag strong", ".name-tag small"] {
@@ -64,13 +67,18 @@ test "the longest words don't make any screen scroll sideways" {
     }
 
     (id, _) = (cy.client.send(asking(di, bo, topic)), di.client.send(asking(cy, bo, topic)))
+    bo.welcome([topic], 1)
+    cy.client.send(withdrawing(cy.client.send(asking(bo, di, topic))))
+    in_line = cy.line_up(bo, di, topic)
     tab = on_a_phone(cy, "/")
     var too_wide: List<Text> = []
     paths: List<Text> = [
       "/",
       "/proposals",
       "/proposals/new?ask={di.id}",
+      "/proposals/new?ask={bo.id}",
       "/introductions/{id}",
+      "/introductions/{in_line}",
       "/members",
       "/preferences",
       "/people",
@@ -98,6 +106,16 @@ test "Proposals has all five totals, and its first proposal begins in the top ha
     expect tab.bounding_boxes(css(".stats > div")).all(total => total.y + total.height <= first.y)
     expect not tab.overflows_horizontally(css("html, .stats, .stats > div"))
     expect first.y < 400.0
+  })
+}
+
+test "Proposals has its totals and begins in the top half when some are in line too" {
+  play(() => {
+    tab = on_a_phone(gils_line().cy, "/proposals")
+    expect tab.texts(css(".stats dd")) == ["2", "0", "0", "0", "1"]
+    first = tab.bounding_box(css("tbody tr:first-child"))
+    expect tab.bounding_boxes(css(".stats > div")).all(total => total.y + total.height <= first.y)
+    expect_rows_in_top_half(tab)
   })
 }
 

@@ -35,10 +35,10 @@ view BoardScreen() at "/proposals" in Shell {
   live is_connector = await Server.account.is_connector()
   live rows = @sent.map(intro => BoardRow { intro, progress: progress_of(intro.stage).label })
   live columns = [
-    data_table.column("intro.giver.name", "Doing the favor"),
-    data_table.column("intro.receiver.name", "Being helped"),
+    data_table.column("intro.giver.name", "Doing the favor", cell_class: "wrap"),
+    data_table.column("intro.receiver.name", "Being helped", cell_class: "wrap"),
     data_table.column("intro.topic", "Topic"),
-    data_table.column("progress", "Where it stands", filter: true),
+    data_table.column("progress", "Where it stands", filter: true, cell_class: "wrap"),
     data_table.column("intro.asked_at", "Asked", searchable: false),
   ]
   live table = data_table.table(@rows, row => row.intro.id, @columns)
@@ -64,7 +64,12 @@ view BoardScreen() at "/proposals" in Shell {
       </div>
     }
   </dl>
-  <DataTable table={@table} label="Proposals" empty="You haven't proposed an introduction yet.">
+  <DataTable
+    table={@table}
+    class="in-pane"
+    label="Proposals"
+    empty="You haven't proposed an introduction yet."
+  >
     view cell(row, field) { <BoardCell intro={row.intro} field={field}/> }
   </DataTable>
 }

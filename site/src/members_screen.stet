@@ -52,7 +52,7 @@ view MembersScreen() at "/members" in Shell {
   </header>
   <DataTable
     table={@table}
-    class="directory"
+    class="directory in-pane"
     label="Members"
     empty="Nobody else has joined yet. Invite them from Accounts."
   >

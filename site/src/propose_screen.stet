@@ -77,11 +77,11 @@ view ProposalForm(members: [Listing], ask: Text?) {
     </div>
     if @is_busy {
       <small class="hint">
-        "If you wait in line, they'll be asked in its turn. Only you can see it until then."
+        "If you wait in line, they'll be asked when your turn comes. Until then, only you can see it."
       </small>
     }
     <footer>
-      // These are two buttons, so that a press that's meant for one never does the other's job.
+      // Waiting has a button of its own, so that Ask never joins a line.
       <button class="primary" disabled={@is_unavailable}>
         <Icon name={icons.send}/>
         "Ask {@giver?.name else "them"} first"

@@ -1,0 +1,70 @@
+// The directory and Proposals at every width from a phone's to a laptop's, in a real browser.
+import test_tabs { BrowserTab, css }
+import server/scenarios
+import ./cast { asking }
+import ./gils_line { GilsLine, gils_line }
+import ./high_street { high_street }
+import ./main { play }
+
+with scenarios, test_tabs
+
+// The layout changes at some of these. Each of `parts` has to be whole, and within the screen.
+fn widths_that_cut_off(tab: BrowserTab, parts: Str) -> List<Int> {
+  widths = [
+    390, 500, 639, 640, 768, 769, 800, 820, 864, 900, 960, 1000, 1024, 1060, 1097, 1150, 1200, 1280,
+  ]
+  widths.filter(width => {
+    tab.resize(width, 800)
+    boxes = tab.bounding_boxes(css(parts))
+    boxes.is_empty()
+      or boxes.any(box => box.width == 0.0 or box.x < 0.0 or box.x + box.width > F64(width))
+      or tab.overflows_horizontally(css("html, .data-table, td, .stats, .stats > div"))
+  })
+}
+
+const openings = "tbody :is(.opening > *, a.button)"
+const standings = "tbody :is(.status, .expected), .stats > div"
+
+test "a line, its button and where each proposal stands all show without scrolling sideways" {
+  set_time_limit(2m)
+  play(() => {
+    tab = gils_line().cy.client.open_tab("/members")
+    expect tab.texts(css("tr:has(.line-length) :is(.opening > *, a)"))
+      == ["Can be asked again May 4, 2027", "from 9:01 AM", "3 in line", "Wait in line"]
+    expect widths_that_cut_off(tab, openings) == []
+    tab.click("Proposals")
+    expect tab.texts(css("tbody .status"))[..2] == ["3rd in line", "1st in line"]
+    expect widths_that_cut_off(tab, standings) == []
+  })
+}
+
+test "so do they in a fuller network" {
+  set_time_limit(2m)
+  play(() => {
+    tab = high_street().connector.client.open_tab("/members")
+    expect widths_that_cut_off(tab, openings) == []
+    tab.click("Proposals")
+    expect widths_that_cut_off(tab, standings) == []
+  })
+}
+
+test "so do they with the longest names and topics, and the highest limit" {
+  set_time_limit(2m)
+  letters = each("W", "Wide ")
+  play(() => {
+    GilsLine { cy, gil, rae, bo, .. } = gils_line()
+    topic = letters.repeat(40).first_bytes(39) + "W"
+    for person in [gil, rae, bo] {
+      person.rename(letters.repeat(100).first_bytes(100), letters.repeat(100).first_bytes(100))
+    }
+
+    rae.welcome([topic], 30)
+    bo.welcome([topic], 1)
+    _ = cy.client.send(asking(bo, rae, topic))
+    _ = cy.line_up(bo, gil, topic)
+    tab = cy.client.open_tab("/members")
+    expect widths_that_cut_off(tab, openings) == []
+    tab.click("Proposals")
+    expect widths_that_cut_off(tab, standings) == []
+  })
+}
