@@ -20,6 +20,7 @@ table Person | is_connector: Bool {
   bo         | false
   cy         | true
   di         | true
+  ed         | false
 }
 
 // Ann is every proposal's giver, so that her limit is often reached.
@@ -27,6 +28,7 @@ table Trio        | connector: Person | giver: Person | receiver: Person {
   usual           | :cy               | :ann          | :bo
   rival           | :di               | :ann          | :bo
   for_a_connector | :cy               | :ann          | :di
+  a_third         | :cy               | :ann          | :ed
   by_a_member     | :bo               | :ann          | :cy
 }
 
@@ -40,43 +42,85 @@ fn Trio.person(self, party: Party) -> Person {
 
 type SmallLimit = Int where 0 <= it <= 4
 
+// Every proposal is about hiring.
+data Wishes { limit: SmallLimit, welcomes_hiring: Bool = true }
+
 type Request =
   | propose(Trio)
+  | wait_in_line(Trio)
   | answer(by: Person, id: Text, is_yes: Bool)
   | withdraw(by: Person, id: Text, seen: Stage)
-  | set_limit(SmallLimit, seen: SmallLimit)
+  | set_wishes(Wishes, seen: Wishes)
 
 data Entry {
   id: Text,
   trio: Trio,
-  day: Int,
+  day: Int?,  // when it was put to the giver
   stage: Stage = :asking_giver,
   is_revealed: Bool = false,
 }
 
-fn Entry.is_open(self) -> Bool { @stage is :asking_giver | :asking_receiver }
+fn Entry.is_open(self) -> Bool { @stage is :in_line | :asking_giver | :asking_receiver }
 
 fn Entry.was_put_to(self, person: Person) -> Bool {
-  person == @trio.giver or (person == @trio.receiver and @is_revealed)
+  (person == @trio.giver and @day is not none) or (person == @trio.receiver and @is_revealed)
 }
 
 // `mailed` has a person once for each email that they should have had.
 data Model {
   entries: List<Entry> = [],
-  limit: SmallLimit = 3,
+  wishes: Wishes = Wishes { limit: 3 },
   today: Int = 0,
   mailed: List<Person> = [],
 }
 
-fn Model.used(self) -> Int { @entries.count(entry => @today - entry.day < 30) }
+fn Model.used(self) -> Int {
+  @entries.count(entry => entry.day is some(day) and @today - day < 30)
+}
+
+fn Model.line(self) -> List<Entry> { @entries.filter(entry => entry.stage is :in_line) }
+
+// The server may be up to a minute behind with these, so a request can come between two of them.
+fn Model.take_turns(edit self, most: Int = Int.max_value()) {
+  for entry in @line()[..min(most, @line().size)] {
+    if @used() >= @wishes.limit { return }
+    if @wishes.welcomes_hiring {
+      @save(Entry { ..entry, stage: :asking_giver, day: @today }, none)
+    } else {
+      @save(Entry { ..entry, stage: :not_asked }, none)
+    }
+  }
+}
+
+// The day on which it's asked if nothing changes and none lapses, found by letting the days go by.
+fn Model.expected_day(self, id: Str) -> Int? {
+  if @wishes.limit == 0 { return none }
+  var future = Model { ..self, wishes: Wishes { limit: @wishes.limit } }
+  while future.line().any(it => it.id == id) {
+    future.today += 1
+    future.take_turns()
+  }
+
+  future.today
+}
 
 // Returns whether the request is accepted. A new proposal gets `new_id`.
 fn Model.apply(edit self, request: Request, new_id: Str) -> Bool {
   match request {
-    :propose(trio) => {
+    :propose(trio) | :wait_in_line(trio) => {
       is_repeat = @entries.any(entry => entry.trio == trio and entry.is_open())
-      if not trio.connector.is_connector or is_repeat or @used() >= @limit { return false }
-      @save(Entry { id: new_id, trio, day: @today }, trio.connector)
+      if not trio.connector.is_connector or is_repeat or not @wishes.welcomes_hiring {
+        return false
+      }
+
+      if @used() < @wishes.limit and @line().is_empty() {
+        @save(Entry { id: new_id, trio, day: @today }, trio.connector)
+        return true
+      }
+
+      places = @line().count(entry => entry.trio.connector == trio.connector)
+      if request is :propose(_) or @wishes.limit == 0 or places == 2 { return false }
+      @save(Entry { id: new_id, trio, day: none, stage: :in_line }, trio.connector)
     }
     :answer(by, id, is_yes) => {
       entry = copy @entries.first_where(it => it.id == id) else return false
@@ -101,16 +145,16 @@ fn Model.apply(edit self, request: Request, new_id: Str) -> Bool {
       if by != entry.trio.connector or not entry.is_open() or entry.stage != seen { return false }
       @save(Entry { ..entry, stage: :withdrawn }, by)
     }
-    :set_limit(limit, seen) => {
-      if seen != @limit { return false }
-      @limit = limit
+    :set_wishes(wishes, seen) => {
+      if seen != @wishes { return false }
+      @wishes = wishes
     }
   }
 
   true
 }
 
-fn Model.save(edit self, entry: Entry, by: Person) {
+fn Model.save(edit self, entry: Entry, by: Person?) {
   if @entries.find_where(it => it.id == entry.id) is some(at) {
     @entries[at] = entry
   } else {
@@ -128,15 +172,18 @@ type Pick = Int where 0 <= it <= 2
 // `agree` is a yes from whoever's turn it is. Without it, few proposals would get far.
 type Step =
   | propose(Trio)
+  | wait_in_line(Trio)
   | agree(Pick)
   | answer(Pick, Party, is_yes: Bool)
   | withdraw(Pick, Party)
   | set_limit(SmallLimit)
+  | change_mind_about_hiring
 
 // There has to be a proposal to pick.
 fn Model.request_for(self, step: Step) -> Request {
   match step {
     :propose(trio) => :propose(trio)
+    :wait_in_line(trio) => :wait_in_line(trio)
     :agree(pick) => {
       Entry { id, trio, is_revealed, .. } = @picked(pick)
       :answer(if is_revealed { trio.receiver } else { trio.giver }, id, true)
@@ -149,7 +196,9 @@ fn Model.request_for(self, step: Step) -> Request {
       Entry { id, trio, stage, .. } = @picked(pick)
       :withdraw(trio.person(party), id, stage)
     }
-    :set_limit(limit) => :set_limit(limit, @limit)
+    :set_limit(limit) => :set_wishes(Wishes { ..@wishes, limit }, @wishes)
+    :change_mind_about_hiring =>
+      :set_wishes(Wishes { ..@wishes, welcomes_hiring: not @wishes.welcomes_hiring }, @wishes)
   }
 }
 
@@ -165,7 +214,7 @@ fn begin() -> (Network, Model) {
   actors = Person.all.map(it => actor(it.name, if it.is_connector { :connector } else { :member }))
   network = Network { actors, since: checkpoint() }
   var model = Model {}
-  network.of(:ann).welcome(["Hiring"], model.limit)
+  network.of(:ann).welcome(["Hiring"], model.wishes.limit)
   network.send_to_both(edit model, :propose(:usual))
   (network, model)
 }
@@ -175,11 +224,11 @@ fn Network.send(self, request: Request) -> Text? {
   {
     match request {
       :propose(trio) => return @of(trio.connector).ask(@of(trio.giver), @of(trio.receiver))
+      :wait_in_line(trio) => return @of(trio.connector).line_up(@of(trio.giver), @of(trio.receiver))
       :answer(by, id, is_yes) => @of(by).client.send(Server.answering.answer(id, is_yes, ""))
       :withdraw(by, id, seen) => @of(by).client.send(withdrawing(id, seen))
-      :set_limit(limit, seen) => {
-        shown = Preferences { name: "ann", business: "", topics: ["Hiring"], limit: seen }
-        change = Edit.of(shown, Preferences { ..shown, limit })
+      :set_wishes(wishes, seen) => {
+        change = Edit.of(seen.as_preferences(), wishes.as_preferences())
         _ = @of(:ann).client.send(Server.preferences.save(change))
       }
     }
@@ -191,19 +240,41 @@ fn Network.send(self, request: Request) -> Text? {
   ""
 }
 
+fn Wishes.as_preferences(self) -> Preferences {
+  topic = if @welcomes_hiring { "Hiring" } else { "Leases" }
+  Preferences { name: "ann", business: "", topics: [topic], limit: @limit }
+}
+
 fn Network.send_to_both(self, edit model: Model, request: Request) {
   outcome = @send(request)
   is_accepted = model.apply(request, outcome else "")
   expect (outcome is not none) == is_accepted
+  if request is :set_wishes(_, _) { wait_for_turns(edit model) }
 }
 
-data Screen { inbox: List<(Text, Stage)>, sent: List<(Text, Stage)>, used: Int, emails: Int }
+fn wait_for_turns(edit model: Model) {
+  if not model.line().is_empty() { wait(1m) }
+  model.take_turns()
+}
+
+// `places` has the number and the expected day of each one that's in line.
+data Screen {
+  inbox: List<(Text, Stage)>,
+  sent: List<(Text, Stage)>,
+  places: List<(Int, Int?)>,
+  used: Int,
+  emails: Int,
+}
 
 fn Model.screens(self) -> List<Screen> {
   newest_first = @entries.reversed()
   Person.all.map(person => Screen {
     inbox: newest_first.filter(it => it.was_put_to(person)).map(it => (it.id, it.stage)),
     sent: newest_first.filter(it => it.trio.connector == person).map(it => (it.id, it.stage)),
+    places: newest_first.filter(it => it.trio.connector == person).filter_map(it => {
+      ahead = try @line().find_where(other => other.id == it.id)
+      (ahead + 1, @expected_day(it.id))
+    }),
     used: if person is :ann { @used() } else { 0 },
     emails: @mailed.count(it => it == person),
   })
@@ -213,9 +284,13 @@ fn Network.screens(self) -> List<Screen> {
   wait(2s)  // for the mail to go out
   Person.all.map(person => {
     client = @of(person).client
+    sent = client.send(Server.introductions.sent())
     Screen {
       inbox: client.send(Server.introductions.inbox()).map(it => (it.id, it.stage)),
-      sent: client.send(Server.introductions.sent()).map(it => (it.id, it.stage)),
+      sent: sent.map(it => (it.id, it.stage)),
+      places: sent
+        .filter_map(it => it.wait?.place)
+        .map(it => (it.number, it.expected_at.map(at => (at.ms() - @since.at) / 24h.ms()))),
       used: client.send(Server.directory.my_availability()).used,
       emails: @since.outgoing_calls("MAIL {person.name}@example.com").size,
     }
@@ -226,8 +301,23 @@ type Steps = List<Step> where it.size <= 5
 
 test "the server agrees with the model, through crashes and expiries" (half_months: [Steps; 4]) {
   set_time_limit(2m)
+  follow([], half_months)
+}
+
+// Generated steps seldom fill a line by themselves.
+const filling_the_line: List<Step> = [
+  :set_limit(1), :wait_in_line(:for_a_connector), :wait_in_line(:rival), :wait_in_line(:a_third),
+]
+
+test "the server agrees with the model as a line moves" (half_months: [Steps; 4]) {
+  set_time_limit(2m)
+  follow(filling_the_line, half_months)
+}
+
+fn follow(earlier: [Step], half_months: [Steps]) {
   play(() => {
     var (network, model) = begin()
+    for step in earlier { network.send_to_both(edit model, model.request_for(step)) }
     for steps in half_months {
       for step in steps { network.send_to_both(edit model, model.request_for(step)) }
       expect network.screens() == model.screens()
@@ -236,6 +326,7 @@ test "the server agrees with the model, through crashes and expiries" (half_mont
       start([])
       move_clock(24h * 15)
       model.today += 15
+      wait_for_turns(edit model)
       for person in Person.all { network.actors[Int(person)].client = signed_in(person.name) }
     }
   })
@@ -251,12 +342,27 @@ fn race(earlier: [Step], racing: [Step; 3]) {
     requests = racing.map(step => model.request_for(step))
     outcomes = simulate(only: [], () => tasks.map(requests, request => network.send(request)))
     screens = network.screens()
-    expect orders.any(order => {
-      var trial = copy model
-      order.all(at => trial.apply(requests[at], outcomes[at] else "") == (outcomes[at] is not none))
-        and trial.screens() == screens
-    })
+    expect orders.any(
+      order => is_explained(model, order.map(at => (requests[at], outcomes[at])), screens)
+    )
   })
+}
+
+// Whether these requests could have ended so in this order, with any number of turns after each.
+fn is_explained(model: Model, ended: [(Request, Text?)], screens: [Screen]) -> Bool {
+  var trial = copy model
+  (request, outcome) = ended.first() else {
+    trial.take_turns()
+    return trial.screens() == screens
+  }
+
+  if trial.apply(request, outcome else "") != (outcome is not none) { return false }
+  for _ in 0..=trial.line().size {
+    if is_explained(trial, ended[1..], screens) { return true }
+    trial.take_turns(most: 1)
+  }
+
+  false
 }
 
 test "any three requests at once act as if they had come one at a time" (
@@ -265,6 +371,11 @@ test "any three requests at once act as if they had come one at a time" (
 ) {
   set_time_limit(2m)
   race(earlier, racing)
+}
+
+test "any three requests at once keep a line in order" (racing: [Step; 3]) {
+  set_time_limit(2m)
+  race(filling_the_line, racing)
 }
 
 type Clash = last_opening | lowered_limit | giver_in_two_minds | receiver_in_two_minds
@@ -283,5 +394,25 @@ test "three requests that clash act as if they had come one at a time" (
     :giver_in_two_minds => race([], [:agree(0), :answer(0, :giver, false), withdrawal])
     :receiver_in_two_minds =>
       race([:agree(0)], [:agree(0), :answer(0, :receiver, false), withdrawal])
+  }
+}
+
+type LineClash = last_opening | raised_limit | withdrawal_at_its_turn
+
+test "requests that clash with a line act as if they had come one at a time" (
+  clash: LineClash,
+  _order: sim.Seed,
+) {
+  set_time_limit(2m)
+  one_in_line: [Step] = [:set_limit(1), :wait_in_line(:rival)]
+  match clash {
+    :last_opening => race(
+      [:set_limit(2)],
+      [:wait_in_line(:rival), :wait_in_line(:a_third), :propose(:for_a_connector)],
+    )
+    :raised_limit =>
+      race(one_in_line, [:set_limit(3), :propose(:a_third), :wait_in_line(:for_a_connector)])
+    :withdrawal_at_its_turn =>
+      race(one_in_line, [:set_limit(2), :withdraw(0, :connector), :agree(0)])
   }
 }
