@@ -1,8 +1,8 @@
 import server/access_test { Customer }
-import server/scenarios { Reply, anonymous, as_user, checkpoint }
+import server/scenarios { Reply, anonymous, as_user, checkpoint, wait }
 import server/two_worlds
 import ./account { joined, mailed_code, signed_in }
-import ./cast { Actor, Cast, actor, asking, usual_cast, withdrawing }
+import ./cast { Actor, Cast, actor, asking, lining_up, usual_cast, withdrawing }
 import ./main { play }
 import ./people { invited }
 import ./answering
@@ -75,6 +75,51 @@ test "an admin can't tell that a proposal was meant for them" {
   })
 }
 
+test "neither the giver nor the receiver can tell that a proposal joined the line" {
+  set_time_limit(5m)
+  fate = each("in line", "withdrawn", "lapsed")
+  two_worlds.run(play, worlds => {
+    Cast { cy, ann, bo } = usual_cast()
+    di = actor("di", :connector)
+    ann.welcome(["Hiring"], 1)
+    ann.say_no(di.ask(ann, cy))
+
+    // So that Ann tries the directory too.
+    signed_in("admin").send(Server.people.set_role(ann.id, :admin))
+    _ = worlds.secretly(owner: cy.client, outsiders: [ann.client, bo.client], () => {
+      reply = cy.client.post_call(lining_up(ann, bo))
+      id = copy cy.client.send(Server.introductions.sent())[0].id
+      if fate == "withdrawn" { cy.client.send(withdrawing(id, :in_line)) }
+      reply
+    })
+
+    _ = ann.client.post_call(Server.people.withdraw(bo.id))
+    ann.welcome(["Leases"], if fate == "lapsed" { 2 } else { 1 })
+    wait(1m)
+  })
+}
+
+test "another connector can't tell whose a place in line is, or whom it's for" {
+  set_time_limit(5m)
+  two_worlds.run(play, worlds => {
+    Cast { cy, ann, bo } = usual_cast()
+    (di, ed) = (actor("di", :admin), actor("ed", :connector))
+    ann.welcome(["Hiring", "Leases"], 1)
+    ann.say_no(cy.ask(ann, bo))
+    _ = worlds.secretly_either(
+      owner: cy.client,
+      outsiders: [di.client],
+      () => cy.client.post_call(lining_up(ann, di)),
+      () => ed.client.post_call(lining_up(ann, bo, "Leases")),
+    )
+
+    _ = di.client.post_call(Server.people.withdraw(bo.id))
+    _ = di.client.post_call(asking(ann, bo))
+    di.client.send(withdrawing(di.line_up(ann, bo), :in_line))
+    _ = (di.line_up(ann, bo), di.line_up(ann, cy))
+  })
+}
+
 test "only the connector can tell what note came with someone else's no" {
   set_time_limit(5m)
   author = each<Party>(:giver, :receiver)
@@ -89,6 +134,8 @@ test "only the connector can tell what note came with someone else's no" {
       () => decliner.client.post_call(Server.answering.answer(id, false, "We've fallen out.")),
       () => decliner.client.post_call(Server.answering.answer(id, false, "")),
     )
+
+    for outsider in [other.client, signed_in("admin")] { _ = outsider.post_call(withdrawing(id)) }
   })
 }
 
@@ -112,6 +159,7 @@ test "the giver and the receiver can't tell each other's address before both hav
     giver.welcome(["Hiring"], 30)
     stop_short_of_an_introduction(cy, giver, receiver, watcher: ann)
     _ = ann.client.post_call(Server.account.sign_in("di@example.com", "a-wrong-guess"))
+    _ = ann.client.post_call(lining_up(di, cy))
 
     // One more is left waiting for Ann. Di has gone by then, so not even a yes may reveal anything.
     id = cy.ask(giver, receiver)
@@ -156,6 +204,7 @@ test "only connectors can tell what a stranger's email address is" {
       () => admin.post_call(Server.people.invite("Ann", "amy@example.com", :member)),
     )
     _ = bo.post_call(Server.proposing.propose(bo_id, "ann@example.com", "Hiring", "A guess"))
+    _ = bo.post_call(Server.proposing.wait_in_line(bo_id, "ann@example.com", "Hiring", "A guess"))
   })
 }
 

@@ -223,6 +223,9 @@ test "a dropped topic is judged only at each turn, and a lapse is for good" {
     scene.gil.welcome(["Leases", each<Text>("Hiring", "HIRING")], 2)
     scene.go_to("04-04")
     expect scene.stages() == [:not_asked, :asking_giver, :asking_giver]
+    for words in ["Hiring", "Leases", "first baker"] {
+      expect scene.since.places_reached(words) == []
+    }
   })
 }
 

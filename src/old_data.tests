@@ -83,6 +83,19 @@ test "an old proposal goes on showing present names, even once it's been answere
   })
 }
 
+test "old requests count toward a line's dates" {
+  play_on_old_data(() => {
+    wait(48h)  // for the old idempotency keys to expire
+    (cy, gil, bo) = (returning("cy"), returning("gil"), returning("bo"))
+    gil.welcome(["Hiring"], 1)
+    old_one = copy gil.client.send(Server.introductions.inbox())[0].id
+    id = cy.line_up(gil, bo)
+    expect cy.look_at(id).wait?.place?.expected_at == gil.asked_at(old_one) + 720h
+    wait(24h * 28 + 1m)
+    expect returning("gil").look_at(id).may_answer
+  })
+}
+
 test "someone who had begun to join gets no mail, and can't finish" {
   play_on_old_data(() => {
     since = checkpoint()
