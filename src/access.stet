@@ -63,7 +63,8 @@ pub fn find(db: State, user: User, id: Str) -> Opened {
   claim succeeds
     == (secrecy.saved_under(db, id) is some(saved) and secrecy.may_know_of(saved, user.id))
   claim if succeeds {
-    secrecy.saved_under(db, id) == result.proposal
+    secrecy.saved_under(db, id) is some(found)
+      and identical(found, result.proposal)
       and result.proposal.pitch.id_of(result.party) == user.id
   }
 

@@ -93,7 +93,7 @@ test "neither the giver nor the receiver can tell that a proposal joined the lin
       reply
     })
 
-    _ = ann.client.post_call(Server.people.withdraw(bo.id))
+    for outsider in [ann, bo] { _ = outsider.client.post_call(Server.people.withdraw(di.id)) }
     ann.welcome(["Leases"], if fate == "lapsed" { 2 } else { 1 })
     wait(1m)
   })

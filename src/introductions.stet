@@ -42,12 +42,12 @@ pub Introduction is fields.Fields
 
 export query one(user: User, db: State, now: Now, id: Text) -> Introduction {
   claim succeeds == (secrecy.was_put_to(db, id, user.id) or secrecy.was_sent_by(db, id, user.id))
-  claim if succeeds { is_fit_to_show(db, result, user.id, now) }
+  claim if succeeds { is_fit_to_show(db, result, user.id) }
 
   look_up(db, user, id, now)
 }
 
-export query inbox(user: User, db: State, now: Now) -> List<Introduction> {
+export query inbox(user: User, db: State) -> List<Introduction> {
   claim succeeds  // A refusal would be a sign of a hidden proposal.
   claim if succeeds {
     every id: Text {
@@ -56,12 +56,12 @@ export query inbox(user: User, db: State, now: Now) -> List<Introduction> {
   }
 
   claim if succeeds {
-    every shown in result { is_fit_to_show(db, shown, user.id, now) }
+    every shown in result { is_fit_to_show(db, shown, user.id) }
   }
 
   // One that waited in line goes by when it was asked, and not by its id.
   access.inbox_ids(db, user)
-    .map(id => look_up(db, user, id, now))
+    .map(id => describe(db, id, access.find(db, user, id), none))
     .sorted_by(it => -it.proposed_at.ms())
 }
 
@@ -74,26 +74,43 @@ export query sent(user: User, db: State, now: Now) -> List<Introduction> {
   }
 
   claim if succeeds {
-    every shown in result { is_fit_to_show(db, shown, user.id, now) }
+    every shown in result { is_fit_to_show(db, shown, user.id) }
   }
 
-  access.sent_ids(db, user).map(id => look_up(db, user, id, now))
+  // A proof can't follow `map` here, since finding a place searches an index, which may panic.
+  ids = access.sent_ids(db, user)
+  var found = List<Introduction>()
+  for done, id in ids {
+    invariant found.size == done
+    invariant every i in 0..done {
+      found[i].id == ids[i] and is_fit_to_show(db, found[i], user.id)
+    }
+
+    found.push(look_up(db, user, id, now))
+  }
+
+  found
 }
 
 // How many proposals are waiting for the user's answer.
-export query waiting_count(user: User, db: State, now: Now) -> Int {
-  inbox(user, db, now).count(intro => intro.may_answer)
+export query waiting_count(user: User, db: State) -> Int {
+  inbox(user, db).count(intro => intro.may_answer)
 }
 
 export query has_sent(user: User, db: State) -> Bool { not access.sent_ids(db, user).is_empty() }
 
 // No field of what's shown depends on a note, an address or a wait that's kept from the reader, and
 // they get all of the others, each beside the right person.
-spec fn is_fit_to_show(db: State, shown: Introduction, reader_id: Str, now: Moment) -> Bool {
+spec fn is_fit_to_show(db: State, shown: Introduction, reader_id: Str) -> Bool {
   saved = secrecy.saved_under(db, shown.id) else return false
   readable = secrecy.censored_for(saved, reader_id)
   saved.pitch.id_of(shown.my_part) == reader_id
-    and shown == describe(db, shown.id, Opened { party: shown.my_part, proposal: readable }, now)
+    and shown == describe(
+      db,
+      shown.id,
+      Opened { party: shown.my_part, proposal: readable },
+      shown.wait?.place,
+    )
     and shown.stage == saved.stage()
     and has_its_names(db, shown, saved.pitch)
     and shown.reason == saved.pitch.reason
@@ -118,10 +135,20 @@ spec fn has_its_names(db: State, shown: Introduction, pitch: Pitch) -> Bool {
 }
 
 fn look_up(db: State, user: User, id: Str, now: Moment) -> Introduction {
-  describe(db, id, access.find(db, user, id), now)
+  claim succeeds == (secrecy.was_put_to(db, id, user.id) or secrecy.was_sent_by(db, id, user.id))
+  claim if succeeds { result.id == id and is_fit_to_show(db, result, user.id) }
+
+  opened = access.find(db, user, id)
+  place = if opened.proposal.is_in_line() {
+    line.place_of(db, opened.proposal.pitch.giver_id, id, now)
+  } else {
+    none
+  }
+
+  describe(db, id, opened, place)
 }
 
-fn describe(db: State, id: Str, opened: Opened, now: Moment) -> Introduction {
+fn describe(db: State, id: Str, opened: Opened, place: Place?) -> Introduction {
   // No address is given out until both have said yes.
   claim if result.giver.email is not none or result.receiver.email is not none {
     opened.proposal.giver_answer?.is_yes == true and opened.proposal.receiver_answer?.is_yes == true
@@ -149,7 +176,7 @@ fn describe(db: State, id: Str, opened: Opened, now: Moment) -> Introduction {
     reason: pitch.reason,
     proposed_at: if not is_connector and asked_at is some(at) { at } else { pitch.made_at },
     asked_at,
-    wait: if is_connector { wait_of(db, id, opened.proposal, now) } else { none },
+    wait: if is_connector { wait_of(opened.proposal, place) } else { none },
     giver_reply: giver_answer.map(answer => reply(answer, :giver, opened.party)),
     receiver_reply: receiver_answer.map(answer => reply(answer, :receiver, opened.party)),
     withdrawn_at,
@@ -158,9 +185,9 @@ fn describe(db: State, id: Str, opened: Opened, now: Moment) -> Introduction {
   }
 }
 
-fn wait_of(db: State, id: Str, saved: Proposal, now: Moment) -> Wait? {
+fn wait_of(saved: Proposal, place: Place?) -> Wait? {
   match try saved.turn {
-    :awaited => Wait { place: line.place_of(db, saved.pitch.giver_id, id, now) }
+    :awaited => Wait { place }
     :asked(_) => Wait {}
     :lapsed(lapse, lapsed_at) => Wait { lapse, lapsed_at }
   }

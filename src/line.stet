@@ -53,7 +53,7 @@ fn take_turn(edit db: State, edit tx: Tx, giver_id: Str) {
   line = db.line_for(giver_id)
   if has_room and line.first() is some(id) {
     stored = db.proposals.get(id) else panic("it's in line")
-    saved = stored.read(private_rows.read_as(stored.owner)) else panic("its owner can read it")
+    saved = stored.read(private_rows.read_as(giver_id)) else panic("its giver owns its row")
     taken = match reason_to_lapse(db, tx, saved.pitch) {
       some(why) => Proposal { ..saved, turn: :lapsed(why, tx.now) }
       none => Proposal { ..saved, turn: :asked(tx.now) }

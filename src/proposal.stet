@@ -68,7 +68,7 @@ pub fn Proposal.asked_at(self) -> Moment? {
 }
 
 pub fn Proposal.was_asked(self) -> Bool {
-  // The rules and the mutations both call this, so only this claim would notice a mistake in it.
+  // Other claims call this too, so only this one would notice a mistake in it.
   claim result == (@turn is none | some(:asked(_)))
 
   @asked_at() is not none
@@ -117,7 +117,11 @@ pub fn Proposal.waiting_for(self) -> Party? {
 
 pub fn Proposal.is_in_line(self) -> Bool { @turn is some(:awaited) and @withdrawn_at is none }
 
-pub fn Proposal.is_open(self) -> Bool { @is_in_line() or @waiting_for() is not none }
+pub fn Proposal.is_open(self) -> Bool {
+  claim result == (@stage() is :in_line | :asking_giver | :asking_receiver)
+
+  @is_in_line() or @waiting_for() is not none
+}
 
 pub fn Proposal.giver_said_yes(self) -> Bool { @giver_answer?.is_yes == true }
 

@@ -73,10 +73,7 @@ export mutation wait_in_line(
   if is_free(db, giver_id, tx.now) { return ask_at_once(edit db, edit tx, pitch) }
 
   check_share_of_line(db, user, pitch)
-  id = tx.new_id()
-  db.proposals.insert(id, Private(giver_id, Proposal { pitch, turn: :awaited }))
-  line.book_next_turn(edit db, giver_id, tx.now)
-  id
+  join_line(edit db, edit tx, pitch)
 }
 
 // Makes the checks that don't depend on the giver's preferences.
@@ -89,6 +86,21 @@ fn checked_pitch(
   topic: Topic,
   reason: Reason,
 ) -> Pitch {
+  claim succeeds == is_in_order(db, tx, user.id, giver_id, receiver_id)
+  claim if succeeds {
+    result == Pitch {
+      connector_id: tx.user_id,
+      giver_id,
+      receiver_id,
+      topic,
+      reason,
+      made_at: tx.now,
+      names: result.names,
+    }
+      and result.names is some(names)
+      and secrecy.are_present(names, db, result)
+  }
+
   access.check_is_connector(tx.role)
   check_people(tx, giver_id, receiver_id)
   pitch = Pitch {
@@ -106,10 +118,29 @@ fn checked_pitch(
 }
 
 fn ask_at_once(edit db: State, edit tx: Tx, pitch: Pitch) -> Text {
+  claim if succeeds {
+    secrecy.saved_under(db, result) == Proposal { pitch }
+      and secrecy.others_are_unchanged(old db, db, result)
+  }
+
+  claim if succeeds {
+    db.requests.row(pitch.giver_id) == (old db).times_asked(pitch.giver_id) + [old tx.now]
+  }
+
   (id, added) = (tx.new_id(), Proposal { pitch })
   db.proposals.insert(id, Private(pitch.giver_id, added))
   db.count_request(pitch.giver_id, tx.now)
   news.announce(db, edit tx, id, added)
+  id
+}
+
+fn join_line(edit db: State, edit tx: Tx, pitch: Pitch) -> Text {
+  claim secrecy.saved_under(db, result) == Proposal { pitch, turn: :awaited }
+  claim secrecy.others_are_unchanged(old db, db, result)
+
+  id = tx.new_id()
+  db.proposals.insert(id, Private(pitch.giver_id, Proposal { pitch, turn: :awaited }))
+  line.book_next_turn(edit db, pitch.giver_id, tx.now)
   id
 }
 
@@ -136,19 +167,21 @@ spec fn is_saved_as_sent(
 
 // It's from a connector, between two other people who are here, and doesn't repeat an open one.
 spec fn is_in_order(db: State, tx: Tx, user_id: Str, giver_id: Str, receiver_id: Str) -> Bool {
-  is_repeat = any id: Text {
-    secrecy.saved_under(db, id) is some(earlier)
-      and earlier.pitch.connector_id == user_id
-      and earlier.pitch.giver_id == giver_id
-      and earlier.pitch.receiver_id == receiver_id
-      and earlier.is_open()
-  }
-
   tx.role >= Role.connector.rank()
     and is_another_member(tx, giver_id)
     and is_another_member(tx, receiver_id)
     and giver_id != receiver_id
-    and not is_repeat
+    and not is_repeat(db, user_id, giver_id, receiver_id)
+}
+
+spec fn is_repeat(db: State, connector_id: Str, giver_id: Str, receiver_id: Str) -> Bool {
+  any id: Text {
+    secrecy.saved_under(db, id) is some(earlier)
+      and earlier.pitch.connector_id == connector_id
+      and earlier.pitch.giver_id == giver_id
+      and earlier.pitch.receiver_id == receiver_id
+      and earlier.is_open()
+  }
 }
 
 spec fn places_held(db: State, connector_id: Str, giver_id: Str) -> Int {
@@ -196,6 +229,8 @@ fn check_person(tx: Tx, id: Str, field: Str) {
 
 // This looks only at the connector's own proposals, since a refusal would give away anyone else's.
 fn check_not_a_repeat(db: State, user: User, pitch: Pitch) {
+  claim fails == is_repeat(db, user.id, pitch.giver_id, pitch.receiver_id)
+
   for id in access.sent_ids(db, user) {
     earlier = access.find(db, user, id).proposal
     is_same_pair =

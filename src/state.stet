@@ -10,6 +10,7 @@ import ./allowance
 import ./profile { Profile }
 import ./proposal { Lapse, Pitch, Proposal }
 import ./roles { Role }
+import ./secrecy
 
 // A form shows the message that follows each `where`.
 pub type UserName = Text
@@ -135,7 +136,7 @@ pub State is saved_state.Stored {
     all_counted = after.proposals.totals_match(
       before.proposals,
       key: stored => stored.owner,
-      amount: stored => if unlock(stored).was_asked() { 1 } else { 0 },
+      amount: stored => if was_asked(stored) { 1 } else { 0 },
       totals: after.requests,
       totals_before: before.requests,
       total: times => times.size,
@@ -162,11 +163,24 @@ pub fn State.count_request(edit self, member_id: Str, now: Moment) {
 // The ids of the proposals that are in a member's line, from its front. Ids sort in the order
 // saved.
 pub fn State.line_for(self, member_id: Str) -> List<Text> {
+  claim every id: Text {
+    result.has(id) == secrecy.is_in_line_for(self, id, member_id)
+  }
+
+  claim every id in result { result[0] <= id }
+
   @proposals.all_with_key(it => it.line, member_id).keys()
 }
 
 // The row keeps its owner.
 pub fn State.replace_proposal(edit self, id: Str, changed: Proposal) {
+  claim identical(self, State { ..old self, proposals: @proposals })
+  claim @proposals.differs_only_at(old @proposals, id)
+  claim (old @proposals).row(id) is some(was)
+    and @proposals.row(id) is some(now)
+    and now.owner == was.owner
+  claim secrecy.saved_under(self, id) is some(saved) and identical(saved, changed)
+
   stored = @proposals.get(id) else panic("a proposal is never removed")
   @proposals.put(id, Private(stored.owner, changed))
 }

@@ -38,10 +38,9 @@ fn proposals_begin_with_the_giver(before: State, after: State, now: Moment) -> B
 
 fn nobody_jumps_the_line(before: State, after: State) -> Bool {
   after.proposals.all_changes(before.proposals, (id, old_row, new_row) => {
-    saved = unlock(new_row else return true)
-    was_asked_before = old_row is some(was) and unlock(was).was_asked()
-    if was_asked_before or not saved.was_asked() { return true }
-    after.line_for(saved.pitch.giver_id).all(other => other > id)
+    now = new_row else return true
+    if not was_asked(now) or (old_row is some(was) and was_asked(was)) { return true }
+    after.line_for(unlock(now).pitch.giver_id).all(other => other > id)
   })
 }
 
@@ -50,8 +49,11 @@ fn proposals_move_in_turn(before: State, after: State, tx: saved_state.Tx) -> Bo
     was = old_row else return true
     now = new_row else return false
     was.owner == now.owner
-      and (is_one_step(unlock(was), unlock(now), tx.user_id)
-        or is_its_turn(before, tx, id, unlock(was), unlock(now)))
+      and if unlock(was).turn == unlock(now).turn {
+        is_one_step(unlock(was), unlock(now), tx.user_id)
+      } else {
+        is_its_turn(before, tx, id, unlock(was), unlock(now))
+      }
   })
 }
 
@@ -118,7 +120,12 @@ fn is_booked(current: State, member_id: Str, now: Moment) -> Bool {
   due <= now + 2ms or not allowance.has_room(current.times_asked(member_id), limit, due - 1ms)
 }
 
-// A claim in main.stet keeps any query from using this.
+// A claim in main.stet keeps any query from using these two.
+fn was_asked(stored: Private<Proposal>) -> Bool {
+  stored.read(private_rows.read_as(stored.owner)) is some(saved)
+    and saved.turn is none | some(:asked(_))
+}
+
 fn unlock(stored: Private<Proposal>) -> Proposal {
   stored.read(private_rows.read_as(stored.owner)) else panic("a row's owner can read it")
 }
