@@ -1,6 +1,6 @@
 # Ask Them First
 
-An introduction tracker for a small business network. A **connector** proposes that two members meet. The **giver**, who would be doing the favor, reads the reason first, and only their yes reveals it to the **receiver**. If both say yes, they get each other's email address. Members choose their topics and how many requests they'll consider in any thirty days, and connectors see when a busy member can be asked again. NOTES.md has the rules.
+An introduction tracker for a small business network. A **connector** proposes that two members meet. The **giver**, who would be doing the favor, reads the reason first, and only their yes reveals it to the **receiver**. If both say yes, they get each other's email address. Members choose their topics and how many requests they'll consider in any thirty days, and connectors see when a busy member can be asked again. A connector can also put a proposal in a busy member's **line**, and the server asks it in its turn. NOTES.md has the rules.
 
 A proposal keeps the names and businesses that it was made with. That has two limits:
 - Proposals that were saved before the app kept these go on showing the present ones.
@@ -21,32 +21,37 @@ A new server needs two things before anybody can be invited:
 
 ## What's proved
 For every change to the saved data, taking Stet's store on trust:
-- Nobody is asked beyond the limit that they have at the time, or about a topic that they don't welcome.
-- Every proposal counts as one request, whoever sent it and however it ends.
+- Nobody is asked beyond the limit that they have at the time, or about a topic that they don't welcome then. For a proposal from the line, a topic's capitals may differ.
+- Every proposal that has been put to its giver counts as one request, from that moment, whoever sent it and however it ends. No other counts.
+- Nobody jumps the line: a member is never asked a proposal while an earlier one for them is still in line.
+- A proposal has at most one turn, when it's first in line and its giver has room. It's then asked, unless its topic has been dropped, one of its people has left or its connector is no longer one. In those cases it lapses for good, with a reason that's true.
+- Joining a line, taking a turn or changing a limit leaves the line's next turn booked for no later than its opening, to within 2 ms, unless its member has paused. That the server then takes the turn is only tested.
 - Only you can set your topics and your limit.
 - Only a connector can propose, in their own name.
-- The giver answers first, and the receiver only after a yes. Nobody answers for another, and only its connector can withdraw an open proposal. Nothing else about a proposal ever changes.
+- The giver answers first, and the receiver only after a yes. Nobody answers for another, and only its connector can withdraw an open proposal. Apart from its turn in line, nothing else about a proposal ever changes.
 
 For accounts, as the compiler checks:
 - Apart from adding the admin in the settings, only an invitation calls any of Stet's ways to add an account. The list of those ways, in src/main.stet, is kept by hand, and who may invite is only tested.
 
 For what people are shown:
-- The only way for a query or a mutation to look inside a saved proposal is `access.open`. It opens one only for its three people, and for the receiver only after the giver's yes.
+- The only way for a query or a mutation to look inside a saved proposal is `access.open`. It opens one only for its three people, only for its connector until it has been put to the giver, and for the receiver only after the giver's yes. The job that takes turns looks inside too, and replies to nobody.
 - Your inbox has exactly the proposals that have been put to you, and your list of sent ones has exactly those that you made. Neither is ever refused.
 - A proposal is shown at the stage that it has reached, with its giver and its receiver the right way round.
 - It's shown with the three names and two businesses that it has kept, or with the present ones if it's too old to have any.
-- Nothing that you're shown of a proposal depends on the addresses in it until both have said yes, or on the note with someone else's no, unless you're its connector. The notes and addresses that you may read are all shown.
+- Nothing that you're shown of a proposal depends on the addresses in it until both have said yes, or on the note with someone else's no, unless you're its connector. The notes and addresses that you may read are all shown. This leaves out a place in line and its date, which are worked out without opening anyone's proposal.
+- The giver and the receiver are shown a proposal from the line just as if it had been made when it was asked, apart from its id and the names that it has kept.
 - If you try to read, answer or withdraw a proposal that's hidden from you, you're refused just as if there were none. None of those three ever refuses in a way that depends on a proposal's reason, notes or addresses, or on anyone's present name if the proposal has kept its own.
 
 For asking and answering:
 - Connectors and admins get the directory, and nobody else does.
 - The limit that's saved for you is the one that you chose.
-- The directory's count is the member's requests in the last thirty days, and each new proposal adds one.
-- A proposal is accepted exactly when the directory would show its giver as free and list its topic, provided that it's from a connector, between two other active members, and doesn't repeat an open one of theirs.
+- The directory's count is the member's requests in the last thirty days, and each ordinary proposal adds one. It has the length of each line, and never lists the reader.
+- An ordinary proposal is accepted exactly when the directory would show its giver as free and list its topic, provided that it's from a connector, between two other active members, and doesn't repeat an open one of theirs. Nobody is shown as free while anyone is in their line.
+- With the same provisos, "Wait in line" is accepted exactly when the topic is listed and the giver is free, or is busy and has fewer than two of that connector's in line. It joins the line exactly when the giver is busy.
 - A new proposal keeps the names and businesses that its people have at that moment.
-- If nothing else changes, a busy member is free from exactly the moment that the directory gives, and not before.
+- If nothing else changes, a busy member with nobody in line is free from exactly the moment that the directory gives, and not before.
 - Whoever's turn it is can say no, and can say yes unless the other person has left.
-- A proposal, an answer or a withdrawal that's accepted is saved as it was sent, and changes no other proposal. Nothing else can save one.
+- A proposal, an answer or a withdrawal that's accepted is saved as it was sent, and changes no other proposal. Nothing else can save one, apart from the job that takes turns.
 
 For the email about a proposal:
 - It's queued only for someone who may see the proposal as it's then saved, and is sent only to that person's address.
@@ -54,14 +59,17 @@ For the email about a proposal:
 
 ### Where the proofs stop
 - They trust Stet's libraries to say who is calling and in what role, to make one change at a time, to keep the indexes, and to hand each queued email over unchanged. They say nothing of the page, of panics, or of how long a reply takes.
-- The rules about changes cover this build's, and are also checked at run time before each is saved. Of the rows that another release saved, a start checks only that each proposal is counted.
+- The rules about changes cover this build's, and are also checked at run time before each is saved. Of the rows that another release saved, a start checks only that just the proposals that were asked are counted.
 - That only you can set your name, once you've joined, isn't proved. It's checked on every change.
-- A proposal's id, its giver and its index keys aren't private, and nor is the address on an account. A new query or refusal could show those, and only the tests would notice.
+- A proposal's id, its giver and its index keys aren't private, and nor is the address on an account. A new query or refusal could show those, or a member's own line, and only the tests would notice.
+- A line's order is that of its ids, which Stet makes in the order saved. An id also encodes when it was made, so someone who decodes the link to a proposal that they've been asked could tell that it had waited.
 - The proof about refusals covers the exports that are listed in src/refusals.stet.
 - The mail about accounts, which is for invitations and passwords, is outside the claims about email.
 
 ## What's only tested
 - That no other reply hints at a hidden proposal, a no's note or someone's address. Each scene is played with two different secrets, and outsiders then try the routes. A connector does see the giver's total go up, but not whom the request was for.
+- That a member sees no sign of their own line, and that no connector learns whose another's are, or whom they're for.
+- That a turn is taken within a minute, or when the server starts. So are each place in line and its expected date, the date at the back of a line, and which reason is given for a lapse if several are true.
 - That mail does arrive, the order of the lists, and the count on the inbox's badge. A plain model of the rules checks the first two on generated steps.
 - That an email or a refusal puts each of a proposal's names in the right place.
 - That data from before proposals kept their names still loads, with every account, proposal, answer and count.
@@ -69,10 +77,10 @@ For the email about a proposal:
 - That your topics are saved in your own words, and that no name can add a line to an email.
 - That no topic, reason or note reaches the log.
 - Calls that are made at once, each race in some 200 runs or more. So are lost replies, crashes, restarts and screens that are out of date.
-- Accounts and roles, whom the directory lists, and everything on the page, including how a busy member's moment is shown as a date. The layout on a phone is measured in Chromium.
+- Accounts and roles, whom the directory lists, and everything on the page, including how a busy member's moment is shown as a date. The layout on a phone is measured in Chromium, and so is that of the directory and Proposals at 18 widths from 390 to 1280 pixels.
 
 ## Finding your way
-The server is in src/. Start with proposal.stet for the data, state.stet and state_rules.stet for its rules, access.stet for who sees what, naming.stet for the names that a proposal keeps, and allowance.stet for the thirty days. secrecy.stet restates who may know what, for the claims alone. The page starts in site/src/app.stet, and its tests are src/*_screen.tests. After changing a saved type, run `stet accept`.
+The server is in src/. Start with proposal.stet for the data, state.stet and state_rules.stet for its rules, access.stet for who sees what, naming.stet for the names that a proposal keeps, allowance.stet for the thirty days, and line.stet for places and turns. secrecy.stet restates who may know what, for the claims alone. The page starts in site/src/app.stet, and its tests are src/*_screen.tests and src/line_screens.tests. After changing a saved type, run `stet accept`.
 
 The page uses Stet's look, data table, combobox, dialog, menus, toasts, avatars and icons. It leaves out tabs, since the table's filter already narrows the proposals, and tooltips, since who will read what has to be visible on a phone too.
 
@@ -86,4 +94,4 @@ For a hosting service, run `stet release --verify --target x86_64-linux-gnu` and
 - ADMIN_EMAIL and ADMIN_PASSWORD add an admin. Use an address that's yours, since its mail can reset the password. If no admin can sign in, a new address adds another.
 - SMTP is the mail relay's HOST:PORT, and SMTP_LOGIN is user:password@HOST if it needs a login. MAIL_FROM is the sender's address, and SITE_URL is where a mail's links lead. Nobody can be invited until mail is set up.
 
-Back up before you upgrade from a version whose proposals kept no names. Once a new proposal is saved, that version refuses the data.
+Back up before you upgrade from a version that has no lines. Once this one has saved a proposal, an earlier one may refuse the data.
