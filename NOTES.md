@@ -2,7 +2,7 @@
 A proposal has three people. The **connector** proposes it, the **giver** would be doing the favor and is asked first, and the **receiver** is the second person.
 
 ## Open questions
-None.
+- Should a connector be told that another connector has already proposed the same two people? "Between these two" was asked to have the proposals between them, but rules 1, 2 and 16 forbid that, so a connector's has only their own. Two connectors can therefore still repeat each other without knowing.
 
 ## Rules that always hold
 1. The receiver never sees a proposal, or any sign of one, unless the giver has said yes. A receiver who is a connector or an admin sees only what all connectors do, which is that the giver has had a request, or has one more in line.
@@ -28,6 +28,8 @@ None.
 21. Nobody jumps the line: a member is never asked a proposal while an earlier one for them is still in line.
 22. A proposal from the line is asked at most once, and only within the limit and topics that its giver has at that moment, even across races and restarts.
 23. Neither the giver nor the receiver ever sees a proposal that hasn't been put to the giver. A member sees no sign of their own line, so their own date leaves it out.
+24. Every entry in "Between these two" is a proposal between exactly those two people, and a proposal never lists itself.
+25. That list only informs. It never changes whether a proposal is accepted, or what counts against a limit.
 
 ## Other rules
 - The welcome page tells a visitor to ask a connector for an invitation, and offers no way to create an account. The app sets no quota on accounts or invitations.
@@ -65,3 +67,11 @@ None.
 - Only the connector is shown that a proposal waited, and since when. The other two see it dated, and placed in their inbox, by when the giver was asked.
 - Preferences tells everyone that raising a limit may bring requests at once.
 - On Proposals, "Closed" has those that were declined, withdrawn or not asked.
+
+### Between these two
+- The form has this list above the reason, once both people are chosen. It follows the choice, and what's been typed stays. A proposal's own screen has it too, with the others between its giver and its receiver, whether older or newer.
+- A proposal is between two people whichever of them would be doing the favor, and wherever it stands. That goes by their accounts, and not by their names.
+- It lists and counts only proposals that the reader may see. So a connector gets those that they made, and each of the two gets those that have been put to them.
+- An entry says who would be helping whom, the topic, who proposed it and on what date, and where it stands, and links to the proposal. It has no reason, note, email address or expected date.
+- It shows the newest three, newest first, and then "and 2 more", or however many there are. One that waited in line goes by the date that its reader is shown. With nothing to list, there's no heading.
+- From 390 to 1280 pixels wide, neither the form nor a proposal's screen scrolls sideways.
