@@ -6,6 +6,7 @@ import ./cast { Actor, Cast, actor, asking, lining_up, usual_cast, withdrawing }
 import ./main { play }
 import ./people { invited }
 import ./answering
+import ./history
 import ./introductions
 import ./proposing
 import ./reset
@@ -49,6 +50,31 @@ test "a proposal that does reach the receiver has no trace of an earlier one tha
     })
 
     ann.say_yes(cy.ask(ann, bo))
+  })
+}
+
+test "what has passed between two people has no trace of a proposal that's hidden from them" {
+  set_time_limit(5m)
+  fate = each("declined", "in line")
+  two_worlds.run(play, worlds => {
+    Cast { cy, ann, bo } = usual_cast()
+    ann.welcome(["Hiring"], if fate == "in line" { 1 } else { 2 })
+    known = cy.ask(ann, bo)
+    for person in [ann, bo] { person.say_yes(known) }
+    outsiders: List<Actor> = if fate == "in line" { [ann, bo] } else { [bo] }
+    _ = worlds.secretly(owner: cy.client, outsiders: outsiders.map(it => it.client), () => {
+      reply = cy.client.post_call(lining_up(ann, bo))
+      if fate == "declined" {
+        ann.say_no(ann.client.send(Server.introductions.inbox())[0].id)
+      }
+
+      reply
+    })
+
+    for outsider in outsiders { _ = outsider.client.post_call(Server.history.around(known)) }
+
+    // Ann goes on to try a higher limit, which would rightly put the one in line to her.
+    ann.welcome(["Leases"], 1)
   })
 }
 
@@ -224,10 +250,13 @@ fn set_up_users(name: Str) -> Customer {
   connector.client.send(withdrawing(connector.client.send(proposing_it)))
   _ = leaver.client.send(proposing_it)
 
-  // The user was once a connector, and so has a proposal of their own. It was put to the leaver.
+  // The user was once a connector, and so has proposals of their own. They were put to the leaver.
   leaver.welcome(["Hiring"], 30)
   admin.send(Server.people.set_role(user.id, :connector))
-  _ = user.client.send(Server.proposing.propose(leaver.id, friend.id, "Hiring", "Sent by {name}"))
+  sending_it = Server.proposing.propose(leaver.id, friend.id, "Hiring", "Sent by {name}")
+  leaver.say_no(user.client.send(sending_it))
+  _ = user.client.send(Server.history.around(user.client.send(sending_it)))
+  _ = user.client.send(Server.history.between(leaver.id, friend.id))
   admin.send(Server.people.set_role(user.id, :member))
 
   Customer {

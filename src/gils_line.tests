@@ -38,7 +38,7 @@ pub fn gils_line() -> GilsLine {
   GilsLine { cy, di, gil, rae, bo, a, b, c, since }
 }
 
-fn named(name: Str, role: Role = :member) -> Actor {
+pub fn named(name: Str, role: Role = :member) -> Actor {
   added = actor(name.lower_ascii(), role)
   added.rename(name)
   added

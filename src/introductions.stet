@@ -77,19 +77,7 @@ export query sent(user: User, db: State, now: Now) -> List<Introduction> {
     every shown in result { is_fit_to_show(db, shown, user.id) }
   }
 
-  // A proof can't follow `map` here, since finding a place searches an index, which may panic.
-  ids = access.sent_ids(db, user)
-  var found = List<Introduction>()
-  for done, id in ids {
-    invariant found.size == done
-    invariant every i in 0..done {
-      found[i].id == ids[i] and is_fit_to_show(db, found[i], user.id)
-    }
-
-    found.push(look_up(db, user, id, now))
-  }
-
-  found
+  look_up_each(db, user, access.sent_ids(db, user), now)
 }
 
 // How many proposals are waiting for the user's answer.
@@ -132,6 +120,21 @@ spec fn has_its_names(db: State, shown: Introduction, pitch: Pitch) -> Bool {
   }
 
   if pitch.names is some(kept) { names == kept } else { secrecy.are_present(names, db, pitch) }
+}
+
+pub fn look_up_each(db: State, user: User, ids: [Text], now: Moment) -> List<Introduction> {
+  // A proof can't follow `map` here, since finding a place searches an index, which may panic.
+  var found = List<Introduction>()
+  for done, id in ids {
+    invariant found.size == done
+    invariant every i in 0..done {
+      found[i].id == ids[i] and is_fit_to_show(db, found[i], user.id)
+    }
+
+    found.push(look_up(db, user, id, now))
+  }
+
+  found
 }
 
 fn look_up(db: State, user: User, id: Str, now: Moment) -> Introduction {

@@ -125,6 +125,12 @@ pub fn Proposal.is_open(self) -> Bool {
 
 pub fn Proposal.giver_said_yes(self) -> Bool { @giver_answer?.is_yes == true }
 
+// Whichever of them would be doing the favor.
+pub fn Pitch.is_between(self, one_id: Str, other_id: Str) -> Bool {
+  (@giver_id == one_id and @receiver_id == other_id)
+    or (@giver_id == other_id and @receiver_id == one_id)
+}
+
 pub fn Pitch.id_of(self, party: Party) -> Text {
   match party {
     :connector => @connector_id

@@ -3,6 +3,7 @@ import calls { CallError, Seen }
 import error
 import server/backend { Tx, User }
 import ./answering
+import ./history
 import ./introductions
 import ./proposal { Note, Proposal, Stage }
 import ./proposing
@@ -10,7 +11,7 @@ import ./secrecy
 import ./state { State }
 
 // Each export that takes a proposal's id, with its other arguments. Add a case for a new one.
-pub type Call = look | answer(is_yes: Bool, note: Note) | withdraw(Seen<Stage>)
+pub type Call = look | look_around | answer(is_yes: Bool, note: Note) | withdraw(Seen<Stage>)
 
 // This makes one call in two worlds, whose proposals look the same to the user. If it's refused in
 // one, it's refused in the other, and in the same words.
@@ -47,6 +48,7 @@ fn outcome(user: User, id: Text, call: Call, take db: State, take tx: Tx) -> Out
   {
     match call {
       :look => _ = introductions.one(user, db, tx.now, id)
+      :look_around => _ = history.around(user, db, tx.now, id)
       // allow(lost-edit): it's a dry run, and only how it ends is compared.
       :answer(is_yes, note) => answering.answer(user, edit db, edit tx, id, is_yes, note)
       :withdraw(seen) => proposing.withdraw(user, edit db, edit tx, id, seen)

@@ -5,6 +5,7 @@ import ./account
 import ./account_mail
 import ./answering
 import ./directory
+import ./history
 import ./introductions
 import ./line
 import ./news
@@ -26,6 +27,7 @@ pub fn add(edit router: backend.Router) {
   account.add_routes(edit router)
   answering.add_routes(edit router)
   directory.add_routes(edit router)
+  history.add_routes(edit router)
   introductions.add_routes(edit router)
   people.add_routes(edit router)
   preferences.add_routes(edit router)

@@ -1,0 +1,23 @@
+// Two members who have been introduced, for the tests of what has passed between two people.
+import ./cast { Actor }
+import ./gils_line { named }
+
+// Cy and Di are connectors. Gil and Rae each welcome Hiring and Leases, with a limit of 10.
+pub data GilAndRae {
+  cy: Actor,
+  di: Actor,
+  gil: Actor,
+  rae: Actor,
+  bo: Actor,
+  a: Text,  // Cy's of March 1, that Gil help Rae, about Hiring. Both said yes.
+}
+
+pub fn gil_and_rae() -> GilAndRae {
+  (cy, di) = (named("Cy", :connector), named("Di", :connector))
+  (gil, rae, bo) = (named("Gil"), named("Rae"), named("Bo"))
+  for person in [gil, rae] { person.welcome(["Hiring", "Leases"], 10) }
+  a = cy.ask(gil, rae)
+  gil.say_yes(a)
+  rae.say_yes(a)
+  GilAndRae { cy, di, gil, rae, bo, a }
+}
