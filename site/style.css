@@ -53,6 +53,13 @@ td > .topics, td > .meter { padding-block: .3rem }
 .hello { background: var(--tint); overflow-wrap: anywhere }
 .earlier a { display: flex; flex: 1; flex-wrap: wrap; align-items: center; justify-content: space-between; gap: .5rem 1rem }
 
+/* What has passed between two people */
+.history { display: grid; grid-template-columns: minmax(0, 1fr); gap: .5rem; overflow-wrap: anywhere }
+.history > * { margin-block: 0 }
+.history h2 { font-size: 1.1rem }
+.history a { display: flex; flex: 1; flex-wrap: wrap; align-items: center; justify-content: space-between; gap: .25rem 1rem }
+.history a > div { flex: 1 1 14rem }
+
 /* A proposal's steps */
 .timeline { display: grid; margin: 0; padding: 0; list-style: none; overflow-wrap: anywhere }
 .timeline li { position: relative; display: grid; gap: .15rem; margin: 0; padding-block-end: 1.1rem; padding-inline-start: 1.6rem }

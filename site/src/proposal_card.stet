@@ -11,7 +11,7 @@ pub view ProposalCard(intro: Introduction, children: view()) {
       <h3>{headline(intro)}</h3>
       <p>
         <span class="badge primary">{intro.topic}</span>
-        " Proposed by {wording.object(intro, :connector)} on {wording.day(intro.proposed_at)}"
+        " {wording.origin(intro)}"
       </p>
     </hgroup>
     <div class="pair">
@@ -47,6 +47,10 @@ pub view NameTag(name: Str, detail: Str = "") {
 }
 
 pub view Status(intro: Introduction) {
-  <span class="status {wording.tone(intro.stage)}">{wording.status(intro)}</span>
+  <StatusLabel intro={intro}/>
   if wording.expectation(intro) is some(text) { <small class="expected">{text}</small> }
+}
+
+pub view StatusLabel(intro: Introduction) {
+  <span class="status {wording.tone(intro.stage)}">{wording.status(intro)}</span>
 }

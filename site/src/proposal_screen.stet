@@ -2,15 +2,18 @@
 import calls
 import icons { Icon }
 import widgets/dialog
+import ../../src/history
 import ../../src/introductions { Contact, Introduction }
 import ../../src/proposing
 import ./answer_buttons { AnswerButtons }
+import ./history_list { HistoryList }
 import ./proposal_card { ProposalCard, Status }
 import ./shell { Shell }
 import ./timeline { Timeline }
 
 view ProposalScreen(id: Text) at "/introductions/{id}" in Shell {
   live intro = await Server.introductions.one(id)
+  live passed = await Server.history.around(id)
 
   <title>"{@intro.giver.name} and {@intro.receiver.name} · Ask Them First"</title>
   <header>
@@ -30,6 +33,7 @@ view ProposalScreen(id: Text) at "/introductions/{id}" in Shell {
         if @intro.may_answer { <AnswerButtons intro={@intro}/> }
         if @intro.may_withdraw { <WithdrawButton intro={@intro}/> }
       </ProposalCard>
+      <HistoryList passed={@passed}/>
     </div>
     <aside class="card stack"><h2>"Where it stands"</h2><Timeline intro={@intro}/></aside>
   </div>

@@ -18,6 +18,10 @@ pub fn object(intro: Introduction, party: Party) -> Text {
   if party == intro.my_part { "you" } else { subject(intro, party) }
 }
 
+pub fn origin(intro: Introduction) -> Text {
+  "Proposed by {object(intro, :connector)} on {day(intro.proposed_at)}"
+}
+
 pub fn status(intro: Introduction) -> Text {
   match intro.stage {
     :in_line => if intro.wait?.place is some(place) {
