@@ -72,6 +72,7 @@ A proposal has three people. The **connector** proposes it, the **giver** would 
 - The form has this list above the reason, once both people are chosen. It follows the choice, and what's been typed stays. A proposal's own screen has it too, with the others between its giver and its receiver, whether older or newer.
 - A proposal is between two people whichever of them would be doing the favor, and wherever it stands. That goes by their accounts, and not by their names.
 - It lists and counts only proposals that the reader may see. So a connector gets those that they made, and each of the two gets those that have been put to them.
-- An entry says who would be helping whom, the topic, who proposed it and on what date, and where it stands, and links to the proposal. It has no reason, note, email address or expected date.
+- An entry says who would be helping whom, the topic, who proposed it and on what date, and where it stands, and links to the proposal. It has no reason, note, email address or expected date. On the form it opens in a new tab, so that the form stays as it is.
 - It shows the newest three, newest first, and then "and 2 more", or however many there are. One that waited in line goes by the date that its reader is shown. With nothing to list, there's no heading.
+- The form can be sent while its list is still on the way, or can't be fetched.
 - From 390 to 1280 pixels wide, neither the form nor a proposal's screen scrolls sideways.

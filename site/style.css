@@ -59,6 +59,7 @@ td > .topics, td > .meter { padding-block: .3rem }
 .history h2 { font-size: 1.1rem }
 .history a { display: flex; flex: 1; flex-wrap: wrap; align-items: center; justify-content: space-between; gap: .25rem 1rem }
 .history a > div { flex: 1 1 14rem }
+.history a > svg { width: 1rem; height: 1rem; color: var(--muted-foreground) }
 
 /* A proposal's steps */
 .timeline { display: grid; margin: 0; padding: 0; list-style: none; overflow-wrap: anywhere }

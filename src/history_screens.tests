@@ -1,9 +1,10 @@
 // "Between these two", through the page.
 import test_tabs { BrowserTab, css }
 import server/scenarios { wait }
-import ./cast { Actor, asking }
+import ./cast { Actor, asking, withdrawing }
 import ./gil_and_rae { GilAndRae, gil_and_rae }
 import ./gils_line { set_clock }
+import ./introductions
 import ./main { play }
 
 with scenarios, test_tabs
@@ -13,6 +14,7 @@ const heading = "Between these two"
 // All of the list's words below its heading, which is there only if they are.
 fn listed(tab: BrowserTab) -> List<Text> {
   lines = tab.texts(css(".history > :not(h2, ul), .history li"))
+    .map(line => line.replace(" Opens in a new tab", ""))
   expect tab.is_visible(heading) != lines.is_empty()
   lines
 }
@@ -99,5 +101,135 @@ test "one that waited appears on an open screen once it's asked, and is dated by
     expect listed(raes) == []
     expect listed(screen_of(cy, a))
       == ["Gil helping Rae Hiring · Proposed by you on Mar 1, 2027 Waiting for Gil"]
+  })
+}
+
+const giver_field = "Who would be doing the favor?"
+const receiver_field = "Who would they be helping?"
+const reason_field = "Why should they meet?"
+
+// People are found by their address, which a new name doesn't change.
+fn choose(tab: BrowserTab, field: Str, mailbox: Str) {
+  tab.type(field, "{mailbox}@")
+  tab.click(css("[role=option]", showing: "({mailbox}@example.com)"))
+}
+
+fn form_for(connector: Actor, giver: Str, receiver: Str) -> BrowserTab {
+  tab = connector.client.open_tab("/proposals/new")
+  choose(tab, giver_field, giver)
+  choose(tab, receiver_field, receiver)
+  tab
+}
+
+const my_a = "Gil helping Rae Hiring · Proposed by you on Mar 1, 2027 Introduced"
+
+test "the form's list follows the choice of people, and what's been typed stays" {
+  play(() => {
+    GilAndRae { cy, a, .. } = gil_and_rae()
+    tab = cy.client.open_tab("/proposals/new")
+    choose(tab, giver_field, "gil")
+    expect listed(tab) == []
+    tab.type(reason_field, "A first hire.")
+    choose(tab, receiver_field, "rae")
+    expect listed(tab) == [my_a]
+    expect tab.screen().cut_text(heading).1?.contains(reason_field) == true
+
+    choose(tab, receiver_field, "bo")
+    expect listed(tab) == [] and tab.value(reason_field) == "A first hire."
+    choose(tab, giver_field, "rae")
+    choose(tab, receiver_field, "gil")
+    expect listed(tab) == [my_a] and tab.value(reason_field) == "A first hire."
+
+    expect tab.attribute(css(".history a"), "href") == "/introductions/{a}"
+  })
+}
+
+test "a connector who opens an entry still has the form as they left it" {
+  play(() => {
+    tab = form_for(gil_and_rae().cy, "gil", "rae")
+    tab.click("Leases")
+    tab.type(reason_field, "A first hire.")
+    tab.click(css(".history a"))
+    expect tab.value(reason_field) == "A first hire." and tab.is_checked("Leases")
+    expect listed(tab) == [my_a]
+  })
+}
+
+test "the form lists the newest three, and counts the rest" {
+  play(() => {
+    GilAndRae { cy, gil, bo, .. } = gil_and_rae()
+    _ = five_noes(cy, gil, bo)
+    entries = [6, 5, 4].map(
+      day => Text("Gil helping Bo Hiring · Proposed by you on Mar {day}, 2027 Gil declined")
+    )
+    expect listed(form_for(cy, "gil", "bo")) == entries + ["and 2 more"]
+  })
+}
+
+test "the form lists one that's in line, which is still refused as a repeat" {
+  play(() => {
+    GilAndRae { cy, gil, rae, .. } = gil_and_rae()
+    gil.welcome(["Hiring", "Leases"], 1)
+    set_clock("03-10")
+    id = cy.line_up(gil, rae, "Leases")
+    tab = form_for(cy, "gil", "rae")
+    entry = "Gil helping Rae Leases · Proposed by you on Mar 10, 2027"
+    expect listed(tab) == ["{entry} 1st in line", my_a]
+
+    tab.click("Leases")
+    tab.type(reason_field, "A new lease.")
+    tab.click("Wait in line")
+    expect tab.is_visible("You've already proposed this, and it's still in line.")
+
+    cy.client.send(withdrawing(id, :in_line))
+    wait(5s)
+    expect listed(tab) == ["{entry} Withdrawn", my_a] and tab.value(reason_field) == "A new lease."
+  })
+}
+
+test "the form goes by who people are, and not by what they're called" {
+  play(() => {
+    GilAndRae { cy, rae, bo, .. } = gil_and_rae()
+    rae.rename("Rachel")
+    bo.rename("Rae")
+    expect listed(form_for(cy, "gil", "rae")) == [my_a]
+    expect listed(form_for(cy, "gil", "bo")) == []
+  })
+}
+
+test "a list that's slow to come is never another pair's, and doesn't hold up the form" {
+  play(() => {
+    cy = gil_and_rae().cy
+    tab = form_for(cy, "gil", "rae")
+    tab.click("Hiring")
+    tab.type(reason_field, "A first hire.")
+    tab.set_network(:late_request(20s), only: "history/between")
+    choose(tab, receiver_field, "bo")
+    expect listed(tab) == []
+
+    tab.set_network(:ok)
+    tab.click("Ask Gil first")
+    expect cy.client.send(Server.introductions.sent()).map(it => it.receiver.name) == ["Bo", "Rae"]
+    wait(20s)  // for the late request to arrive
+  })
+}
+
+test "a list that can't be fetched doesn't stop the form, and comes once it can be" {
+  play(() => {
+    tab = form_for(gil_and_rae().cy, "gil", "bo")
+    tab.click("Hiring")
+    tab.type(reason_field, "A first hire.")
+    tab.set_network(:lost_request(1_000), only: "history/between")
+    choose(tab, receiver_field, "rae")
+    wait(1m)
+    expect listed(tab) == []
+    if each(true, false) {
+      tab.click("Ask Gil first")
+      expect listed(tab) == [my_a] and tab.is_visible("Waiting for Gil")
+    } else {
+      tab.set_network(:ok)
+      wait(30s)
+      expect listed(tab) == [my_a] and tab.value(reason_field) == "A first hire."
+    }
   })
 }

@@ -4,12 +4,15 @@ import editing { Draft }
 import icons { Icon }
 import locale
 import router
+import tab
 import text_search
 import widgets/combobox { Option, SelectField }
 import ../../src/directory { Listing }
+import ../../src/history { History }
 import ../../src/proposal { Reason }
 import ../../src/proposing
 import ./availability { Meter, OpeningStatus }
+import ./history_list { HistoryList }
 import ./how_it_works { HowItWorks }
 import ./proposal_card { NameTag }
 import ./shell { Shell }
@@ -40,6 +43,7 @@ view ProposeScreen(ask: Text? = none) at "/proposals/new" in Shell {
 view ProposalForm(members: [Listing], ask: Text?) {
   var draft = Draft<Entries>.blank().preset((edit new) => new.giver_id.set(ask))
   live giver = members.first_where(member => member.id == @draft.giver_id.value())
+  live receiver = members.first_where(member => member.id == @draft.receiver_id.value())
   live is_unavailable = @giver is some(chosen) and chosen.availability.opening is not :available
   live is_busy = @giver?.availability.opening is some(:busy(_))
 
@@ -67,6 +71,9 @@ view ProposalForm(members: [Listing], ask: Text?) {
       members={members}
       chosen={edit @draft.receiver_id}
     />
+    if @giver is some(giver) and @receiver is some(receiver) {
+      <HistoryOf key={(giver.id, receiver.id)} giver_id={giver.id} receiver_id={receiver.id}/>
+    }
     <div>
       <label>
         "Why should they meet?" <textarea value={edit @draft.reason} rows="4" required></textarea>
@@ -101,6 +108,24 @@ fn send(is_waiting: Bool, entries: Entries) -> Text {
   } else {
     await Server.proposing.propose(giver_id, receiver_id, topic, reason)
   }
+}
+
+// Entries open in a new tab, since Back can't bring back the people who were chosen.
+view HistoryOf(giver_id: Text, receiver_id: Text) {
+  var passed: History? = none
+
+  // This isn't a live query, since Stet won't send the form while one of those is loading.
+  task refresh {
+    run while tab.visible
+
+    loop {
+      // If it fails, the form works without it, and the layout tells of an outage.
+      @passed = await Server.history.between(giver_id, receiver_id) catch _ { @passed }
+      await sleep(2s)
+    }
+  }
+
+  if @passed is some(passed) { <HistoryList passed={passed} opens_new_tab={true}/> }
 }
 
 view MemberField(
