@@ -11,7 +11,8 @@
 
 /* The frame */
 .whoami { justify-content: space-between }
-.whoami a { display: flex; align-items: center; gap: .5rem; color: inherit; text-decoration: none }
+.whoami a { display: flex; align-items: center; gap: .5rem; min-width: 0; color: inherit; text-decoration: none }
+.whoami .wide-only { overflow: hidden; text-overflow: ellipsis }
 .count { background: var(--primary); color: var(--primary-foreground) }
 .stats { grid-template-columns: repeat(5, 1fr); column-gap: 1rem; margin-bottom: 1rem }
 .stats > div { display: grid; align-content: space-between }
@@ -122,6 +123,12 @@ label[for] { margin-bottom: .4rem }
 /* No word can widen a table so far that its last columns are cut off. */
 .in-pane :is(.badge, .status) { max-width: 100%; height: auto; white-space: normal; overflow-wrap: anywhere }
 
+/* Nor can one widen the form or a proposal's screen, at any width. */
+.proposal-header :is(h1, .status), .proposal-header + * .badge, .history :is(small, .status),
+.propose :is(label, footer button) {
+  max-width: 100%; height: auto; white-space: normal; overflow-wrap: anywhere;
+}
+
 @container (width > 48rem) {
   .in-pane .badge { width: max-content; max-width: 19cqw }
 }
@@ -141,9 +148,7 @@ label[for] { margin-bottom: .4rem }
   .propose footer button { flex-basis: 100% }
 
   /* A word that doesn't fit is broken, so that it can't widen the page. */
-  main :is(h1, .badge, .status), .propose :is(label, footer button) {
-    max-width: 100%; height: auto; white-space: normal; overflow-wrap: anywhere;
-  }
+  main :is(h1, .badge, .status) { max-width: 100%; height: auto; white-space: normal; overflow-wrap: anywhere }
 
   /* Proposals has a row each for its title and button, its totals, and its search and filter. */
   .board-header { display: grid; grid-template-columns: 1fr auto; gap: .25rem; align-items: center }

@@ -114,7 +114,7 @@ fn choose(tab: BrowserTab, field: Str, mailbox: Str) {
   tab.click(css("[role=option]", showing: "({mailbox}@example.com)"))
 }
 
-fn form_for(connector: Actor, giver: Str, receiver: Str) -> BrowserTab {
+pub fn form_for(connector: Actor, giver: Str, receiver: Str) -> BrowserTab {
   tab = connector.client.open_tab("/proposals/new")
   choose(tab, giver_field, giver)
   choose(tab, receiver_field, receiver)

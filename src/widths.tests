@@ -1,12 +1,16 @@
-// The directory and Proposals at every width from a phone's to a laptop's, in a real browser.
+// The screens at every width from a phone's to a laptop's, in a real browser.
 import test_tabs { BrowserTab, css }
 import server/scenarios
 import ./cast { asking }
+import ./gil_and_rae { GilAndRae, gil_and_rae }
 import ./gils_line { GilsLine, gils_line }
 import ./high_street { high_street }
+import ./history_screens { form_for }
 import ./main { play }
 
 with scenarios, test_tabs
+
+const never_scrolled = "html, .data-table, td, .stats, .stats > div, .history small, .whoami"
 
 // The layout changes at some of these. Each of `parts` has to be whole, and within the screen.
 fn widths_that_cut_off(tab: BrowserTab, parts: Str) -> List<Int> {
@@ -18,7 +22,7 @@ fn widths_that_cut_off(tab: BrowserTab, parts: Str) -> List<Int> {
     boxes = tab.bounding_boxes(css(parts))
     boxes.is_empty()
       or boxes.any(box => box.width == 0.0 or box.x < 0.0 or box.x + box.width > F64(width))
-      or tab.overflows_horizontally(css("html, .data-table, td, .stats, .stats > div"))
+      or tab.overflows_horizontally(css(never_scrolled))
   })
 }
 
@@ -66,5 +70,48 @@ test "so do they with the longest names and topics, and the highest limit" {
     expect widths_that_cut_off(tab, openings) == []
     tab.click("Proposals")
     expect widths_that_cut_off(tab, standings) == []
+  })
+}
+
+const entries = ".history :is(h2, strong, small, .status, p)"
+
+test "what has passed between two people with the longest names fits the form and a proposal" {
+  set_time_limit(2m)
+  play(() => {
+    GilAndRae { cy, gil, rae, .. } = gil_and_rae()
+    for person in [gil, rae] { person.rename("W".repeat(100)) }
+    ids = [1, 2, 3, 4].map(_ => {
+      id = cy.ask(gil, rae)
+      for person in [gil, rae] { person.say_yes(id) }
+      id
+    })
+
+    tab = form_for(cy, "gil", "rae")
+    expect tab.is_visible("and 2 more") and widths_that_cut_off(tab, entries) == []
+    tab.visit("/introductions/{ids[3]}")
+    expect tab.is_visible("and 1 more") and widths_that_cut_off(tab, entries) == []
+    expect widths_that_cut_off(gil.client.open_tab("/introductions/{ids[3]}"), entries) == []
+  })
+}
+
+test "so it does with the longest topic, and with names in where each one stands" {
+  set_time_limit(2m)
+  play(() => {
+    GilAndRae { cy, gil, rae, .. } = gil_and_rae()
+    topic = "W".repeat(40)
+    for person in [cy, gil, rae] {
+      person.rename("W".repeat(100), "W".repeat(100))
+      person.welcome([topic], 2)
+    }
+
+    gil.say_no(cy.client.send(asking(gil, rae, topic)))
+    unanswered = cy.client.send(asking(rae, gil, topic))
+    _ = cy.line_up(gil, rae, topic)
+    tab = form_for(cy, "gil", "rae")
+    expect tab.is_visible("and 1 more") and widths_that_cut_off(tab, entries) == []
+    for reader in [cy, rae] {
+      tab_of_one = reader.client.open_tab("/introductions/{unanswered}")
+      expect widths_that_cut_off(tab_of_one, entries) == []
+    }
   })
 }

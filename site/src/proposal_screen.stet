@@ -16,7 +16,7 @@ view ProposalScreen(id: Text) at "/introductions/{id}" in Shell {
   live passed = await Server.history.around(id)
 
   <title>"{@intro.giver.name} and {@intro.receiver.name} · Ask Them First"</title>
-  <header>
+  <header class="proposal-header">
     <hgroup>
       <h1>"{@intro.giver.name} and {@intro.receiver.name}"</h1>
       <p><Status intro={@intro}/></p>
