@@ -8,6 +8,7 @@ import ./account { signed_in }
 import ./answering
 import ./cast { Actor, actor, withdrawing }
 import ./directory
+import ./history { History }
 import ./introductions
 import ./main { play }
 import ./preferences { Preferences }
@@ -257,11 +258,35 @@ fn wait_for_turns(edit model: Model) {
   model.take_turns()
 }
 
-// `places` has the number and the expected day of each one that's in line.
+// The entries of "Between these two", and how many more there are.
+data Passed { newest: List<(Text, Stage)>, more: Int }
+
+// Ann is always the giver, and is asked in order, so every reader's dates are in the order saved.
+fn Model.passed(self, reader: Person, receiver: Person, except: Str = "") -> Passed {
+  all = @known_to(reader).filter(it => it.trio.receiver == receiver and it.id != except)
+  Passed {
+    newest: all[..min(3, all.size)].map(it => (it.id, it.stage)),
+    more: max(0, all.size - 3),
+  }
+}
+
+// Newest first.
+fn Model.known_to(self, reader: Person) -> List<Entry> {
+  @entries.reversed().filter(it => it.trio.connector == reader or it.was_put_to(reader))
+}
+
+fn as_passed(sent: History) -> Passed {
+  Passed { newest: sent.newest.map(it => (it.id, it.stage)), more: sent.more }
+}
+
+// `places` has the number and the expected day of each one that's in line. `on_form` is for Bo and
+// Ann, and `beside_oldest` is on the screen of the oldest proposal that the person can see.
 data Screen {
   inbox: List<(Text, Stage)>,
   sent: List<(Text, Stage)>,
   places: List<(Int, Int?)>,
+  on_form: Passed?,
+  beside_oldest: Passed?,
   used: Int,
   emails: Int,
 }
@@ -275,6 +300,8 @@ fn Model.screens(self) -> List<Screen> {
       ahead = try @line().find_where(other => other.id == it.id)
       (ahead + 1, @expected_day(it.id))
     }),
+    on_form: if person.is_connector { @passed(person, :bo) } else { none },
+    beside_oldest: @known_to(person).last().map(it => @passed(person, it.trio.receiver, it.id)),
     used: if person is :ann { @used() } else { 0 },
     emails: @mailed.count(it => it == person),
   })
@@ -285,12 +312,20 @@ fn Network.screens(self) -> List<Screen> {
   Person.all.map(person => {
     client = @of(person).client
     sent = client.send(Server.introductions.sent())
+    inbox = client.send(Server.introductions.inbox())
+    oldest = (inbox + sent).map(it => it.id).min()
     Screen {
-      inbox: client.send(Server.introductions.inbox()).map(it => (it.id, it.stage)),
+      inbox: inbox.map(it => (it.id, it.stage)),
       sent: sent.map(it => (it.id, it.stage)),
       places: sent
         .filter_map(it => it.wait?.place)
         .map(it => (it.number, it.expected_at.map(at => (at.ms() - @since.at) / 24h.ms()))),
+      on_form: if person.is_connector {
+        as_passed(client.send(Server.history.between(@of(:bo).id, @of(:ann).id)))
+      } else {
+        none
+      },
+      beside_oldest: oldest.map(id => as_passed(client.send(Server.history.around(id)))),
       used: client.send(Server.directory.my_availability()).used,
       emails: @since.outgoing_calls("MAIL {person.name}@example.com").size,
     }
@@ -312,6 +347,17 @@ const filling_the_line: List<Step> = [
 test "the server agrees with the model as a line moves" (half_months: [Steps; 4]) {
   set_time_limit(2m)
   follow(filling_the_line, half_months)
+}
+
+// Nor do they often put more than three between the same two people.
+const repeating_a_pair: List<Step> = [
+  :set_limit(4), :answer(0, :giver, false), :propose(:usual), :agree(0), :agree(0),
+  :propose(:rival), :propose(:usual), :withdraw(0, :connector), :wait_in_line(:usual),
+]
+
+test "the server agrees with the model as a pair's proposals pile up" (half_months: [Steps; 3]) {
+  set_time_limit(2m)
+  follow(repeating_a_pair, half_months)
 }
 
 fn follow(earlier: [Step], half_months: [Steps]) {

@@ -8,6 +8,7 @@ import server/scenarios { anonymous, checkpoint, move_clock, wait }
 import ./account { post_join, signed_in }
 import ./cast { Actor, latest_news }
 import ./directory
+import ./history
 import ./introductions
 import ./main { play_on }
 import ./people { id_of }
@@ -80,6 +81,18 @@ test "an old proposal goes on showing present names, even once it's been answere
     rae.rename("Ray", "Pensions")
     shown = gil.look_at(id).receiver
     expect (shown.name, shown.business) == ("Ray", "Pensions")
+  })
+}
+
+test "old proposals are listed between their two people" {
+  play_on_old_data(() => {
+    (cy, gil, bo) = (returning("cy"), returning("gil"), returning("bo"))
+    passed = cy.client.send(Server.history.between(gil.id, bo.id))
+    expect passed.newest.map(it => it.stage) == [:asking_receiver, :introduced, :receiver_declined]
+    expect passed.more == 2
+
+    gils = gil.client.send(Server.history.around(passed.newest[0].id))
+    expect gils.newest.map(it => it.stage) == [:introduced, :receiver_declined] and gils.more == 0
   })
 }
 
