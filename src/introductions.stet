@@ -89,7 +89,7 @@ export query has_sent(user: User, db: State) -> Bool { not access.sent_ids(db, u
 
 // No field of what's shown depends on a note, an address or a wait that's kept from the reader, and
 // they get all of the others, each beside the right person.
-spec fn is_fit_to_show(db: State, shown: Introduction, reader_id: Str) -> Bool {
+pub spec fn is_fit_to_show(db: State, shown: Introduction, reader_id: Str) -> Bool {
   saved = secrecy.saved_under(db, shown.id) else return false
   readable = secrecy.censored_for(saved, reader_id)
   saved.pitch.id_of(shown.my_part) == reader_id
@@ -123,6 +123,13 @@ spec fn has_its_names(db: State, shown: Introduction, pitch: Pitch) -> Bool {
 }
 
 pub fn look_up_each(db: State, user: User, ids: [Text], now: Moment) -> List<Introduction> {
+  claim succeeds == ids.all(id => secrecy.is_known_to(db, id, user.id))
+  claim if succeeds {
+    result.size == ids.size and every i in 0..ids.size {
+      result[i].id == ids[i] and is_fit_to_show(db, result[i], user.id)
+    }
+  }
+
   // A proof can't follow `map` here, since finding a place searches an index, which may panic.
   var found = List<Introduction>()
   for done, id in ids {
@@ -130,6 +137,8 @@ pub fn look_up_each(db: State, user: User, ids: [Text], now: Moment) -> List<Int
     invariant every i in 0..done {
       found[i].id == ids[i] and is_fit_to_show(db, found[i], user.id)
     }
+
+    invariant every id_done in ids[..done] { secrecy.is_known_to(db, id_done, user.id) }
 
     found.push(look_up(db, user, id, now))
   }

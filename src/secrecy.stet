@@ -37,6 +37,17 @@ pub spec fn was_sent_by(db: State, id: Str, person_id: Str) -> Bool {
   saved_under(db, id) is some(saved) and person_id == saved.pitch.connector_id
 }
 
+pub spec fn is_known_to(db: State, id: Str, person_id: Str) -> Bool {
+  saved_under(db, id) is some(saved) and may_know_of(saved, person_id)
+}
+
+// Rule 24. A proposal's giver and receiver are never the same person.
+pub spec fn is_between(db: State, id: Str, one_id: Str, other_id: Str) -> Bool {
+  saved_under(db, id)?.pitch is some(pitch)
+    and (pitch.giver_id == one_id or pitch.giver_id == other_id)
+    and (pitch.receiver_id == one_id or pitch.receiver_id == other_id)
+}
+
 pub spec fn is_in_line_for(db: State, id: Str, giver_id: Str) -> Bool {
   saved_under(db, id) is some(saved)
     and saved.pitch.giver_id == giver_id
