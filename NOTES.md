@@ -49,6 +49,7 @@ A proposal has three people. The **connector** proposes it, the **giver** would 
 - Someone who is no longer a connector can still see and withdraw the proposals that they made.
 - People are emailed when it's their turn, and when a proposal that they can see is answered or withdrawn by someone else. An email has names and a link, and never the reason or a note. One that's held up is still sent as it was written, even if the proposal has moved on.
 - Others see a line break, a control character or a direction mark in a name as a space.
+- The sidebar shortens your own name if it doesn't fit.
 - On a phone, the directory breaks a word only if it's wider than the whole row, and no long word makes a screen scroll sideways.
 - From 390 to 1280 pixels wide, the directory's date, line and button, and where each proposal stands, show without scrolling sideways.
 - On a phone, Proposals keeps its five totals, its search, its filter and its sorting, and the first proposal begins in the top half of the screen.

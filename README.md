@@ -1,6 +1,6 @@
 # Ask Them First
 
-An introduction tracker for a small business network. A **connector** proposes that two members meet. The **giver**, who would be doing the favor, reads the reason first, and only their yes reveals it to the **receiver**. If both say yes, they get each other's email address. Members choose their topics and how many requests they'll consider in any thirty days, and connectors see when a busy member can be asked again. A connector can also put a proposal in a busy member's **line**, and the server asks it in its turn. NOTES.md has the rules.
+An introduction tracker for a small business network. A **connector** proposes that two members meet. The **giver**, who would be doing the favor, reads the reason first, and only their yes reveals it to the **receiver**. If both say yes, they get each other's email address. Members choose their topics and how many requests they'll consider in any thirty days, and connectors see when a busy member can be asked again. A connector can also put a proposal in a busy member's **line**, and the server asks it in its turn. The form and each proposal's screen list what has already passed **between these two**, as far as the reader may see it. NOTES.md has the rules.
 
 A proposal keeps the names and businesses that it was made with. That has two limits:
 - Proposals that were saved before the app kept these go on showing the present ones.
@@ -42,6 +42,11 @@ For what people are shown:
 - The giver and the receiver are shown a proposal from the line just as if it had been made when it was asked, apart from its id and the names that it has kept.
 - If you try to read, answer or withdraw a proposal that's hidden from you, you're refused just as if there were none. None of those three ever refuses in a way that depends on a proposal's reason, notes or addresses, or on anyone's present name if the proposal has kept its own.
 
+For "Between these two":
+- Every entry is a proposal between exactly those two people, which you may see, and a proposal never lists itself. The rules above for showing a proposal hold for each entry.
+- It lists three, or all if there are fewer, and "and 2 more" counts the rest. On the form, that's out of the ones that you made. On a proposal's screen, it's out of the others that you made or that were put to you. That those three are the newest, in order and with no repeats, is only tested.
+- The form's list is never refused. A proposal's is refused just when the proposal is hidden from you, and then just as if there were none.
+
 For asking and answering:
 - Connectors and admins get the directory, and nobody else does.
 - The limit that's saved for you is the one that you chose.
@@ -71,18 +76,19 @@ For the email about a proposal:
 - That a member sees no sign of their own line, and that no connector learns whose another's are, or whom they're for.
 - That a turn is taken within a minute, or when the server starts. So are each place in line and its expected date, the date at the back of a line, and which reason is given for a lapse if several are true.
 - That mail does arrive, the order of the lists, and the count on the inbox's badge. A plain model of the rules checks the first two on generated steps.
+- That "Between these two" never holds up the form, and that its entries show no reason, note or address. The page is sent each of those proposals as its reader could open it. The list comes from queries, which can't save anything.
 - That an email or a refusal puts each of a proposal's names in the right place.
 - That data from before proposals kept their names still loads, with every account, proposal, answer and count.
 - That a request to join is refused alike for any address, and sends no mail.
 - That your topics are saved in your own words, and that no name can add a line to an email.
 - That no topic, reason or note reaches the log.
 - Calls that are made at once, each race in some 200 runs or more. So are lost replies, crashes, restarts and screens that are out of date.
-- Accounts and roles, whom the directory lists, and everything on the page, including how a busy member's moment is shown as a date. The layout on a phone is measured in Chromium, and so is that of the directory and Proposals at 18 widths from 390 to 1280 pixels.
+- Accounts and roles, whom the directory lists, and everything on the page, including how a busy member's moment is shown as a date. The layout on a phone is measured in Chromium, and so is that of the directory, Proposals, the form and a proposal's screen at 18 widths from 390 to 1280 pixels.
 
 ## Finding your way
-The server is in src/. Start with proposal.stet for the data, state.stet and state_rules.stet for its rules, access.stet for who sees what, naming.stet for the names that a proposal keeps, allowance.stet for the thirty days, and line.stet for places and turns. secrecy.stet restates who may know what, for the claims alone. The page starts in site/src/app.stet, and its tests are src/*_screen.tests and src/line_screens.tests. After changing a saved type, run `stet accept`.
+The server is in src/. Start with proposal.stet for the data, state.stet and state_rules.stet for its rules, access.stet for who sees what, naming.stet for the names that a proposal keeps, allowance.stet for the thirty days, line.stet for places and turns, and history.stet for what has passed between two people. secrecy.stet restates who may know what, for the claims alone. The page starts in site/src/app.stet, and its tests are src/*_screen.tests and src/*_screens.tests. After changing a saved type, run `stet accept`.
 
-The page uses Stet's look, data table, combobox, dialog, menus, toasts, avatars and icons. It leaves out tabs, since the table's filter already narrows the proposals, and tooltips, since who will read what has to be visible on a phone too.
+The page uses Stet's look, data table, combobox, dialog, menus, toasts, avatars and icons. It leaves out tabs, since the table's filter already narrows the proposals, and tooltips, since who will read what has to be visible on a phone too. "Between these two" is the look's plain list, since three links need no table.
 
 ## Putting it online
 Stet's pages are experimental, and `stet doc KNOWN.pages` lists their known bugs.
