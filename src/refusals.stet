@@ -31,6 +31,7 @@ pub fn is_refused_alike(
   proved require known_of(other_db, id, user.id) == known_of(db, id, user.id)
   claim result
 
+  prove secrecy.is_known_to(other_db, id, user.id) == secrecy.is_known_to(db, id, user.id)
   first = outcome(user, id, call, copy db, copy tx)
   second = outcome(user, id, call, copy other_db, copy tx)
   proof_only(identical(first, second))
