@@ -20,12 +20,15 @@ A new server needs two things before anybody can be invited:
 - **Mail,** since an invitation is an emailed link. `stet run` prints each email until mail is set up. The built server doesn't, and refuses every invitation and password reset until it has SMTP, MAIL_FROM and SITE_URL, which "Putting it online" explains. To try it on your own machine, SMTP=log has it print them.
 
 ## What's proved
+These are about the server. Everything on the page is only tested.
+
 For every change to the saved data, taking Stet's store on trust:
-- Nobody is asked beyond the limit that they have at the time, or about a topic that they don't welcome then. For a proposal from the line, a topic's capitals may differ.
+- Nobody is asked beyond the limit that they have at the time.
+- Nobody is asked about a topic that they don't welcome. That's proved for when a proposal is made. If it waits in line, its topic is checked again at its turn, and whether that check is right is only tested.
 - Every proposal that has been put to its giver counts as one request, from that moment, whoever sent it and however it ends. No other counts.
 - Nobody jumps the line: a member is never asked a proposal while an earlier one for them is still in line.
-- A proposal has at most one turn, when it's first in line and its giver has room. It's then asked, unless its topic has been dropped, one of its people has left or its connector is no longer one. In those cases it lapses for good, with a reason that's true.
-- Joining a line, taking a turn or changing a limit leaves the line's next turn booked for no later than its opening, to within 2 ms, unless its member has paused. That the server then takes the turn is only tested.
+- A proposal has at most one turn, when it's first in line and its giver has room. It's then asked, unless its topic fails that check, one of its people has left or its connector is no longer one. In those cases it lapses for good, and is saved with one of those reasons that applies.
+- A line's next turn is scheduled for as soon as its member has room, to within 2 ms, unless they've paused. That the server then takes the turn is only tested.
 - Only you can set your topics and your limit.
 - Only a connector can propose, in their own name.
 - The giver answers first, and the receiver only after a yes. Nobody answers for another, and only its connector can withdraw an open proposal. Apart from its turn in line, nothing else about a proposal ever changes.
@@ -37,14 +40,14 @@ For what people are shown:
 - The only way for a query or a mutation to look inside a saved proposal is `access.open`. It opens one only for its three people, only for its connector until it has been put to the giver, and for the receiver only after the giver's yes. The job that takes turns looks inside too, and replies to nobody.
 - Your inbox has exactly the proposals that have been put to you, and your list of sent ones has exactly those that you made. Neither is ever refused.
 - A proposal is shown at the stage that it has reached, with its giver and its receiver the right way round.
-- It's shown with the three names and two businesses that it has kept, or with the present ones if it's too old to have any.
-- Nothing that you're shown of a proposal depends on the addresses in it until both have said yes, or on the note with someone else's no, unless you're its connector. The notes and addresses that you may read are all shown. This leaves out a place in line and its date, which are worked out without opening anyone's proposal.
+- It's shown with the three names and two businesses that it has kept. One from before proposals kept them is shown with the present ones.
+- A proposal gives away no email address until both have said yes, and a note with a no only to its author and the connector. You're shown every note and address that you may read. The proof leaves out a place in line and its date, which are worked out without opening anyone's proposal.
 - The giver and the receiver are shown a proposal from the line just as if it had been made when it was asked, apart from its id and the names that it has kept.
 - If you try to read, answer or withdraw a proposal that's hidden from you, you're refused just as if there were none. None of those three ever refuses in a way that depends on a proposal's reason, notes or addresses, or on anyone's present name if the proposal has kept its own.
 
 For "Between these two":
 - Every entry is a proposal between exactly those two people, which you may see, and a proposal never lists itself. The rules above for showing a proposal hold for each entry.
-- It lists three, or all if there are fewer, and "and 2 more" counts the rest. On the form, that's out of the ones that you made. On a proposal's screen, it's out of the others that you made or that were put to you. That those three are the newest, in order and with no repeats, is only tested.
+- It lists three, or all if there are fewer, and "and 2 more" counts the rest. On the form, that's out of the ones that you made. On a proposal's screen, it's out of the others that you made or that were put to you. That those three are the newest, and in order, is only tested.
 - The form's list is never refused. A proposal's is refused just when the proposal is hidden from you, and then just as if there were none.
 
 For asking and answering:
@@ -64,10 +67,12 @@ For the email about a proposal:
 
 ### Where the proofs stop
 - They trust Stet's libraries to say who is calling and in what role, to make one change at a time, to keep the indexes, and to hand each queued email over unchanged. They say nothing of the page, of panics, or of how long a reply takes.
-- The rules about changes cover this build's, and are also checked at run time before each is saved. Of the rows that another release saved, a start checks only that just the proposals that were asked are counted.
+- The rules about changes cover those that this version makes, and are also checked before each is saved. For data that another version saved, the server checks just one thing as it starts, which is that each member's total of requests matches the proposals that were put to them.
+- They say which proposals are in a list or a line, but not that each is there only once. That's only tested, and so the counts that rest on it are too: "and 2 more", the length of a line, and a connector's two places in it.
+- Looking up someone's present name is only tested. The rules about names take its answer as right.
 - That only you can set your name, once you've joined, isn't proved. It's checked on every change.
 - A proposal's id, its giver and its index keys aren't private, and nor is the address on an account. A new query or refusal could show those, or a member's own line, and only the tests would notice.
-- A line's order is that of its ids, which Stet makes in the order saved. An id also encodes when it was made, so someone who decodes the link to a proposal that they've been asked could tell that it had waited.
+- A line goes in the order of its proposals' ids, and Stet is trusted to make those in the order saved. An id also holds the time when it was made, so someone who decodes a proposal's link could tell that it had waited.
 - The proof about refusals covers the exports that are listed in src/refusals.stet.
 - The mail about accounts, which is for invitations and passwords, is outside the claims about email.
 
