@@ -14,12 +14,16 @@ pub fn post_join(name: Str, code: Text?) -> Reply {
   anonymous().post_call(Server.account.join(name, "{name}@example.com", "a-password", code))
 }
 
-// Returns the code in the newest mail to them, which starts with a link that ends in it.
+// Returns the code in the newest mail to them.
 pub fn mailed_code(name: Str, since: Checkpoint) -> Text {
   to_them: Text = "MAIL {name.lower_ascii()}@example.com"
   expect becomes_true(20s, () => not since.outgoing_calls(to_them).is_empty())
-  line = copy last_as_reply(since.outgoing_calls(to_them)).body.lines()[0]
-  Text(line.cut('#').1 else panic("the mail has no code"))
+  code_in(last_as_reply(since.outgoing_calls(to_them)))
+}
+
+// The mail starts with a link that ends in the code.
+pub fn code_in(mail: Reply) -> Text {
+  Text(mail.body.lines()[0].cut('#').1 else panic("the mail has no code"))
 }
 
 // The settings in `play` add an admin, who is `signed_in("admin")`.

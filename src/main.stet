@@ -64,6 +64,11 @@ claim never uses members.sign_up_with_identity
 claim never uses members.sign_up_as_guest
 claim never uses members.add_account
 
+// Whatever disables someone or lowers their role has to cancel their invitations, so nothing else
+// may do either. An invitation sets only the role of its invitee, who has sent none.
+claim never uses members.disable except [people.set_disabled]
+claim never uses members.set_role except [people.set_role, people.Invitation.save]
+
 fn main() {
   system.private_file_modes()  // so that this machine's other users can't read what it saves
   host = settings.host("HOST") else "127.0.0.1"
