@@ -30,12 +30,14 @@ A proposal has three people. The **connector** proposes it, the **giver** would 
 23. Neither the giver nor the receiver ever sees a proposal that hasn't been put to the giver. A member sees no sign of their own line, so their own date leaves it out.
 24. Every entry in "Between these two" is a proposal between exactly those two people, and a proposal never lists itself.
 25. That list only informs. It never changes whether a proposal is accepted, or what counts against a limit.
+26. Nobody joins by an invitation once whoever sent it last has been disabled or given a lower role, even in a race, across a restart, or after that's undone. One from before senders were saved runs its course.
 
 ## Other rules
 - The welcome page tells a visitor to ask a connector for an invitation, and offers no way to create an account. The app sets no quota on accounts or invitations.
 - A **member** sees their own preferences, the requests made of them and the introductions offered to them. They don't see who else is in the network.
 - A **connector** is a member who can also propose and invite. They see each member's name, business, email address, topics, limit, total of recent requests, length of line, and when they can be asked again. They can also list the accounts, and cancel a member's invitation, unless an admin has disabled it.
 - An **admin** is a connector who can also give roles and disable accounts. Being one shows no more proposals.
+- A canceled invitation leaves Accounts, and its address can be invited afresh. Nobody is emailed. If its invitee is disabled, they stay listed as that, and their address stays taken. Enabling them then removes the account.
 - The directory, the accounts and new proposals use present names and businesses. Preferences tells everyone that a new one applies only to new proposals.
 - A new member welcomes no topics, so they can't be asked until they've chosen one. Their limit starts at 3.
 - A limit is from 0 to 30, and 0 pauses requests. Lowering it, or dropping a topic, doesn't take back requests that were already made.

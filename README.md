@@ -15,6 +15,12 @@ It's written in Stet, and these need Node 22.15 or later.
 
 Sign in as that admin, and use Accounts to invite people or make them connectors. People join only by a connector's or an admin's invitation. Admins can demote or disable each other.
 
+Disabling someone, or lowering their role, at once cancels every invitation of theirs that hasn't been accepted, and enabling them doesn't bring it back. That has these limits:
+- An invitation belongs to whoever sent it last, even if someone else has changed its role since.
+- People who have already joined stay, so look through Accounts after you remove an admin.
+- A disabled invitee stays disabled. Their invitation is canceled too, so enabling them only frees their address.
+- Invitations from before the app saved their senders run their course, unless they're sent again.
+
 A new server needs two things before anybody can be invited:
 - **An admin,** from ADMIN_EMAIL and ADMIN_PASSWORD. It starts without them, but then nobody can sign in.
 - **Mail,** since an invitation is an emailed link. `stet run` prints each email until mail is set up. The built server doesn't, and refuses every invitation and password reset until it has SMTP, MAIL_FROM and SITE_URL, which "Putting it online" explains. To try it on your own machine, SMTP=log has it print them.
@@ -35,6 +41,7 @@ For every change to the saved data, taking Stet's store on trust:
 
 For accounts, as the compiler checks:
 - Apart from adding the admin in the settings, only an invitation calls any of Stet's ways to add an account. The list of those ways, in src/main.stet, is kept by hand, and who may invite is only tested.
+- Only `people.set_disabled` disables an account, and only `people.set_role` and an invitation set a role. That the right invitations are then canceled is only tested.
 
 For what people are shown:
 - The only way for a query or a mutation to look inside a saved proposal is `access.open`. It opens one only for its three people, only for its connector until it has been put to the giver, and for the receiver only after the giver's yes. The job that takes turns looks inside too, and replies to nobody.
@@ -84,6 +91,7 @@ For the email about a proposal:
 - That "Between these two" never holds up the form, and that its entries show no reason, note or address. The page is sent each of those proposals as its reader could open it. The list comes from queries, which can't save anything.
 - That an email or a refusal puts each of a proposal's names in the right place.
 - That data from before proposals kept their names still loads, with every account, proposal, answer and count.
+- That nobody joins by an invitation once its sender has been disabled or demoted. A plain model checks that on generated steps, with restarts, and other tests have races and mail that's held up.
 - That a request to join is refused alike for any address, and sends no mail.
 - That your topics are saved in your own words, and that no name can add a line to an email.
 - That no topic, reason or note reaches the log.
@@ -105,4 +113,4 @@ For a hosting service, run `stet release --verify --target x86_64-linux-gnu` and
 - ADMIN_EMAIL and ADMIN_PASSWORD add an admin. Use an address that's yours, since its mail can reset the password. If no admin can sign in, a new address adds another.
 - SMTP is the mail relay's HOST:PORT, and SMTP_LOGIN is user:password@HOST if it needs a login. MAIL_FROM is the sender's address, and SITE_URL is where a mail's links lead. Nobody can be invited until mail is set up.
 
-Back up before you upgrade from a version that has no lines. Once this one has saved a proposal, an earlier one may refuse the data.
+Back up before you upgrade. Once this version has saved a proposal or an invitation, an earlier one may refuse the data.

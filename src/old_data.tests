@@ -5,8 +5,8 @@
 // with a different outcome each time. Di has an invitation. Ed has been mailed a code to join, and
 // Flo's is still waiting to be sent.
 import server/scenarios { anonymous, checkpoint, move_clock, wait }
-import ./account { post_join, signed_in }
-import ./cast { Actor, latest_news }
+import ./account { mailed_code, post_join, signed_in }
+import ./cast { Actor, actor, latest_news }
 import ./directory
 import ./history
 import ./introductions
@@ -65,6 +65,25 @@ test "old data still has every proposal, answer and count" {
 
 fn returning(name: Str) -> Actor {
   Actor { client: signed_in(name), id: id_of(signed_in("admin"), name) }
+}
+
+test "an old invitation outlasts whoever sent it, unless it has been sent again" {
+  is_sent_again = each(false, true)
+  play_on_old_data(() => {
+    wait(48h)  // for the old idempotency keys to expire
+    (al, cy, since) = (actor("al", :admin), returning("cy"), checkpoint())
+    if is_sent_again {
+      cy.client.send(Server.people.invite("Di", "di@example.com", :member))
+    }
+
+    code: Text = if is_sent_again { mailed_code("di", since) } else { dis_invitation }
+    for id in [cy.id, id_of(al.client, "admin")] {
+      al.client.send(Server.people.set_disabled(id, true))
+    }
+
+    joining = anonymous().post_call(Server.reset.set_password(code, "a-password"))
+    expect (joining.status() == 200) != is_sent_again
+  })
 }
 
 test "an old proposal goes on showing present names, even once it's been answered" {

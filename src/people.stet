@@ -67,26 +67,27 @@ Invitation is backend.Change {
     member = password_reset.invite(edit tx, @email, members.as_staff(staff), database)
     members.set_role(edit tx, member.id, @role.rank(), members.as_staff(staff), database)
     db.names.put(member.id, @name)
+    db.inviters.put(member.id, :sender(tx.user_id))
   }
 }
 
-// Removes someone who hasn't accepted, which ends their link and frees their address. If they've
-// been disabled, that undoes it, so it takes an admin.
+// If they've been disabled, removing them undoes that, so it takes an admin.
 export mutation withdraw(staff: Staff, edit db: State, edit tx: Tx, id: Text) {
   if tx.members.get(id)?.disabled == true { roles.check_is_admin(staff.role) }
-  members.withdraw_invitation(edit tx, id, members.as_staff(staff), database)
-  db.names.remove(id)
+  remove_invitee(staff, edit db, edit tx, id)
 }
 
-export mutation set_role(staff: Staff, edit _db: State, edit tx: Tx, id: Text, role: Role) {
+export mutation set_role(staff: Staff, edit db: State, edit tx: Tx, id: Text, role: Role) {
   roles.check_is_admin(staff.role)
+  is_lowered = tx.members.get(id) is some(member) and role.rank() < member.role
   members.set_role(edit tx, id, role.rank(), members.as_staff(staff), database)
+  if is_lowered { cancel_invitations(staff, edit db, edit tx, id) }
 }
 
 // For someone who has left. They're signed out and can't sign in, and their rows stay.
 export mutation set_disabled(
   staff: Staff,
-  edit _db: State,
+  edit db: State,
   edit tx: Tx,
   id: Text,
   is_disabled: Bool,
@@ -94,7 +95,29 @@ export mutation set_disabled(
   roles.check_is_admin(staff.role)
   if is_disabled {
     members.disable(edit tx, id, members.as_staff(staff), database)
+    cancel_invitations(staff, edit db, edit tx, id)
+  } else if db.inviters.get(id) is some(:canceled) {
+    remove_invitee(staff, edit db, edit tx, id)  // If it stayed, a held-up mail could let them in.
   } else {
     members.enable(edit tx, id, members.as_staff(staff), database)
   }
+}
+
+fn cancel_invitations(staff: Staff, edit db: State, edit tx: Tx, sender_id: Str) {
+  for id in db.inviters.all_with_key(it => it.sender, sender_id).keys() {
+    if tx.members.get(id) is some(invitee) and invitee.invited {
+      if invitee.disabled {
+        db.inviters.put(id, :canceled)
+      } else {
+        remove_invitee(staff, edit db, edit tx, id)
+      }
+    }
+  }
+}
+
+// Removes someone who hasn't accepted, which ends their link and frees their address.
+fn remove_invitee(staff: Staff, edit db: State, edit tx: Tx, id: Str) {
+  members.withdraw_invitation(edit tx, id, members.as_staff(staff), database)
+  db.names.remove(id)
+  db.inviters.remove(id)
 }

@@ -41,6 +41,18 @@ pub TurnIndexes is store.Indexes<Text, Moment> {
   fn add_keys(edit self, _member_id: Text, at: Moment) { @due.add(at) }
 }
 
+// Who last invited someone. It's `canceled` if that sender was disabled or demoted while the invitee
+// was disabled, since the invitee's account then stays.
+pub type Inviter = sender(id: Text) | canceled
+
+pub data InviterIndexes { sender: store.Index<Text> }
+
+pub InviterIndexes is store.Indexes<Text, Inviter> {
+  fn add_keys(edit self, _invitee_id: Text, inviter: Inviter) {
+    if inviter is :sender(id) { @sender.add(id) }
+  }
+}
+
 pub type State {
   // By user id. Show these to others, and not email addresses.
   pub names: store.Table<Text, UserName> = store.Table(),
@@ -56,6 +68,9 @@ pub type State {
 
   // When the front of each member's line is next looked at, by their id. line.stet keeps this.
   pub turns: store.Table<Text, Moment, store.InMemory, TurnIndexes> = store.Table(),
+
+  // By the invitee's id. An invitation from before senders were saved has no row.
+  pub inviters: store.Table<Text, Inviter, store.InMemory, InviterIndexes> = store.Table(),
 }
 
 pub State is store.Tables
@@ -81,7 +96,7 @@ pub State is saved_state.Stored {
   // This runs after every change, whichever mutation, job or sign-up made it. If a rule is broken,
   // nothing is saved. Each `proved require` has `stet prove` show that no change can break it.
   fn rules(before: State, after: State, edit tx: saved_state.Tx) {
-    State { names, profiles, proposals: _, requests: _, turns: _ } = after
+    State { names, profiles, proposals: _, requests: _, turns: _, inviters: _ } = after
 
     only_own_name = names.all_changes(before.names, (id, _, _) => id == tx.user_id)
     kept_names = tx.keeps_rule(
