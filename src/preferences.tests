@@ -1,9 +1,14 @@
 import test_tabs { css }
 import server/scenarios
 import ./account { joined }
+import ./cast { asking }
+import ./directory
+import ./gils_line { named }
 import ./main { play }
 
 with scenarios
+
+const chips = ".chip > :first-child"
 
 test "a member picks, types and removes topics, and sets their limit" with test_tabs {
   play(() => {
@@ -108,5 +113,29 @@ test "topics that aren't saved yet are still there after a look at the inbox" wi
     tab.back()
     tab.click("Save preferences")
     expect ann.send(Server.preferences.mine()).topics == ["Sourdough"]
+  })
+}
+
+test "a topic with a comma, a semicolon or quotes is one topic" with test_tabs {
+  play(() => {
+    (cy, bo, rae) = (named("Cy", :connector), named("Bo"), named("Rae"))
+    written: List<Text> = ["Hiring, but not interns", "Loans under $10,000", `Tax; "VAT"`]
+    tab = bo.client.open_tab("/preferences")
+    tab.type("Topics you welcome", written[0])
+    tab.press("enter")
+    tab.paste("Topics you welcome", written[1])
+    tab.press("enter")
+    tab.type("Topics you welcome", written[2])
+    tab.click("Save preferences")
+    expect tab.texts(css(chips)) == written
+    tab.reload()
+    expect tab.texts(css(chips)) == written
+    expect cy.client.open_tab("/members").texts(css(".topics .badge")) == written
+
+    for piece in ["Hiring", "000"] {
+      expect cy.refusal(asking(bo, rae, piece)) == "Bo doesn't welcome requests about “{piece}”."
+    }
+
+    expect cy.look_at(cy.client.send(asking(bo, rae, written[0]))).topic == written[0]
   })
 }
