@@ -1,7 +1,7 @@
 import test_tabs { css }
-import server/scenarios
+import server/scenarios { wait }
 import ./account { joined }
-import ./cast { asking }
+import ./cast { actor, asking }
 import ./directory
 import ./gils_line { named }
 import ./main { play }
@@ -137,5 +137,90 @@ test "a topic with a comma, a semicolon or quotes is one topic" with test_tabs {
     }
 
     expect cy.look_at(cy.client.send(asking(bo, rae, written[0]))).topic == written[0]
+  })
+}
+
+type Ending = enter | leaving | saving | correcting
+
+// Between them, these have every mark on a keyboard, and some from other languages.
+const marked: List<Text> = [
+  "a, b; c: d. e! f? g/h\\i|j", `"a" 'b' (c) [d] {e} <f> ""g`, "a@b#c$d%e^f&g*h-i_j+k=l~m`n",
+  ",a;", `"a, b"`, "甲，乙、丙；丁 «é» “f” — g…",
+]
+
+test "whatever is in a topic, and however it's entered, it's saved as it was written"
+    with test_tabs {
+  set_time_limit(2m)
+  (is_pasted, ending) = (each(false, true), Ending.all[each(0..Ending.all.size)])
+  play(() => {
+    ann = joined("ann")
+    tab = ann.open_tab("/preferences")
+    for done, topic in marked {
+      if is_pasted {
+        tab.paste("Topics you welcome", topic)
+      } else {
+        tab.type("Topics you welcome", topic)
+      }
+
+      if ending is :enter | :correcting { tab.press("enter") }
+      if ending is :leaving { tab.focus("Your name") }
+      if ending is :correcting {
+        tab.press("backspace")
+        expect tab.value("Topics you welcome") == topic
+      }
+
+      tab.click("Save preferences")
+      expect ann.send(Server.preferences.mine()).topics == marked[..done + 1]
+    }
+  })
+}
+
+test "a tab or a line break in what's pasted is saved as a space" with test_tabs {
+  play(() => {
+    ann = joined("ann")
+    tab = ann.open_tab("/preferences")
+    tab.paste("Topics you welcome", "Hiring{each("\t", "\n", "\r\n")}bakers")
+    tab.click("Save preferences")
+    expect ann.send(Server.preferences.mine()).topics == ["Hiring bakers"]
+  })
+}
+
+test "a topic can be corrected, and stays as it was until the correction is entered"
+    with test_tabs {
+  play(() => {
+    ann = actor("ann")
+    ann.welcome(["Rye", "Spelt", "Oats"], 3)
+    tab = ann.client.open_tab("/preferences")
+    tab.click("Rye")
+    expect tab.is_focused("Topics you welcome") and tab.value("Topics you welcome") == "Rye"
+    tab.type("Topics you welcome", "Rye bread")
+    tab.press("escape")
+    expect tab.texts(css(chips)) == ["Rye", "Spelt", "Oats"]
+      and tab.value("Topics you welcome") == ""
+
+    tab.click("Rye")
+    tab.type("Topics you welcome", "Rye bread")
+    tab.press("enter")
+    expect tab.texts(css(chips)) == ["Rye bread", "Spelt", "Oats"]
+    tab.click("Spelt")
+    tab.type("Topics you welcome", "")
+    tab.click("Save preferences")
+    expect ann.client.send(Server.preferences.mine()).topics == ["Rye bread", "Oats"]
+  })
+}
+
+// The button mustn't slip from under the pointer as the last topic takes up another line.
+test "one press of Save takes a topic that's still in the field" with test_tabs {
+  play(() => {
+    ann = actor("ann")
+    ann.welcome(["Rye"], 3)
+    tab = ann.client.open_tab("/preferences")
+    tab.resize(390, 1200)
+    tab.type("Topics you welcome", "W".repeat(40))
+    tab.point_at("Save preferences", 20.0, 10.0)
+    tab.pointer_down()
+    wait(100ms)
+    tab.pointer_up()
+    expect ann.client.send(Server.preferences.mine()).topics == ["Rye", "W".repeat(40)]
   })
 }
