@@ -31,6 +31,7 @@ A proposal has three people. The **connector** proposes it, the **giver** would 
 24. Every entry in "Between these two" is a proposal between exactly those two people, and a proposal never lists itself.
 25. That list only informs. It never changes whether a proposal is accepted, or what counts against a limit.
 26. Nobody joins by an invitation once whoever sent it last has been disabled or given a lower role, even in a race, across a restart, or after that's undone. One from before senders were saved runs its course.
+27. A topic is saved as its member wrote it, with its punctuation. Only its spacing is tidied, so a tab or a line break becomes a space.
 
 ## Other rules
 - The welcome page tells a visitor to ask a connector for an invitation, and offers no way to create an account. The app sets no quota on accounts or invitations.
@@ -43,7 +44,8 @@ A proposal has three people. The **connector** proposes it, the **giver** would 
 - A limit is from 0 to 30, and 0 pauses requests. Lowering it, or dropping a topic, doesn't take back requests that were already made.
 - A screen that's out of date can't save preferences or withdraw a proposal. The person is told, and can try again.
 - Preferences that haven't been saved stay on that device, for that account, until they're saved or discarded.
-- A member can welcome up to 12 topics, in their own words. Enter adds what they typed, and not a suggestion that contains it. Topics that differ only by case or spacing are one topic.
+- A member can welcome up to 12 topics, in their own words. Topics that differ only by case or spacing are one topic.
+- Enter, leaving the field or saving adds all that was typed or pasted as one topic, and not a suggestion that contains it. A click on a topic, or Backspace, puts it back in the field to be corrected.
 - The receiver reads the same reason that the giver did. A note that comes with a yes is read by all three.
 - A connector can't repeat a proposal of their own while it's still open, which includes being in line. Another connector can propose the same pair, since refusing would give the first proposal away.
 - A request doesn't expire. It waits until it's answered or withdrawn.

@@ -93,7 +93,7 @@ For the email about a proposal:
 - That data from before proposals kept their names still loads, with every account, proposal, answer and count.
 - That nobody joins by an invitation once its sender has been disabled or demoted. A plain model checks that on generated steps, with restarts, and other tests have races and mail that's held up.
 - That a request to join is refused alike for any address, and sends no mail.
-- That your topics are saved in your own words, and that no name can add a line to an email.
+- That your topics are saved in your own words, each whole and with its punctuation, and that no name can add a line to an email.
 - That no topic, reason or note reaches the log.
 - Calls that are made at once, each race in some 200 runs or more. So are lost replies, crashes, restarts and screens that are out of date.
 - Accounts and roles, whom the directory lists, and everything on the page, including how a busy member's moment is shown as a date. The layout on a phone is measured in Chromium, and so is that of the directory, Proposals, the form and a proposal's screen at 18 widths from 390 to 1280 pixels.
@@ -101,7 +101,7 @@ For the email about a proposal:
 ## Finding your way
 The server is in src/. Start with proposal.stet for the data, state.stet and state_rules.stet for its rules, access.stet for who sees what, naming.stet for the names that a proposal keeps, allowance.stet for the thirty days, line.stet for places and turns, and history.stet for what has passed between two people. secrecy.stet restates who may know what, for the claims alone. The page starts in site/src/app.stet, and its tests are src/*_screen.tests and src/*_screens.tests. After changing a saved type, run `stet accept`.
 
-The page uses Stet's look, data table, combobox, dialog, menus, toasts, avatars and icons. It leaves out tabs, since the table's filter already narrows the proposals, and tooltips, since who will read what has to be visible on a phone too. "Between these two" is the look's plain list, since three links need no table.
+The page uses Stet's look, data table, combobox, dialog, menus, toasts, avatars and icons. It leaves out tabs, since the table's filter already narrows the proposals, and tooltips, since who will read what has to be visible on a phone too. The field for topics is the plain combobox with the look's chips, since MultiSelect ends an entry at every comma or semicolon. "Between these two" is the look's plain list, since three links need no table.
 
 ## Putting it online
 Stet's pages are experimental, and `stet doc KNOWN.pages` lists their known bugs.

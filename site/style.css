@@ -84,6 +84,7 @@ td > .topics, td > .meter { padding-block: .3rem }
 .propose [role=combobox] { width: 100% }
 label[for] { margin-bottom: .4rem }
 #limit { width: 6rem }
+.chip > .plain { flex: 0 1 auto; min-width: 0; white-space: normal; overflow-wrap: anywhere; text-align: start }
 .giver-details {
   display: flex; flex-wrap: wrap; align-items: center; justify-content: space-between; gap: 1rem;
   padding: 1rem; border-radius: var(--radius); background: var(--tint);

@@ -211,16 +211,22 @@ test "a topic can be corrected, and stays as it was until the correction is ente
 
 // The button mustn't slip from under the pointer as the last topic takes up another line.
 test "one press of Save takes a topic that's still in the field" with test_tabs {
+  is_touched = each(false, true)
   play(() => {
     ann = actor("ann")
     ann.welcome(["Rye"], 3)
     tab = ann.client.open_tab("/preferences")
     tab.resize(390, 1200)
     tab.type("Topics you welcome", "W".repeat(40))
-    tab.point_at("Save preferences", 20.0, 10.0)
-    tab.pointer_down()
-    wait(100ms)
-    tab.pointer_up()
+    if is_touched {
+      tab.tap("Save preferences")
+    } else {
+      tab.point_at("Save preferences", 20.0, 10.0)
+      tab.pointer_down()
+      wait(100ms)
+      tab.pointer_up()
+    }
+
     expect ann.client.send(Server.preferences.mine()).topics == ["Rye", "W".repeat(40)]
   })
 }

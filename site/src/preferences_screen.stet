@@ -1,18 +1,11 @@
 // Where a member says what they can be asked about, and how often.
 import drafts
 import editing { Draft }
-import text_search
-import widgets/combobox { MultiSelect, Option }
 import widgets/toasts
 import ../../src/preferences
-import ../../src/profile { Topics }
 import ./layout { Field }
 import ./shell { Shell }
-
-const suggested_topics: List<Text> = [
-  "Bookkeeping", "Exporting", "Finding suppliers", "Funding", "Hiring", "Leases", "Legal questions",
-  "Marketing", "Mentoring", "New clients", "Partnerships", "Pricing", "Selling online",
-]
+import ./topics_field { TopicsField }
 
 view PreferencesScreen() at "/preferences" in Shell {
   live saved = await Server.preferences.mine()
@@ -60,38 +53,3 @@ view PreferencesScreen() at "/preferences" in Shell {
     <footer><button class="primary">"Save preferences"</button></footer>
   </form>
 }
-
-view TopicsField(edit topics: Draft<Topics>) {
-  var search = ""
-  live current = @topics.map(topic => topic.text())
-
-  // Each topic is entered as text, so that the form can explain one that doesn't fit.
-  fn choose(chosen: [Option]) {
-    @topics.clear()
-    for option in chosen { editing.enter(edit @topics.add(), option.value) }
-  }
-
-  <div>
-    <label for="topics">"Topics you welcome"</label>
-    <MultiSelect
-      id="topics"
-      allows_custom={true}
-      chosen={@current.map(topic => as_option(topic))}
-      options={topics_to_offer(@search, @current).map(topic => as_option(topic))}
-      on.search={@search = value}
-      on.change={choose(value)}
-    />
-    <small class="hint">"Pick from the list, or type your own and press Enter."</small>
-  </div>
-}
-
-// If any option isn't already chosen, Enter picks the first. So that has to be what was typed.
-fn topics_to_offer(search: Str, chosen: [Str]) -> List<Text> {
-  if search.is_empty() { return suggested_topics }
-  typed = search.trim()
-  matches = suggested_topics.filter(topic => text_search.contains(topic, typed))
-  if typed.is_blank() or matches.is_empty() or chosen.has(typed) { return [] }
-  [Text(typed)] + matches.filter(topic => topic != typed)
-}
-
-fn as_option(topic: Str) -> Option { Option { value: topic, label: topic } }
