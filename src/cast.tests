@@ -1,6 +1,7 @@
 // The people whom the scenes share.
 import calls { Edit, ExportCall, Seen }
 import server/scenarios { Checkpoint, TestClient, last_as_reply, wait }
+import ./account { signed_in }
 import ./answering
 import ./introductions { Introduction }
 import ./people { invited }
@@ -34,6 +35,10 @@ pub fn Actor.welcome(self, topics: Topics, limit: Int) {
 pub fn Actor.rename(self, name: Str, business: Str = "") {
   saved = @client.send(Server.preferences.mine())
   _ = @client.send(Server.preferences.save(Edit.of(saved, Preferences { ..saved, name, business })))
+}
+
+pub fn Actor.set_disabled(self, is_disabled: Bool) {
+  signed_in("admin").send(Server.people.set_disabled(@id, is_disabled))
 }
 
 pub fn asking(giver: Actor, receiver: Actor, topic: Str = "Hiring") -> ExportCall<Text> {

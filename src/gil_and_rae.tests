@@ -1,8 +1,18 @@
-// Two members who have been introduced, for the tests of what has passed between two people.
+// Five people, before and after two of them have been introduced.
 import ./cast { Actor }
 import ./gils_line { named }
 
 // Cy and Di are connectors. Gil and Rae each welcome Hiring and Leases, with a limit of 10.
+pub data Strangers { cy: Actor, di: Actor, gil: Actor, rae: Actor, bo: Actor }
+
+pub fn strangers() -> Strangers {
+  (cy, di) = (named("Cy", :connector), named("Di", :connector))
+  (gil, rae, bo) = (named("Gil"), named("Rae"), named("Bo"))
+  for person in [gil, rae] { person.welcome(["Hiring", "Leases"], 10) }
+  Strangers { cy, di, gil, rae, bo }
+}
+
+// The same five, after one introduction.
 pub data GilAndRae {
   cy: Actor,
   di: Actor,
@@ -13,9 +23,7 @@ pub data GilAndRae {
 }
 
 pub fn gil_and_rae() -> GilAndRae {
-  (cy, di) = (named("Cy", :connector), named("Di", :connector))
-  (gil, rae, bo) = (named("Gil"), named("Rae"), named("Bo"))
-  for person in [gil, rae] { person.welcome(["Hiring", "Leases"], 10) }
+  Strangers { cy, di, gil, rae, bo } = strangers()
   a = cy.ask(gil, rae)
   gil.say_yes(a)
   rae.say_yes(a)
