@@ -53,6 +53,14 @@ type Request =
   | withdraw(by: Person, id: Text, seen: Stage)
   | set_wishes(Wishes, seen: Wishes)
 
+fn Request.sender(self) -> Person {
+  match self {
+    :propose(trio) | :wait_in_line(trio) => trio.connector
+    :answer(by, _, _) | :withdraw(by, _, _) => by
+    :set_wishes(_, _) => :ann
+  }
+}
+
 data Entry {
   id: Text,
   trio: Trio,
@@ -73,6 +81,22 @@ data Model {
   wishes: Wishes = Wishes { limit: 3 },
   today: Int = 0,
   mailed: List<Person> = [],
+  disabled: List<Person> = [],
+}
+
+fn Model.present(self) -> List<Person> { Person.all.filter(it => not @disabled.has(it)) }
+
+fn Model.has_both(self, trio: Trio) -> Bool {
+  not @disabled.has(trio.giver) and not @disabled.has(trio.receiver)
+}
+
+// The ids of the proposals that ask for this person's answer, newest first.
+fn Model.to_answer(self, person: Person) -> List<Text> {
+  @entries.reversed().filter_map(it => {
+    is_their_turn = (it.stage is :asking_giver and person == it.trio.giver)
+      or (it.stage is :asking_receiver and person == it.trio.receiver)
+    if is_their_turn and @has_both(it.trio) { some(Text(it.id)) } else { none }
+  })
 }
 
 fn Model.used(self) -> Int {
@@ -85,7 +109,9 @@ fn Model.line(self) -> List<Entry> { @entries.filter(entry => entry.stage is :in
 fn Model.take_turns(edit self, most: Int = Int.max_value()) {
   for entry in @line()[..min(most, @line().size)] {
     if @used() >= @wishes.limit { return }
-    if @wishes.welcomes_hiring {
+    if @wishes.welcomes_hiring
+        and @has_both(entry.trio)
+        and not @disabled.has(entry.trio.connector) {
       @save(Entry { ..entry, stage: :asking_giver, day: @today }, none)
     } else {
       @save(Entry { ..entry, stage: :not_asked }, none)
@@ -96,7 +122,7 @@ fn Model.take_turns(edit self, most: Int = Int.max_value()) {
 // The day on which it's asked if nothing changes and none lapses, found by letting the days go by.
 fn Model.expected_day(self, id: Str) -> Int? {
   if @wishes.limit == 0 { return none }
-  var future = Model { ..self, wishes: Wishes { limit: @wishes.limit } }
+  var future = Model { ..self, wishes: Wishes { limit: @wishes.limit }, disabled: [] }
   while future.line().any(it => it.id == id) {
     future.today += 1
     future.take_turns()
@@ -107,6 +133,7 @@ fn Model.expected_day(self, id: Str) -> Int? {
 
 // Returns whether the request is accepted. A new proposal gets `new_id`.
 fn Model.apply(edit self, request: Request, new_id: Str) -> Bool {
+  if @disabled.has(request.sender()) { return false }
   match request {
     :propose(trio) | :wait_in_line(trio) => {
       is_repeat = @entries.any(entry => entry.trio == trio and entry.is_open())
@@ -114,6 +141,7 @@ fn Model.apply(edit self, request: Request, new_id: Str) -> Bool {
         return false
       }
 
+      if not @has_both(trio) { return false }
       if @used() < @wishes.limit and @line().is_empty() {
         @save(Entry { id: new_id, trio, day: @today }, trio.connector)
         return true
@@ -125,6 +153,7 @@ fn Model.apply(edit self, request: Request, new_id: Str) -> Bool {
     }
     :answer(by, id, is_yes) => {
       entry = copy @entries.first_where(it => it.id == id) else return false
+      if is_yes and not @has_both(entry.trio) { return false }
       stage: Stage = match entry.stage {
         :asking_giver if by == entry.trio.giver => if is_yes {
           :asking_receiver
@@ -162,9 +191,8 @@ fn Model.save(edit self, entry: Entry, by: Person?) {
     @entries.push(entry)
   }
 
-  @mailed += Person.all.filter(
-    it => it != by and (it == entry.trio.connector or entry.was_put_to(it))
-  )
+  @mailed += @present()
+    .filter(it => it != by and (it == entry.trio.connector or entry.was_put_to(it)))
 }
 
 // Which proposal a step is about, counting back from the newest.
@@ -206,7 +234,7 @@ fn Model.request_for(self, step: Step) -> Request {
 fn Model.picked(self, pick: Pick) -> Entry { @entries.reversed()[pick % @entries.size] }
 
 // The real server's side. `actors` has one for each Person.
-data Network { actors: List<Actor>, since: Checkpoint }
+data Network { actors: List<Actor>, since: Checkpoint, disabled: List<Person> = [] }
 
 fn Network.of(self, person: Person) -> Actor { @actors[Int(person)] }
 
@@ -234,7 +262,12 @@ fn Network.send(self, request: Request) -> Text? {
       }
     }
   } catch error {
-    expect error.kind is :invalid | :forbidden | :not_found or error.code == "changed_elsewhere"
+    if @disabled.has(request.sender()) {
+      expect error.kind is :signed_out
+    } else {
+      expect error.kind is :invalid | :forbidden | :not_found or error.code == "changed_elsewhere"
+    }
+
     return none
   }
 
@@ -251,6 +284,20 @@ fn Network.send_to_both(self, edit model: Model, request: Request) {
   is_accepted = model.apply(request, outcome else "")
   expect (outcome is not none) == is_accepted
   if request is :set_wishes(_, _) { wait_for_turns(edit model) }
+}
+
+fn Network.disable_or_enable(edit self, edit model: Model, person: Person) {
+  wait(2s)  // for the mail to go out
+  is_back = @disabled.has(person)
+  @of(person).set_disabled(not is_back)
+  if is_back {
+    @disabled.retain(it => it != person)
+    @actors[Int(person)].client = signed_in(person.name)
+  } else {
+    @disabled.push(person)
+  }
+
+  model.disabled = @disabled
 }
 
 fn wait_for_turns(edit model: Model) {
@@ -283,6 +330,8 @@ fn as_passed(sent: History) -> Passed {
 // Ann, and `beside_oldest` is on the screen of the oldest proposal that the person can see.
 data Screen {
   inbox: List<(Text, Stage)>,
+  to_answer: List<Text>,
+  badge: Int,
   sent: List<(Text, Stage)>,
   places: List<(Int, Int?)>,
   on_form: Passed?,
@@ -293,8 +342,10 @@ data Screen {
 
 fn Model.screens(self) -> List<Screen> {
   newest_first = @entries.reversed()
-  Person.all.map(person => Screen {
+  @present().map(person => Screen {
     inbox: newest_first.filter(it => it.was_put_to(person)).map(it => (it.id, it.stage)),
+    to_answer: @to_answer(person),
+    badge: @to_answer(person).size,
     sent: newest_first.filter(it => it.trio.connector == person).map(it => (it.id, it.stage)),
     places: newest_first.filter(it => it.trio.connector == person).filter_map(it => {
       ahead = try @line().find_where(other => other.id == it.id)
@@ -309,13 +360,15 @@ fn Model.screens(self) -> List<Screen> {
 
 fn Network.screens(self) -> List<Screen> {
   wait(2s)  // for the mail to go out
-  Person.all.map(person => {
+  Person.all.filter(it => not @disabled.has(it)).map(person => {
     client = @of(person).client
     sent = client.send(Server.introductions.sent())
     inbox = client.send(Server.introductions.inbox())
     oldest = (inbox + sent).map(it => it.id).min()
     Screen {
       inbox: inbox.map(it => (it.id, it.stage)),
+      to_answer: inbox.filter(it => it.may_answer).map(it => it.id),
+      badge: client.send(Server.introductions.waiting_count()),
       sent: sent.map(it => (it.id, it.stage)),
       places: sent
         .filter_map(it => it.wait?.place)
@@ -374,6 +427,27 @@ fn follow(earlier: [Step], half_months: [Steps]) {
       model.today += 15
       wait_for_turns(edit model)
       for person in Person.all { network.actors[Int(person)].client = signed_in(person.name) }
+    }
+  })
+}
+
+// Ann then has one to answer for Di, Bo has one to answer, and one for Ed is in line.
+const leaving_three_open: List<Step> = [
+  :set_limit(2), :agree(0), :propose(:for_a_connector), :wait_in_line(:a_third),
+]
+
+test "the server agrees with the model as people are disabled and enabled" (
+  spells: [(Person, Steps); 4],
+) {
+  set_time_limit(2m)
+  play(() => {
+    var (network, model) = begin()
+    for step in leaving_three_open { network.send_to_both(edit model, model.request_for(step)) }
+    for (person, steps) in spells {
+      network.disable_or_enable(edit model, person)
+      expect network.screens() == model.screens()
+      for step in steps { network.send_to_both(edit model, model.request_for(step)) }
+      expect network.screens() == model.screens()
     }
   })
 }

@@ -1,10 +1,12 @@
-// Proves that a refusal gives nothing away. Nothing calls this code.
+// Proves that a refusal gives nothing away, and that no screen offers a yes that would be refused.
+// Nothing calls this code.
 import calls { CallError, Seen }
 import error
 import server/backend { Tx, User }
+import ./account
 import ./answering
 import ./history
-import ./introductions
+import ./introductions { Introduction }
 import ./proposal { Note, Proposal, Stage }
 import ./proposing
 import ./secrecy
@@ -35,6 +37,23 @@ pub fn is_refused_alike(
   first = outcome(user, id, call, copy db, copy tx)
   second = outcome(user, id, call, copy other_db, copy tx)
   proof_only(identical(first, second))
+}
+
+// However a user has been shown a proposal, they're asked for an answer exactly when their yes
+// would be accepted. So nobody is left with only a no, and nobody misses their turn.
+pub fn is_offered_just_if_accepted(
+  user: User,
+  shown: Introduction,
+  note: Note,
+  db: State,
+  tx: Tx,
+) -> ProofOnly<Bool> fails nothing {
+  proved require account.is_active(tx.members.get(user.id))
+  proved require introductions.is_fit_to_show(db, shown, user.id)
+  claim result
+
+  yes = outcome(user, shown.id, :answer(true, note), copy db, copy tx)
+  proof_only(shown.may_answer == (yes is :accepted))
 }
 
 // It's none for a proposal that's hidden from the user, as it is for one that doesn't exist.
