@@ -32,6 +32,7 @@ A proposal has three people. The **connector** proposes it, the **giver** would 
 25. That list only informs. It never changes whether a proposal is accepted, or what counts against a limit.
 26. Nobody joins by an invitation once whoever sent it last has been disabled or given a lower role, even in a race, across a restart, or after that's undone. One from before senders were saved runs its course.
 27. A topic is saved as its member wrote it, with its punctuation. Only its spacing is tidied, so a tab or a line break becomes a space.
+28. A screen offers an answer exactly when a yes would be accepted. While a proposal is waiting for an answer and its giver or receiver is disabled, it stands at "Gil has left the network" for everyone who can see it, with the giver's name if both are.
 
 ## Other rules
 - The welcome page tells a visitor to ask a connector for an invitation, and offers no way to create an account. The app sets no quota on accounts or invitations.
@@ -50,6 +51,7 @@ A proposal has three people. The **connector** proposes it, the **giver** would 
 - A connector can't repeat a proposal of their own while it's still open, which includes being in line. Another connector can propose the same pair, since refusing would give the first proposal away.
 - A request doesn't expire. It waits until it's answered or withdrawn.
 - Someone who is disabled, or hasn't accepted their invitation, can't be put in a proposal. Nobody can say yes to meeting someone who has been disabled.
+- A proposal that says that someone has left is under "Earlier" in an inbox, and out of the badge's count. Nobody is emailed. It stays in its total and its filter on Proposals, and its connector can withdraw it. A no from a screen that's out of date is still accepted. Enabling the person puts it back as it was.
 - Someone who is no longer a connector can still see and withdraw the proposals that they made.
 - People are emailed when it's their turn, and when a proposal that they can see is answered or withdrawn by someone else. An email has names and a link, and never the reason or a note. One that's held up is still sent as it was written, even if the proposal has moved on.
 - Others see a line break, a control character or a direction mark in a name as a space.

@@ -47,6 +47,7 @@ For what people are shown:
 - The only way for a query or a mutation to look inside a saved proposal is `access.open`. It opens one only for its three people, only for its connector until it has been put to the giver, and for the receiver only after the giver's yes. The job that takes turns looks inside too, and replies to nobody.
 - Your inbox has exactly the proposals that have been put to you, and your list of sent ones has exactly those that you made. Neither is ever refused.
 - A proposal is shown at the stage that it has reached, with its giver and its receiver the right way round.
+- It says that its giver or its receiver has left exactly while it's waiting for an answer and they're disabled, and picks the giver if both are. You're asked for an answer exactly when your yes would be accepted.
 - It's shown with the three names and two businesses that it has kept. One from before proposals kept them is shown with the present ones.
 - A proposal gives away no email address until both have said yes, and a note with a no only to its author and the connector. You're shown every note and address that you may read. The proof leaves out a place in line and its date, which are worked out without opening anyone's proposal.
 - The giver and the receiver are shown a proposal from the line just as if it had been made when it was asked, apart from its id and the names that it has kept.
@@ -80,6 +81,7 @@ For the email about a proposal:
 - That only you can set your name, once you've joined, isn't proved. It's checked on every change.
 - A proposal's id, its giver and its index keys aren't private, and nor is the address on an account. A new query or refusal could show those, or a member's own line, and only the tests would notice.
 - A line goes in the order of its proposals' ids, and Stet is trusted to make those in the order saved. An id also holds the time when it was made, so someone who decodes a proposal's link could tell that it had waited.
+- The queries that show proposals are proved to return what the proved functions give for the caller. That they hand those the present data and accounts, and add no refusal of their own, is only tested.
 - The proof about refusals covers the exports that are listed in src/refusals.stet.
 - The mail about accounts, which is for invitations and passwords, is outside the claims about email.
 
@@ -87,7 +89,7 @@ For the email about a proposal:
 - That no other reply hints at a hidden proposal, a no's note or someone's address. Each scene is played with two different secrets, and outsiders then try the routes. A connector does see the giver's total go up, but not whom the request was for.
 - That a member sees no sign of their own line, and that no connector learns whose another's are, or whom they're for.
 - That a turn is taken within a minute, or when the server starts. So are each place in line and its expected date, the date at the back of a line, and which reason is given for a lapse if several are true.
-- That mail does arrive, the order of the lists, and the count on the inbox's badge. A plain model of the rules checks the first two on generated steps.
+- That mail does arrive, the order of the lists, and the count on the inbox's badge. A plain model of the rules checks those on generated steps, in which people are also disabled and enabled.
 - That "Between these two" never holds up the form, and that its entries show no reason, note or address. The page is sent each of those proposals as its reader could open it. The list comes from queries, which can't save anything.
 - That an email or a refusal puts each of a proposal's names in the right place.
 - That data from before proposals kept their names still loads, with every account, proposal, answer and count.

@@ -1,12 +1,14 @@
 // Proposals as each of their three people may read them.
 import fields
-import server/backend { Now, User }
+import server/backend { Now, Request, User }
+import server/members { Members }
 import ./access { Opened }
+import ./account
 import ./line { Place }
 import ./naming
 import ./proposal { Answer, Lapse, Names, Party, Pitch, Proposal, Stage }
 import ./secrecy
-import ./state { State }
+import ./state { database, State }
 
 pub data Contact { name: Text, business: Text, email: Text? }
 pub data Reply { is_yes: Bool, note: Text, at: Moment }
@@ -19,6 +21,7 @@ pub data Introduction {
   key id: Text,
   my_part: Party,
   stage: Stage,
+  who_left: Party?,  // While it's waiting for an answer, this is its giver or receiver if disabled.
   connector_name: Text,
   giver: Contact,
   receiver: Contact,
@@ -40,14 +43,45 @@ pub Reply is fields.Fields
 pub Wait is fields.Fields
 pub Introduction is fields.Fields
 
-export query one(user: User, db: State, now: Now, id: Text) -> Introduction {
-  claim succeeds == (secrecy.was_put_to(db, id, user.id) or secrecy.was_sent_by(db, id, user.id))
-  claim if succeeds { is_fit_to_show(db, result, user.id) }
+// A query that's given the State can't see the accounts, so these get both for themselves. Each
+// claims to return just what a function below does, which has the claims about what's shown.
+export query one(user: User, request: Request, now: Now, id: Text) -> Introduction {
+  claim if succeeds {
+    any look_up(_, _, reader, asked, _) returned found {
+      reader.id == user.id and asked == id and result == found
+    }
+  }
 
-  look_up(db, user, id, now)
+  accounts = database.members()
+  database.read(request, db => look_up(db, accounts, user, id, now))
 }
 
-export query inbox(user: User, db: State) -> List<Introduction> {
+export query inbox(user: User, request: Request) -> List<Introduction> {
+  claim if succeeds {
+    any put_to(_, _, reader) returned found { reader.id == user.id and result == found }
+  }
+
+  accounts = database.members()
+  database.read(request, db => put_to(db, accounts, user))
+}
+
+export query sent(user: User, request: Request, now: Now) -> List<Introduction> {
+  claim if succeeds {
+    any sent_by(_, _, reader, _) returned found { reader.id == user.id and result == found }
+  }
+
+  accounts = database.members()
+  database.read(request, db => sent_by(db, accounts, user, now))
+}
+
+// How many proposals are waiting for the user's answer.
+export query waiting_count(user: User, request: Request) -> Int {
+  inbox(user, request).count(intro => intro.may_answer)
+}
+
+export query has_sent(user: User, db: State) -> Bool { not access.sent_ids(db, user).is_empty() }
+
+fn put_to(db: State, accounts: Members, user: User) -> List<Introduction> {
   claim succeeds  // A refusal would be a sign of a hidden proposal.
   claim if succeeds {
     every id: Text {
@@ -56,16 +90,16 @@ export query inbox(user: User, db: State) -> List<Introduction> {
   }
 
   claim if succeeds {
-    every shown in result { is_fit_to_show(db, shown, user.id) }
+    every shown in result { is_fit_to_show(db, accounts, shown, user.id) }
   }
 
   // One that waited in line goes by when it was asked, and not by its id.
   access.inbox_ids(db, user)
-    .map(id => describe(db, id, access.find(db, user, id), none))
+    .map(id => describe(db, accounts, id, access.find(db, user, id), none))
     .sorted_by(it => -it.proposed_at.ms())
 }
 
-export query sent(user: User, db: State, now: Now) -> List<Introduction> {
+fn sent_by(db: State, accounts: Members, user: User, now: Moment) -> List<Introduction> {
   claim succeeds
   claim if succeeds {
     every id: Text {
@@ -74,32 +108,32 @@ export query sent(user: User, db: State, now: Now) -> List<Introduction> {
   }
 
   claim if succeeds {
-    every shown in result { is_fit_to_show(db, shown, user.id) }
+    every shown in result { is_fit_to_show(db, accounts, shown, user.id) }
   }
 
-  look_up_each(db, user, access.sent_ids(db, user), now)
+  look_up_each(db, accounts, user, access.sent_ids(db, user), now)
 }
-
-// How many proposals are waiting for the user's answer.
-export query waiting_count(user: User, db: State) -> Int {
-  inbox(user, db).count(intro => intro.may_answer)
-}
-
-export query has_sent(user: User, db: State) -> Bool { not access.sent_ids(db, user).is_empty() }
 
 // No field of what's shown depends on a note, an address or a wait that's kept from the reader, and
 // they get all of the others, each beside the right person.
-pub spec fn is_fit_to_show(db: State, shown: Introduction, reader_id: Str) -> Bool {
+pub spec fn is_fit_to_show(
+  db: State,
+  accounts: Members,
+  shown: Introduction,
+  reader_id: Str,
+) -> Bool {
   saved = secrecy.saved_under(db, shown.id) else return false
   readable = secrecy.censored_for(saved, reader_id)
   saved.pitch.id_of(shown.my_part) == reader_id
     and shown == describe(
       db,
+      accounts,
       shown.id,
       Opened { party: shown.my_part, proposal: readable },
       shown.wait?.place,
     )
     and shown.stage == saved.stage()
+    and shown.who_left == secrecy.who_has_left(saved, accounts)
     and has_its_names(db, shown, saved.pitch)
     and shown.reason == saved.pitch.reason
     and shown.giver_reply?.note == readable.giver_answer?.note
@@ -122,11 +156,17 @@ spec fn has_its_names(db: State, shown: Introduction, pitch: Pitch) -> Bool {
   if pitch.names is some(kept) { names == kept } else { secrecy.are_present(names, db, pitch) }
 }
 
-pub fn look_up_each(db: State, user: User, ids: [Text], now: Moment) -> List<Introduction> {
+pub fn look_up_each(
+  db: State,
+  accounts: Members,
+  user: User,
+  ids: [Text],
+  now: Moment,
+) -> List<Introduction> {
   claim succeeds == ids.all(id => secrecy.is_known_to(db, id, user.id))
   claim if succeeds {
     result.size == ids.size and every i in 0..ids.size {
-      result[i].id == ids[i] and is_fit_to_show(db, result[i], user.id)
+      result[i].id == ids[i] and is_fit_to_show(db, accounts, result[i], user.id)
     }
   }
 
@@ -135,20 +175,22 @@ pub fn look_up_each(db: State, user: User, ids: [Text], now: Moment) -> List<Int
   for done, id in ids {
     invariant found.size == done
     invariant every i in 0..done {
-      found[i].id == ids[i] and is_fit_to_show(db, found[i], user.id)
+      found[i].id == ids[i] and is_fit_to_show(db, accounts, found[i], user.id)
     }
 
     invariant every id_done in ids[..done] { secrecy.is_known_to(db, id_done, user.id) }
 
-    found.push(look_up(db, user, id, now))
+    found.push(look_up(db, accounts, user, id, now))
   }
 
   found
 }
 
-fn look_up(db: State, user: User, id: Str, now: Moment) -> Introduction {
+pub fn look_up(db: State, accounts: Members, user: User, id: Str, now: Moment) -> Introduction {
   claim succeeds == (secrecy.was_put_to(db, id, user.id) or secrecy.was_sent_by(db, id, user.id))
-  claim if succeeds { result.id == id and is_fit_to_show(db, result, user.id) }
+  claim if succeeds {
+    result.id == id and is_fit_to_show(db, accounts, result, user.id)
+  }
 
   opened = access.find(db, user, id)
   place = if opened.proposal.is_in_line() {
@@ -157,10 +199,10 @@ fn look_up(db: State, user: User, id: Str, now: Moment) -> Introduction {
     none
   }
 
-  describe(db, id, opened, place)
+  describe(db, accounts, id, opened, place)
 }
 
-fn describe(db: State, id: Str, opened: Opened, place: Place?) -> Introduction {
+fn describe(db: State, accounts: Members, id: Str, opened: Opened, place: Place?) -> Introduction {
   // No address is given out until both have said yes.
   claim if result.giver.email is not none or result.receiver.email is not none {
     opened.proposal.giver_answer?.is_yes == true and opened.proposal.receiver_answer?.is_yes == true
@@ -177,10 +219,12 @@ fn describe(db: State, id: Str, opened: Opened, place: Place?) -> Introduction {
   Proposal { pitch, giver_answer, receiver_answer, withdrawn_at, .. } = opened.proposal
   (stage, names) = (opened.proposal.stage(), naming.names_in(db, pitch))
   (is_connector, asked_at) = (opened.party is :connector, opened.proposal.asked_at())
+  who_left = absentee(opened.proposal, accounts)
   Introduction {
     id,
     my_part: opened.party,
     stage,
+    who_left,
     connector_name: names.connector,
     giver: contact(names.giver, names.giver_business, giver_answer, stage),
     receiver: contact(names.receiver, names.receiver_business, receiver_answer, stage),
@@ -192,9 +236,16 @@ fn describe(db: State, id: Str, opened: Opened, place: Place?) -> Introduction {
     giver_reply: giver_answer.map(answer => reply(answer, :giver, opened.party)),
     receiver_reply: receiver_answer.map(answer => reply(answer, :receiver, opened.party)),
     withdrawn_at,
-    may_answer: opened.proposal.waiting_for() == opened.party,
+    may_answer: opened.proposal.waiting_for() == opened.party and who_left is none,
     may_withdraw: access.may_withdraw(opened.proposal, opened.party),
   }
+}
+
+fn absentee(saved: Proposal, accounts: Members) -> Party? {
+  if saved.waiting_for() is none { return none }
+  if not account.is_active(accounts.get(saved.pitch.giver_id)) { return :giver }
+  if not account.is_active(accounts.get(saved.pitch.receiver_id)) { return :receiver }
+  none
 }
 
 fn wait_of(saved: Proposal, place: Place?) -> Wait? {

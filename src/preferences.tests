@@ -2,7 +2,6 @@ import test_tabs { css }
 import server/scenarios { wait }
 import ./account { joined }
 import ./cast { actor, asking }
-import ./directory
 import ./gils_line { named }
 import ./main { play }
 

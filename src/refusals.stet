@@ -49,7 +49,7 @@ pub fn is_offered_just_if_accepted(
   tx: Tx,
 ) -> ProofOnly<Bool> fails nothing {
   proved require account.is_active(tx.members.get(user.id))
-  proved require introductions.is_fit_to_show(db, shown, user.id)
+  proved require introductions.is_fit_to_show(db, tx.members, shown, user.id)
   claim result
 
   yes = outcome(user, shown.id, :answer(true, note), copy db, copy tx)
@@ -67,8 +67,8 @@ type Outcome = accepted | refused(CallError) | failed(error.Error)
 fn outcome(user: User, id: Text, call: Call, take db: State, take tx: Tx) -> Outcome {
   {
     match call {
-      :look => _ = introductions.one(user, db, tx.now, id)
-      :look_around => _ = history.around(user, db, tx.now, id)
+      :look => _ = introductions.look_up(db, tx.members, user, id, tx.now)
+      :look_around => _ = history.of_proposal(db, tx.members, user, id, tx.now)
       // allow(lost-edit): it's a dry run, and only how it ends is compared.
       :answer(is_yes, note) => answering.answer(user, edit db, edit tx, id, is_yes, note)
       :withdraw(seen) => proposing.withdraw(user, edit db, edit tx, id, seen)

@@ -1,8 +1,9 @@
 // Who may know what, as NOTES.md puts it. Only claims use this. It calls none of the code that they
 // judge, so that one slip can't change both.
+import server/members { Members }
 import server/private_rows { Private }
 import ./account
-import ./proposal { Answer, Names, Pitch, Proposal }
+import ./proposal { Answer, Names, Party, Pitch, Proposal }
 import ./state { State }
 
 // Rules 1, 2 and 23.
@@ -53,6 +54,18 @@ pub spec fn is_in_line_for(db: State, id: Str, giver_id: Str) -> Bool {
     and saved.pitch.giver_id == giver_id
     and saved.turn is some(:awaited)
     and saved.withdrawn_at is none
+}
+
+// Rule 28.
+pub spec fn who_has_left(saved: Proposal, accounts: Members) -> Party? {
+  if saved.stage() is not (:asking_giver | :asking_receiver) { return none }
+  if has_left(accounts, saved.pitch.giver_id) { return :giver }
+  if has_left(accounts, saved.pitch.receiver_id) { :receiver } else { none }
+}
+
+spec fn has_left(accounts: Members, id: Str) -> Bool {
+  member = accounts.get(id) else return true
+  member.disabled or member.invited
 }
 
 // A proposal's people and how far it has got, with all of its words and addresses blanked out.

@@ -41,8 +41,8 @@ pub TurnIndexes is store.Indexes<Text, Moment> {
   fn add_keys(edit self, _member_id: Text, at: Moment) { @due.add(at) }
 }
 
-// Who last invited someone. It's `canceled` if that sender was disabled or demoted while the invitee
-// was disabled, since the invitee's account then stays.
+// Who last invited someone. It's `canceled` if that sender was disabled or demoted while the
+// invitee was disabled, since the invitee's account then stays.
 pub type Inviter = sender(id: Text) | canceled
 
 pub data InviterIndexes { sender: store.Index<Text> }

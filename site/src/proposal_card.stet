@@ -25,9 +25,9 @@ pub view ProposalCard(intro: Introduction, children: view()) {
 }
 
 fn headline(intro: Introduction) -> Text {
-  match (intro.my_part, intro.stage) {
-    (:giver, :asking_giver) => "Would you help {intro.receiver.name}?"
-    (:receiver, :asking_receiver) => "{intro.giver.name} is happy to help. Would you like to meet?"
+  match (intro.my_part, intro.may_answer) {
+    (:giver, true) => "Would you help {intro.receiver.name}?"
+    (:receiver, true) => "{intro.giver.name} is happy to help. Would you like to meet?"
     else => "The proposal"
   }
 }

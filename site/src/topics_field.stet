@@ -83,7 +83,14 @@ pub view TopicsField(edit topics: Draft<Topics>) {
       for topic in @chips {
         <span class="chip">
           <button type="button" class="plain" on.click={correct(topic)}>{topic}</button>
-          <button type="button" class="chip-remove" aria-label="Remove: {topic}" on.click={remove(topic)}>"×"</button>
+          <button
+            type="button"
+            class="chip-remove"
+            aria-label="Remove: {topic}"
+            on.click={remove(topic)}
+          >
+            "×"
+          </button>
         </span>
       }
       <Combobox

@@ -5,12 +5,7 @@ import ../../src/proposal { Lapse, Party, Stage }
 
 // The name of one of a proposal's people, or "You", for the start of a sentence.
 pub fn subject(intro: Introduction, party: Party) -> Text {
-  if party == intro.my_part { return "You" }
-  match party {
-    :connector => intro.connector_name
-    :giver => intro.giver.name
-    :receiver => intro.receiver.name
-  }
+  if party == intro.my_part { "You" } else { name_of(intro, party) }
 }
 
 // The same, for anywhere else in a sentence.
@@ -18,11 +13,20 @@ pub fn object(intro: Introduction, party: Party) -> Text {
   if party == intro.my_part { "you" } else { subject(intro, party) }
 }
 
+fn name_of(intro: Introduction, party: Party) -> Text {
+  match party {
+    :connector => intro.connector_name
+    :giver => intro.giver.name
+    :receiver => intro.receiver.name
+  }
+}
+
 pub fn origin(intro: Introduction) -> Text {
   "Proposed by {object(intro, :connector)} on {day(intro.proposed_at)}"
 }
 
 pub fn status(intro: Introduction) -> Text {
+  if intro.who_left is some(party) { return "{name_of(intro, party)} has left the network" }
   match intro.stage {
     :in_line => if intro.wait?.place is some(place) {
       "{ordinal(place.number)} in line"
