@@ -1,12 +1,15 @@
 // The screens at every width from a phone's to a laptop's, in a real browser.
 import test_tabs { BrowserTab, css }
-import server/scenarios
-import ./cast { asking }
-import ./gil_and_rae { GilAndRae, gil_and_rae }
+import server/scenarios { anonymous, as_user, checkpoint, last_as_reply, wait }
+import ./account { code_in, signed_in }
+import ./cast { Actor, asking }
+import ./gil_and_rae { GilAndRae, gil_and_rae, strangers }
 import ./gils_line { GilsLine, gils_line }
 import ./high_street { high_street }
 import ./history_screens { form_for }
 import ./main { play }
+import ./people
+import ./reset
 
 with scenarios, test_tabs
 
@@ -112,6 +115,43 @@ test "so it does with the longest topic, and with names in where each one stands
     for reader in [cy, rae] {
       tab_of_one = reader.client.open_tab("/introductions/{unanswered}")
       expect widths_that_cut_off(tab_of_one, entries) == []
+    }
+  })
+}
+
+fn member_at(name: Str, email: Str) -> Actor {
+  (admin, since) = (signed_in("admin"), checkpoint())
+  admin.send(Server.people.invite(name, email, :member))
+  wait(5s)
+  code = code_in(last_as_reply(since.outgoing_calls("MAIL {email}")))
+  anonymous().send(Server.reset.set_password(code, "a-password"))
+  login = anonymous().post_call(Server.account.sign_in(email, "a-password"))
+  id = admin.send(Server.people.list()).first_where(it => it.email == email)?.id
+    else panic("it's listed")
+  Actor { client: as_user(email.first_bytes(8)).with_login(login), id }
+}
+
+const people_fields: List<Text> = ["Who would be doing the favor?", "Who would they be helping?"]
+
+test "each choice in the form's two lists shows whole" {
+  set_time_limit(2m)
+  name = each(Text("Alexandra Richardson"), "W".repeat(100))
+  play(() => {
+    email = "alexandra.richardson@northsidebakery.com"
+    member_at(name, email).welcome(["Hiring"], 3)
+    tab = strangers().cy.client.open_tab("/proposals/new")
+    for width in [390, 820] {
+      tab.resize(width, 800)
+      for field in people_fields {
+        tab.type(field, "alex")
+        expect tab.texts(css("[role=option]")) == ["{name} ({email})"]
+        expect not tab.overflows_horizontally(
+          css("html, .floating-panel, [role=listbox], [role=option]")
+        )
+        box = tab.bounding_box(css("[role=option]"))
+        expect box.x >= 0.0 and box.x + box.width <= F64(width)
+        tab.press("escape")
+      }
     }
   })
 }
