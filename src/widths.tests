@@ -1,25 +1,28 @@
 // The screens at every width from a phone's to a laptop's, in a real browser.
 import test_tabs { BrowserTab, css }
-import server/scenarios { anonymous, as_user, checkpoint, last_as_reply, wait }
+import server/scenarios { anonymous, as_user, becomes_true, checkpoint, last_as_reply, wait }
 import ./account { code_in, signed_in }
-import ./cast { Actor, asking }
+import ./cast { Actor, actor, asking }
 import ./gil_and_rae { GilAndRae, gil_and_rae, strangers }
 import ./gils_line { GilsLine, gils_line }
 import ./high_street { high_street }
 import ./history_screens { form_for }
 import ./main { play }
 import ./people
+import ./proposing
 import ./reset
 
 with scenarios, test_tabs
 
 const never_scrolled = "html, .data-table, td, .stats, .stats > div, .history small, .whoami"
 
-// The layout changes at some of these. Each of `parts` has to be whole, and within the screen.
+// The layout changes at some of these.
+const widths: List<Int> = [
+  390, 500, 639, 640, 768, 769, 800, 820, 864, 900, 960, 1000, 1024, 1060, 1097, 1150, 1200, 1280,
+]
+
+// Each of `parts` has to be whole, and within the screen.
 fn widths_that_cut_off(tab: BrowserTab, parts: Str) -> List<Int> {
-  widths = [
-    390, 500, 639, 640, 768, 769, 800, 820, 864, 900, 960, 1000, 1024, 1060, 1097, 1150, 1200, 1280,
-  ]
   widths.filter(width => {
     tab.resize(width, 800)
     boxes = tab.bounding_boxes(css(parts))
@@ -153,5 +156,104 @@ test "each choice in the form's two lists shows whole" {
         tab.press("escape")
       }
     }
+  })
+}
+
+// All but a one-line field, what's only for screen readers, the sidebar's shortened name, and what
+// has no box.
+const everything = "html, body *:not(input, .sr-only, .whoami .wide-only, [style*=contents])"
+
+// Whatever floats could be off the screen without making anything scroll.
+fn widths_that_scroll(tab: BrowserTab) -> List<Int> {
+  widths.filter(width => {
+    tab.resize(width, 800)
+    tab.overflows_horizontally(css(everything))
+      or tab.bounding_boxes(css("main, dialog, .floating-panel, #notices"))
+        .any(box => box.x < 0.0 or box.x + box.width > F64(width))
+  })
+}
+
+// Each has the longest name, business and topic, and the two members have the longest addresses.
+data Longest { cy: Actor, gil: Actor, rae: Actor, topic: Text }
+
+fn longest() -> Longest {
+  domain = ["w".repeat(63), "w".repeat(63), "w".repeat(57), "com"].join(".")
+  (gil, rae) = (
+    member_at("Gil", "gil{"w".repeat(61)}@{domain}"),
+    member_at("Rae", "rae{"w".repeat(61)}@{domain}"),
+  )
+  (cy, topic) = (actor("cy", :connector), "W".repeat(40))
+  for person in [cy, gil, rae] {
+    person.rename("W".repeat(100), "W".repeat(100))
+    person.welcome([topic], 30)
+  }
+
+  Longest { cy, gil, rae, topic }
+}
+
+test "nothing on the form scrolls sideways, with either list open or after a refusal" {
+  set_time_limit(3m)
+  play(() => {
+    Longest { cy, gil, topic, .. } = longest()
+    gil.welcome([topic], 1)
+    _ = cy.client.send(asking(gil, actor("bo"), topic))
+    for name in ["ed", "flo"] { _ = cy.line_up(gil, actor(name), topic) }
+    tab = cy.client.open_tab("/proposals/new")
+    var scrolled = Map<Text, List<Int>>()
+    for (field, search) in [(people_fields[0], "gilw"), (people_fields[1], "raew")] {
+      tab.type(field, search)
+      scrolled[field] = widths_that_scroll(tab)
+      tab.click(css("[role=option]"))
+    }
+
+    tab.click(topic)
+    tab.type("Why should they meet?", "W".repeat(1_000))
+    scrolled["filled in"] = widths_that_scroll(tab)
+    tab.click("Wait in line")
+    expect tab.screen().contains("You already have two proposals in line for W")
+    scrolled["refused"] = widths_that_scroll(tab)
+    scrolled.retain((_, found) => not found.is_empty())
+    expect scrolled == Map()
+  })
+}
+
+type Scene = withdrawing | saying_yes | saying_no | refused | someone_left | introduced
+
+test "nothing on a proposal's screen scrolls sideways, whatever is open" {
+  set_time_limit(3m)
+  scene = Scene.all[each(0..Scene.all.size)]
+  play(() => {
+    Longest { cy, gil, rae, topic } = longest()
+    id = cy.client.send(Server.proposing.propose(gil.id, rae.id, topic, "W".repeat(1_000)))
+    if scene is :saying_no | :introduced { gil.say_yes(id, "W".repeat(500)) }
+    if scene is :introduced { rae.say_yes(id, "W".repeat(500)) }
+    if scene is :someone_left { rae.set_disabled(true) }
+    reader = if scene is :withdrawing { cy } else if scene is :saying_no { rae } else { gil }
+    tab = reader.client.open_tab("/introductions/{id}")
+    match scene {
+      :withdrawing => tab.click("Withdraw")
+      :saying_yes | :refused => tab.click(css("button", text: "Say yes"))
+      :saying_no => tab.click(css("button", text: "Say no"))
+      else => {}
+    }
+
+    if scene is :refused {
+      tab.set_network(:late_request(2s))
+      tab.click("Send my yes")
+      rae.set_disabled(true)
+      expect becomes_true(10s, () => tab.screen().contains("can't go ahead"))
+    }
+
+    expect widths_that_scroll(tab) == []
+  })
+}
+
+test "the inbox says whole that someone with the longest name has left" {
+  set_time_limit(2m)
+  play(() => {
+    Longest { cy, gil, rae, topic } = longest()
+    _ = cy.client.send(asking(gil, rae, topic))
+    rae.set_disabled(true)
+    expect widths_that_cut_off(gil.client.open_tab("/"), ".earlier .status") == []
   })
 }
