@@ -33,6 +33,7 @@ A proposal has three people. The **connector** proposes it, the **giver** would 
 26. Nobody joins by an invitation once whoever sent it last has been disabled or given a lower role, even in a race, across a restart, or after that's undone. One from before senders were saved runs its course.
 27. A topic is saved as its member wrote it, with its punctuation. Only its spacing is tidied, so a tab or a line break becomes a space.
 28. A screen offers an answer exactly when a yes would be accepted. While a proposal is waiting for an answer and its giver or receiver is disabled, it stands at "Gil has left the network" for everyone who can see it, with the giver's name if both are.
+29. From 390 to 1280 pixels wide, nothing on the form or a proposal's screen scrolls sideways, whatever the names and addresses. That includes their lists of people, dialogs and refusals, but not the text inside a one-line field.
 
 ## Other rules
 - The welcome page tells a visitor to ask a connector for an invitation, and offers no way to create an account. The app sets no quota on accounts or invitations.
@@ -82,4 +83,3 @@ A proposal has three people. The **connector** proposes it, the **giver** would 
 - An entry says who would be helping whom, the topic, who proposed it and on what date, and where it stands, and links to the proposal. It has no reason, note, email address or expected date. On the form it opens in a new tab, so that the form stays as it is.
 - It shows the newest three, newest first, and then "and 2 more", or however many there are. One that waited in line goes by the date that its reader is shown. With nothing to list, there's no heading.
 - The form can be sent while its list is still on the way, or can't be fetched.
-- From 390 to 1280 pixels wide, neither the form nor a proposal's screen scrolls sideways.

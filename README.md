@@ -98,7 +98,7 @@ For the email about a proposal:
 - That your topics are saved in your own words, each whole and with its punctuation, and that no name can add a line to an email.
 - That no topic, reason or note reaches the log.
 - Calls that are made at once, each race in some 200 runs or more. So are lost replies, crashes, restarts and screens that are out of date.
-- Accounts and roles, whom the directory lists, and everything on the page, including how a busy member's moment is shown as a date. The layout on a phone is measured in Chromium, and so is that of the directory, Proposals, the form and a proposal's screen at 18 widths from 390 to 1280 pixels.
+- Accounts and roles, whom the directory lists, and everything on the page, including how a busy member's moment is shown as a date. The layout on a phone is measured in Chromium, and so is that of the directory, Proposals, the form and a proposal's screen at 18 widths from 390 to 1280 pixels. The last two are also measured with their lists, dialogs and refusals open.
 
 ## Finding your way
 The server is in src/. Start with proposal.stet for the data, state.stet and state_rules.stet for its rules, access.stet for who sees what, naming.stet for the names that a proposal keeps, allowance.stet for the thirty days, line.stet for places and turns, and history.stet for what has passed between two people. secrecy.stet restates who may know what, for the claims alone. The page starts in site/src/app.stet, and its tests are src/*_screen.tests and src/*_screens.tests. After changing a saved type, run `stet accept`.

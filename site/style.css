@@ -82,6 +82,7 @@ td > .topics, td > .meter { padding-block: .3rem }
 .preferences { max-width: 46rem }
 .propose { max-width: none }
 .propose [role=combobox] { width: 100% }
+.propose [role=option] { contain: inline-size; padding-block: .3rem }  /* It wraps to the field's width. */
 label[for] { margin-bottom: .4rem }
 #limit { width: 6rem }
 .chip > .plain { flex: 0 1 auto; min-width: 0; white-space: normal; overflow-wrap: anywhere; text-align: start }
@@ -124,9 +125,10 @@ label[for] { margin-bottom: .4rem }
 /* No word can widen a table so far that its last columns are cut off. */
 .in-pane :is(.badge, .status) { max-width: 100%; height: auto; white-space: normal; overflow-wrap: anywhere }
 
-/* Nor can one widen the form or a proposal's screen, at any width. */
-.proposal-header :is(h1, .status), .proposal-header + * .badge, .history :is(small, .status),
-.propose :is(label, footer button) {
+/* Nor can one widen the form, the inbox or a proposal's screen, or what opens over them, at any width. */
+.propose, dialog, #notices { overflow-wrap: anywhere }
+.proposal-header :is(h1, .status), .with-aside :is(.badge, .status), .history small,
+.propose :is(label, [role=option], footer button) {
   max-width: 100%; height: auto; white-space: normal; overflow-wrap: anywhere;
 }
 
