@@ -1,8 +1,9 @@
 // A connector's list of proposals, through the page.
-import test_tabs { css }
-import server/scenarios { becomes_true }
+import test_tabs { BrowserTab, css }
+import server/scenarios { becomes_true, wait }
 import ./account { signed_in }
-import ./cast { Cast, usual_cast }
+import ./cast { Cast, usual_cast, withdrawing }
+import ./gil_and_rae { Strangers, strangers }
 import ./high_street { high_street }
 import ./main { play }
 import ./people
@@ -51,5 +52,31 @@ test "a former connector can still reach their proposals, but isn't offered a ne
     tab = cy.client.open_tab("/")
     tab.click("Proposals")
     expect tab.is_visible("Waiting for ann") and not tab.is_visible("Propose an introduction")
+  })
+}
+
+// Where each row that the search finds stands.
+fn found_by(tab: BrowserTab, search: Str) -> List<Text> {
+  tab.type(css("input[type=search]"), search)
+  wait(1s)
+  tab.texts(css("tbody .status"))
+}
+
+test "the search finds those that were declined or withdrawn, as well as those that are closed" {
+  play(() => {
+    Strangers { cy, gil, rae, bo, .. } = strangers()
+    gil.say_no(cy.ask(gil, bo))
+    second = cy.ask(gil, rae)
+    gil.say_yes(second)
+    rae.say_no(second)
+    cy.client.send(withdrawing(cy.ask(gil, bo)))
+    _ = cy.ask(gil, bo)
+
+    tab = cy.client.open_tab("/proposals")
+    expect found_by(tab, "declined") == ["Rae declined", "Gil declined"]
+    expect found_by(tab, "withdrawn") == ["Withdrawn"]
+    expect found_by(tab, "closed") == ["Withdrawn", "Rae declined", "Gil declined"]
+    expect found_by(tab, "first yes") == ["Waiting for Gil"]
+    expect tab.texts(css(".stats dd")) == ["0", "1", "0", "0", "3"]
   })
 }
