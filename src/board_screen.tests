@@ -2,11 +2,14 @@
 import test_tabs { BrowserTab, css }
 import server/scenarios { becomes_true, wait }
 import ./account { signed_in }
+import ./answering
 import ./cast { Cast, usual_cast, withdrawing }
 import ./gil_and_rae { Strangers, strangers }
 import ./high_street { high_street }
+import ./introductions
 import ./main { play }
 import ./people
+import ./proposal { Stage }
 
 with scenarios, test_tabs
 
@@ -78,5 +81,34 @@ test "the search finds those that were declined or withdrawn, as well as those t
     expect found_by(tab, "closed") == ["Withdrawn", "Rae declined", "Gil declined"]
     expect found_by(tab, "first yes") == ["Waiting for Gil"]
     expect tab.texts(css(".stats dd")) == ["0", "1", "0", "0", "3"]
+  })
+}
+
+test "wherever a proposal stands, the words in its row find it" {
+  play(() => {
+    Strangers { cy, di, gil, rae, bo } = strangers()
+    answers: List<List<Bool>> = [[false], [true, false], [true, true], [true]]
+    for given in answers {
+      id = cy.ask(gil, rae)
+      for turn, is_yes in given {
+        [gil, rae][turn].client.send(Server.answering.answer(id, is_yes, ""))
+      }
+    }
+
+    cy.client.send(withdrawing(cy.ask(gil, bo)))
+    _ = (cy.ask(gil, bo), cy.ask(rae, di))
+    rae.welcome(["Hiring", "Leases"], 1)
+    _ = (cy.line_up(rae, gil, "Leases"), cy.line_up(rae, bo))
+    rae.welcome(["Hiring"], 2)
+    wait(1m)
+    _ = cy.line_up(rae, gil)
+    di.set_disabled(true)
+    sent = cy.client.send(Server.introductions.sent())
+    expect Stage.all.all(stage => sent.any(it => it.stage == stage))
+
+    tab = cy.client.open_tab("/proposals")
+    shown = tab.texts(css("tbody .status"))
+    expect shown.has("Di has left the network")
+    expect shown.filter(words => not found_by(tab, words).has(words)) == []
   })
 }
