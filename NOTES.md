@@ -59,6 +59,7 @@ A proposal has three people. The **connector** proposes it, the **giver** would 
 - The sidebar shortens your own name if it doesn't fit.
 - On a phone, the directory breaks a word only if it's wider than the whole row, and no long word makes a screen scroll sideways.
 - From 390 to 1280 pixels wide, the directory's date, line and button, and where each proposal stands, show without scrolling sideways.
+- The search on Proposals finds a row by its names, its topic, the words for where it stands and the name of its total, but not by a date.
 - On a phone, Proposals keeps its five totals, its search, its filter and its sorting, and the first proposal begins in the top half of the screen.
 
 ### Waiting in line

@@ -26,19 +26,26 @@ table progress_of(stage: Stage) -> Progress {
 }
 
 // What the table searches, sorts and filters by.
-data BoardRow { intro: Introduction, progress: Text }
+data BoardRow { intro: Introduction, progress: Text, status: Text }
 
 BoardRow is fields.Fields
 
 view BoardScreen() at "/proposals" in Shell {
   live sent = await Server.introductions.sent()
   live is_connector = await Server.account.is_connector()
-  live rows = @sent.map(intro => BoardRow { intro, progress: progress_of(intro.stage).label })
+  live rows = @sent.map(intro => BoardRow {
+    intro,
+    progress: progress_of(intro.stage).label,
+    status: wording.status(intro),
+  })
+
   live columns = [
     data_table.column("intro.giver.name", "Doing the favor", cell_class: "wrap"),
     data_table.column("intro.receiver.name", "Being helped", cell_class: "wrap"),
     data_table.column("intro.topic", "Topic"),
-    data_table.column("progress", "Where it stands", filter: true, cell_class: "wrap"),
+    data_table.column("progress", "Where it stands", filter: true, cell_class: "wrap", also_shows: [
+      "status",
+    ]),
     data_table.column("intro.asked_at", "Asked", searchable: false),
   ]
   live table = data_table.table(@rows, row => row.intro.id, @columns)
