@@ -2,7 +2,8 @@ import sim
 import tasks
 import server/scenarios { anonymous, kill, start, wait }
 import ./account { signed_in }
-import ./cast { Actor, Cast, actor, asking, usual_cast }
+import ./cast { Actor, Cast, actor, asking, lining_up, usual_cast }
+import ./gil_and_rae { Strangers, strangers }
 import ./introductions
 import ./main { play }
 import ./people
@@ -49,6 +50,18 @@ test "a connector is told what's wrong with a proposal, and it uses up nothing" 
     di = actor("di")
     expect cy.refusal(asking(ann, di, "Funding")) == "ann doesn't welcome requests about “Funding”."
     _ = cy.ask(ann, di)
+  })
+}
+
+test "a topic with other capitals or spacing is accepted, and saved in the member's spelling" {
+  play(() => {
+    Strangers { cy, di, gil, rae, bo } = strangers()
+    gil.welcome(["Cash flow"], 1)
+    expect gil.look_at(cy.client.send(asking(gil, rae, "cash  FLOW"))).topic == "Cash flow"
+    waiting = di.look_at(di.line_up(gil, bo, "CASH FLOW"))
+    expect waiting.wait?.place?.number == 1 and waiting.topic == "Cash flow"
+    expect cy.refusal(lining_up(gil, bo, "Cashflow"))
+      == "Gil doesn't welcome requests about “Cashflow”."
   })
 }
 
