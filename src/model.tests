@@ -6,7 +6,7 @@ import tasks
 import server/scenarios { Checkpoint, checkpoint, kill, move_clock, start, wait }
 import ./account { signed_in }
 import ./answering
-import ./cast { Actor, actor, withdrawing }
+import ./cast { Actor, actor, asking, withdrawing }
 import ./directory
 import ./history { History }
 import ./introductions
@@ -25,12 +25,12 @@ table Person | is_connector: Bool {
 }
 
 // Ann is every proposal's giver, so that her limit is often reached.
-table Trio        | connector: Person | giver: Person | receiver: Person {
-  usual           | :cy               | :ann          | :bo
-  rival           | :di               | :ann          | :bo
-  for_a_connector | :cy               | :ann          | :di
-  a_third         | :cy               | :ann          | :ed
-  by_a_member     | :bo               | :ann          | :cy
+table Trio        | connector: Person | giver: Person | receiver: Person | topic: Str {
+  usual           | :cy               | :ann          | :bo              | "Hiring"
+  rival           | :di               | :ann          | :bo              | "hiring"
+  for_a_connector | :cy               | :ann          | :di              | " HIRING  "
+  a_third         | :cy               | :ann          | :ed              | "Hiring"
+  by_a_member     | :bo               | :ann          | :cy              | "Hiring"
 }
 
 fn Trio.person(self, party: Party) -> Person {
@@ -43,7 +43,7 @@ fn Trio.person(self, party: Party) -> Person {
 
 type SmallLimit = Int where 0 <= it <= 4
 
-// Every proposal is about hiring.
+// Every proposal is about hiring, however it's spelled.
 data Wishes { limit: SmallLimit, welcomes_hiring: Bool = true }
 
 type Request =
@@ -252,8 +252,10 @@ fn begin() -> (Network, Model) {
 fn Network.send(self, request: Request) -> Text? {
   {
     match request {
-      :propose(trio) => return @of(trio.connector).ask(@of(trio.giver), @of(trio.receiver))
-      :wait_in_line(trio) => return @of(trio.connector).line_up(@of(trio.giver), @of(trio.receiver))
+      :propose(trio) => return @of(trio.connector).client
+        .send(asking(@of(trio.giver), @of(trio.receiver), trio.topic))
+      :wait_in_line(trio) =>
+        return @of(trio.connector).line_up(@of(trio.giver), @of(trio.receiver), trio.topic)
       :answer(by, id, is_yes) => @of(by).client.send(Server.answering.answer(id, is_yes, ""))
       :withdraw(by, id, seen) => @of(by).client.send(withdrawing(id, seen))
       :set_wishes(wishes, seen) => {
@@ -364,6 +366,7 @@ fn Network.screens(self) -> List<Screen> {
     client = @of(person).client
     sent = client.send(Server.introductions.sent())
     inbox = client.send(Server.introductions.inbox())
+    expect (inbox + sent).all(it => it.topic == "Hiring")
     oldest = (inbox + sent).map(it => it.id).min()
     Screen {
       inbox: inbox.map(it => (it.id, it.stage)),

@@ -13,6 +13,14 @@ pub type Limit = Int where 0 <= it <= 30, "Choose a number from 0 to 30."
 
 pub data Profile { business: Business = "", topics: Topics = [], limit: Limit = 3 }
 
+// Topics that differ only by case or spacing are one topic, and have the same key.
+pub fn key_of(topic: Str) -> Text { unicode.name_key(unicode.words(topic).join(" ")) }
+
+expect key_of(" cash \u{a0}\tFLOW ") == key_of("Cash flow")
+  and key_of("CAFE\u{301}") == key_of("café")
+
+expect ["Cashflow", "Cash", "Cash flow?", "Cash-flow"].all(it => key_of(it) != key_of("Cash flow"))
+
 // The member may have retyped the topic with other capitals since it was chosen from their list.
 pub fn Profile.still_welcomes(self, topic: Str) -> Bool {
   @topics.any(it => unicode.name_key(it) == unicode.name_key(topic))

@@ -28,7 +28,7 @@ export mutation propose(
 ) -> Text {
   // A proposal that's otherwise in order is accepted exactly when the directory offers it.
   spec shown = directory.behind_the_line(old db, giver_id, old tx.now)
-  spec is_offered = shown.opening is :available and shown.topics.has(topic)
+  spec is_offered = shown.opening is :available and is_among(shown.topics, topic)
   claim succeeds == (is_offered and is_in_order(old db, old tx, user.id, giver_id, receiver_id))
   claim if succeeds {
     directory.availability_of(db, giver_id, old tx.now).used == shown.used + 1
@@ -57,7 +57,7 @@ export mutation wait_in_line(
 ) -> Text {
   spec shown = directory.behind_the_line(old db, giver_id, old tx.now)
   spec has_a_place = shown.opening is :busy(_) and places_held(old db, user.id, giver_id) < 2
-  spec is_offered = (shown.opening is :available or has_a_place) and shown.topics.has(topic)
+  spec is_offered = (shown.opening is :available or has_a_place) and is_among(shown.topics, topic)
   claim succeeds == (is_offered and is_in_order(old db, old tx, user.id, giver_id, receiver_id))
   claim if succeeds {
     is_saved_as_sent(old db, db, result, giver_id, receiver_id, topic, reason)
@@ -145,7 +145,8 @@ fn join_line(edit db: State, edit tx: Tx, pitch: Pitch) -> Text {
 }
 
 // The store's rules can't see a request, so they wouldn't notice if its two people were swapped.
-// It also keeps the names that its people have now, which the rules never let change.
+// It has the giver's spelling of its topic, and the names that its people have now. The rules never
+// let those change.
 spec fn is_saved_as_sent(
   before: State,
   after: State,
@@ -158,11 +159,16 @@ spec fn is_saved_as_sent(
   secrecy.saved_under(after, id)?.pitch is some(kept)
     and kept.giver_id == giver_id
     and kept.receiver_id == receiver_id
-    and kept.topic == topic
+    and before.profile_of(giver_id).topics.has(kept.topic)
+    and profile.key_of(kept.topic) == profile.key_of(topic)
     and kept.reason == reason
     and kept.names is some(names)
     and secrecy.are_present(names, before, kept)
     and secrecy.others_are_unchanged(before, after, id)
+}
+
+spec fn is_among(topics: [Text], topic: Str) -> Bool {
+  topics.any(it => profile.key_of(it) == profile.key_of(topic))
 }
 
 // It's from a connector, between two other people who are here, and doesn't repeat an open one.
