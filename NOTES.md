@@ -46,7 +46,7 @@ A proposal has three people. The **connector** proposes it, the **giver** would 
 - A limit is from 0 to 30, and 0 pauses requests. Lowering it, or dropping a topic, doesn't take back requests that were already made.
 - A screen that's out of date can't save preferences or withdraw a proposal. The person is told, and can try again.
 - Preferences that haven't been saved stay on that device, for that account, until they're saved or discarded.
-- A member can welcome up to 12 topics, in their own words. Topics that differ only by case or spacing are one topic.
+- A member can welcome up to 12 topics, in their own words. Topics that differ only by case or spacing are one topic. A proposal may spell one either way, and is saved in the member's spelling.
 - Enter, leaving the field or saving adds all that was typed or pasted as one topic, and not a suggestion that contains it. A click on a topic, or Backspace, puts it back in the field to be corrected.
 - The receiver reads the same reason that the giver did. A note that comes with a yes is read by all three.
 - A connector can't repeat a proposal of their own while it's still open, which includes being in line. Another connector can propose the same pair, since refusing would give the first proposal away.
@@ -71,7 +71,7 @@ A proposal has three people. The **connector** proposes it, the **giver** would 
 - Its turn comes when it's first and the giver has room. It's put to the giver within a minute, or when the server starts if that was down. The giver and the connector are emailed. Several openings take several proposals, in order.
 - It lapses if, at its turn, the giver no longer welcomes its topic, any of its three people is disabled, or its connector is no longer one. That's judged only then. It closes for good as "Not asked", and the next in line gets the opening. Only its connector is emailed, unless they're disabled.
 - A lapsed proposal's screen gives one reason, and the email gives none. A reason about the connector comes first, so that someone who is no longer one learns nothing new about the others.
-- A topic that the giver has retyped with other capitals is still welcome at its turn.
+- A topic that the giver has retyped with other capitals is still welcome at its turn. The proposal keeps the spelling that it was saved with.
 - A pause holds the line, with places kept and no dates shown. Nothing in line expires.
 - Only the connector is shown that a proposal waited, and since when. The other two see it dated, and placed in their inbox, by when the giver was asked.
 - Preferences tells everyone that raising a limit may bring requests at once.

@@ -30,7 +30,7 @@ These are about the server. Everything on the page is only tested.
 
 For every change to the saved data, taking Stet's store on trust:
 - Nobody is asked beyond the limit that they have at the time.
-- Nobody is asked about a topic that they don't welcome. That's proved for when a proposal is made. If it waits in line, its topic is checked again at its turn, and whether that check is right is only tested.
+- Nobody is asked about a topic that they don't welcome. A proposal is made with one of their topics, in their own spelling. If it waits in line, they must still have that topic at its turn, in any spelling. Which spellings count as one topic is only tested.
 - Every proposal that has been put to its giver counts as one request, from that moment, whoever sent it and however it ends. No other counts.
 - Nobody jumps the line: a member is never asked a proposal while an earlier one for them is still in line.
 - A proposal has at most one turn, when it's first in line and its giver has room. It's then asked, unless its topic fails that check, one of its people has left or its connector is no longer one. In those cases it lapses for good, and is saved with one of those reasons that applies.
@@ -62,12 +62,12 @@ For asking and answering:
 - Connectors and admins get the directory, and nobody else does.
 - The limit that's saved for you is the one that you chose.
 - The directory's count is the member's requests in the last thirty days, and each ordinary proposal adds one. It has the length of each line, and never lists the reader.
-- An ordinary proposal is accepted exactly when the directory would show its giver as free and list its topic, provided that it's from a connector, between two other active members, and doesn't repeat an open one of theirs. Nobody is shown as free while anyone is in their line.
+- An ordinary proposal is accepted exactly when the directory would show its giver as free and list its topic in any spelling, provided that it's from a connector, between two other active members, and doesn't repeat an open one of theirs. Nobody is shown as free while anyone is in their line.
 - With the same provisos, "Wait in line" is accepted exactly when the topic is listed and the giver is free, or is busy and has fewer than two of that connector's in line. It joins the line exactly when the giver is busy.
 - A new proposal keeps the names and businesses that its people have at that moment.
 - If nothing else changes, a busy member with nobody in line is free from exactly the moment that the directory gives, and not before.
 - Whoever's turn it is can say no, and can say yes unless the other person has left.
-- A proposal, an answer or a withdrawal that's accepted is saved as it was sent, and changes no other proposal. Nothing else can save one, apart from the job that takes turns.
+- A proposal, an answer or a withdrawal that's accepted is saved as it was sent, apart from the spelling of its topic, and changes no other proposal. Nothing else can save one, apart from the job that takes turns.
 
 For the email about a proposal:
 - It's queued only for someone who may see the proposal as it's then saved, and is sent only to that person's address.

@@ -74,6 +74,6 @@ fn reason_to_lapse(db: State, tx: Tx, pitch: Pitch) -> Lapse? {
   if not access.is_connector(connector?.role else 0) { return :connector_demoted }
   if not account.is_active(tx.members.get(pitch.giver_id)) { return :giver_left }
   if not account.is_active(tx.members.get(pitch.receiver_id)) { return :receiver_left }
-  if not db.profile_of(pitch.giver_id).still_welcomes(pitch.topic) { return :topic_dropped }
+  if db.profile_of(pitch.giver_id).spelling_of(pitch.topic) is none { return :topic_dropped }
   none
 }

@@ -21,9 +21,14 @@ expect key_of(" cash \u{a0}\tFLOW ") == key_of("Cash flow")
 
 expect ["Cashflow", "Cash", "Cash flow?", "Cash-flow"].all(it => key_of(it) != key_of("Cash flow"))
 
-// The member may have retyped the topic with other capitals since it was chosen from their list.
-pub fn Profile.still_welcomes(self, topic: Str) -> Bool {
-  @topics.any(it => unicode.name_key(it) == unicode.name_key(topic))
+// The topic as the member wrote it, or none if they don't welcome it.
+pub fn Profile.spelling_of(self, topic: Str) -> Topic? {
+  // The rules call this too, so only these claims would notice a mistake in it.
+  claim (result is none) == @topics.all(it => key_of(it) != key_of(topic))
+  claim if result is some(found) { @topics.has(found) and key_of(found) == key_of(topic) }
+
+  key = key_of(topic)
+  @topics.first_where(it => key_of(it) == key)
 }
 
 // Removes stray spaces, and keeps only the first of any topics that differ just by case.
@@ -31,7 +36,7 @@ pub fn tidy(topics: Topics) -> Topics {
   var by_key = Map<Text, Topic>()
   for topic in topics {
     trimmed = Topic.of(unicode.words(topic).join(" ")) else continue
-    _ = by_key.get_or_insert(unicode.name_key(trimmed), trimmed)
+    _ = by_key.get_or_insert(key_of(trimmed), trimmed)
   }
 
   by_key.values()

@@ -9,7 +9,7 @@ import ./directory
 import ./line
 import ./naming
 import ./news
-import ./profile { Topic }
+import ./profile
 import ./proposal { Pitch, Proposal, Reason, Stage }
 import ./roles { Role }
 import ./secrecy
@@ -23,7 +23,7 @@ export mutation propose(
   edit tx: Tx,
   giver_id: Text,
   receiver_id: Text,
-  topic: Topic,
+  topic: Text,
   reason: Reason,
 ) -> Text {
   // A proposal that's otherwise in order is accepted exactly when the directory offers it.
@@ -40,8 +40,9 @@ export mutation propose(
 
   claim if succeeds { secrecy.saved_under(db, result)?.asked_at() == old tx.now }
 
-  pitch = checked_pitch(db, tx, user, giver_id, receiver_id, topic, reason)
-  check_can_be_asked(db, pitch)
+  check_is_in_order(db, tx, user, giver_id, receiver_id)
+  check_can_be_asked(db, giver_id, tx.now)
+  pitch = welcome_pitch(db, tx, giver_id, receiver_id, topic, reason)
   ask_at_once(edit db, edit tx, pitch)
 }
 
@@ -52,7 +53,7 @@ export mutation wait_in_line(
   edit tx: Tx,
   giver_id: Text,
   receiver_id: Text,
-  topic: Topic,
+  topic: Text,
   reason: Reason,
 ) -> Text {
   spec shown = directory.behind_the_line(old db, giver_id, old tx.now)
@@ -67,9 +68,9 @@ export mutation wait_in_line(
     secrecy.is_in_line_for(db, result, giver_id) == (shown.opening is :busy(_))
   }
 
-  pitch = checked_pitch(db, tx, user, giver_id, receiver_id, topic, reason)
-  check_is_not_paused(db, pitch)
-  check_is_welcome(db, pitch)
+  check_is_in_order(db, tx, user, giver_id, receiver_id)
+  check_is_not_paused(db, giver_id)
+  pitch = welcome_pitch(db, tx, giver_id, receiver_id, topic, reason)
   if is_free(db, giver_id, tx.now) { return ask_at_once(edit db, edit tx, pitch) }
 
   check_share_of_line(db, user, pitch)
@@ -77,44 +78,54 @@ export mutation wait_in_line(
 }
 
 // Makes the checks that don't depend on the giver's preferences.
-fn checked_pitch(
+fn check_is_in_order(db: State, tx: Tx, user: User, giver_id: Str, receiver_id: Str) {
+  claim succeeds == is_in_order(db, tx, user.id, giver_id, receiver_id)
+
+  access.check_is_connector(tx.role)
+  check_people(tx, giver_id, receiver_id)
+  check_not_a_repeat(db, user, giver_id, receiver_id)
+}
+
+// It has the giver's own spelling of the topic, so there's none for one that they don't welcome.
+fn welcome_pitch(
   db: State,
   tx: Tx,
-  user: User,
   giver_id: Text,
   receiver_id: Text,
-  topic: Topic,
+  topic: Str,
   reason: Reason,
 ) -> Pitch {
-  claim succeeds == is_in_order(db, tx, user.id, giver_id, receiver_id)
+  spec spelled = db.profile_of(giver_id).spelling_of(topic)
+  claim succeeds == (spelled is not none)
   claim if succeeds {
     result == Pitch {
       connector_id: tx.user_id,
       giver_id,
       receiver_id,
-      topic,
+      topic: result.topic,
       reason,
       made_at: tx.now,
       names: result.names,
     }
+      and spelled == result.topic
       and result.names is some(names)
       and secrecy.are_present(names, db, result)
   }
 
-  access.check_is_connector(tx.role)
-  check_people(tx, giver_id, receiver_id)
-  pitch = Pitch {
+  welcome = db.profile_of(giver_id).spelling_of(topic) else {
+    name = account.name_of(db, giver_id)
+    fail calls.invalid("{name} doesn't welcome requests about “{topic}”.")
+  }
+
+  Pitch {
     connector_id: tx.user_id,
     giver_id,
     receiver_id,
-    topic,
+    topic: welcome,
     reason,
     made_at: tx.now,
     names: naming.present_names(db, tx.user_id, giver_id, receiver_id),
   }
-
-  check_not_a_repeat(db, user, pitch)
-  pitch
 }
 
 fn ask_at_once(edit db: State, edit tx: Tx, pitch: Pitch) -> Text {
@@ -234,13 +245,12 @@ fn check_person(tx: Tx, id: Str, field: Str) {
 }
 
 // This looks only at the connector's own proposals, since a refusal would give away anyone else's.
-fn check_not_a_repeat(db: State, user: User, pitch: Pitch) {
-  claim fails == is_repeat(db, user.id, pitch.giver_id, pitch.receiver_id)
+fn check_not_a_repeat(db: State, user: User, giver_id: Str, receiver_id: Str) {
+  claim fails == is_repeat(db, user.id, giver_id, receiver_id)
 
   for id in access.sent_ids(db, user) {
     earlier = access.find(db, user, id).proposal
-    is_same_pair =
-      earlier.pitch.giver_id == pitch.giver_id and earlier.pitch.receiver_id == pitch.receiver_id
+    is_same_pair = earlier.pitch.giver_id == giver_id and earlier.pitch.receiver_id == receiver_id
     if is_same_pair and earlier.is_open() {
       standing = if earlier.is_in_line() { "in line" } else { "waiting for an answer" }
       fail calls.invalid("You've already proposed this, and it's still {standing}.")
@@ -265,34 +275,22 @@ fn is_free(db: State, member_id: Str, now: Moment) -> Bool {
 }
 
 // The rules would all hold if every request were refused, so this claims exactly when one isn't.
-fn check_can_be_asked(db: State, pitch: Pitch) {
-  spec wishes = db.profile_of(pitch.giver_id)
+fn check_can_be_asked(db: State, giver_id: Str, now: Moment) {
   claim succeeds
-    == (wishes.topics.has(pitch.topic)
-      and allowance.has_room(db.times_asked(pitch.giver_id), wishes.limit, pitch.made_at)
-      and db.line_for(pitch.giver_id).is_empty())
+    == (allowance.has_room(db.times_asked(giver_id), db.profile_of(giver_id).limit, now)
+      and db.line_for(giver_id).is_empty())
 
-  check_is_not_paused(db, pitch)
-  if not is_free(db, pitch.giver_id, pitch.made_at) {
-    turn =
-      line.expected_at_back(db, pitch.giver_id, pitch.made_at) else panic("they haven't paused")
-    (name, wait) = (account.name_of(db, pitch.giver_id), roughly(turn - pitch.made_at))
+  check_is_not_paused(db, giver_id)
+  if not is_free(db, giver_id, now) {
+    turn = line.expected_at_back(db, giver_id, now) else panic("they haven't paused")
+    (name, wait) = (account.name_of(db, giver_id), roughly(turn - now))
     fail calls.invalid("{name} has reached their limit, and can be asked again {wait}.")
   }
-
-  check_is_welcome(db, pitch)
 }
 
-fn check_is_not_paused(db: State, pitch: Pitch) {
-  if db.profile_of(pitch.giver_id).limit == 0 {
-    fail calls.invalid("{account.name_of(db, pitch.giver_id)} is taking a break from requests.")
-  }
-}
-
-fn check_is_welcome(db: State, pitch: Pitch) {
-  if not db.profile_of(pitch.giver_id).topics.has(pitch.topic) {
-    name = account.name_of(db, pitch.giver_id)
-    fail calls.invalid("{name} doesn't welcome requests about “{pitch.topic}”.")
+fn check_is_not_paused(db: State, giver_id: Str) {
+  if db.profile_of(giver_id).limit == 0 {
+    fail calls.invalid("{account.name_of(db, giver_id)} is taking a break from requests.")
   }
 }
 

@@ -65,6 +65,20 @@ test "a topic with other capitals or spacing is accepted, and saved in the membe
   })
 }
 
+test "spacing doesn't count toward a topic's length, and a blank or endless one is refused" {
+  play(() => {
+    Strangers { cy, gil, rae, .. } = strangers()
+    longest = "W".repeat(38) + " W"
+    gil.welcome([longest], 1)
+    for topic in [Text(""), " ", longest.repeat(100)] {
+      expect cy.refusal(asking(gil, rae, topic)).starts_with("Gil doesn't welcome")
+    }
+
+    expect gil.look_at(cy.client.send(asking(gil, rae, longest.replace(" ", "  ")))).topic
+      == longest
+  })
+}
+
 test "someone who is disabled, or was never there, can't be proposed" {
   play(() => {
     Cast { cy, ann, bo } = usual_cast()

@@ -93,7 +93,7 @@ fn applies(why: Lapse, current: State, tx: saved_state.Tx, pitch: Pitch) -> Bool
     :connector_left => has_left(tx, pitch.connector_id)
     :giver_left => has_left(tx, pitch.giver_id)
     :receiver_left => has_left(tx, pitch.receiver_id)
-    :topic_dropped => not current.profile_of(pitch.giver_id).still_welcomes(pitch.topic)
+    :topic_dropped => current.profile_of(pitch.giver_id).spelling_of(pitch.topic) is none
   }
 }
 
