@@ -2,7 +2,7 @@
 A proposal has three people. The **connector** proposes it, the **giver** would be doing the favor and is asked first, and the **receiver** is the second person.
 
 ## Open questions
-- Should a connector be told that another connector has already proposed the same two people? "Between these two" was asked to have the proposals between them, but rules 1, 2 and 16 forbid that, so a connector's has only their own. Two connectors can therefore still repeat each other without knowing.
+There are none.
 
 ## Rules that always hold
 1. The receiver never sees a proposal, or any sign of one, unless the giver has said yes. A receiver who is a connector or an admin sees only what all connectors do, which is that the giver has had a request, or has one more in line.
@@ -49,7 +49,7 @@ A proposal has three people. The **connector** proposes it, the **giver** would 
 - A member can welcome up to 12 topics, in their own words. Topics that differ only by case or spacing are one topic. A proposal may spell one either way, and is saved in the member's spelling.
 - Enter, leaving the field or saving adds all that was typed or pasted as one topic, and not a suggestion that contains it. A click on a topic, or Backspace, puts it back in the field to be corrected.
 - The receiver reads the same reason that the giver did. A note that comes with a yes is read by all three.
-- A connector can't repeat a proposal of their own while it's still open, which includes being in line. Another connector can propose the same pair, since refusing would give the first proposal away.
+- A connector can't repeat a proposal of their own while it's still open, which includes being in line. Another connector can propose the same pair, and isn't told of the first proposal, since that would give it away.
 - A request doesn't expire. It waits until it's answered or withdrawn.
 - Someone who is disabled, or hasn't accepted their invitation, can't be put in a proposal. Nobody can say yes to meeting someone who has been disabled.
 - A proposal that says that someone has left is under "Earlier" in an inbox, and out of the badge's count. Nobody is emailed. It stays in its total and its filter on Proposals, and its connector can withdraw it. A no from a screen that's out of date is still accepted. Enabling the person puts it back as it was.
