@@ -41,7 +41,7 @@ For every change to the saved data, taking Stet's store on trust:
 
 For accounts, as the compiler checks:
 - Apart from adding the admin in the settings, only an invitation calls any of Stet's ways to add an account. The list of those ways, in src/main.stet, is kept by hand, and who may invite is only tested.
-- Only `people.set_disabled` disables an account, and only `people.set_role` and an invitation set a role. That the right invitations are then canceled is only tested.
+- Only `people.set_disabled` disables an account. Apart from adding that admin, only `people.set_role` and an invitation set a role. That the right invitations are then canceled is only tested.
 
 For what people are shown:
 - The only way for a query or a mutation to look inside a saved proposal is `access.open`. It opens one only for its three people, only for its connector until it has been put to the giver, and for the receiver only after the giver's yes. The job that takes turns looks inside too, and replies to nobody.

@@ -56,13 +56,8 @@ fn of_pair(
   claim succeeds
   claim if succeeds { sums_up(db, accounts, result, made, user.id) }
 
-  newest_of(
-    db,
-    accounts,
-    user,
-    only_between(db, user, access.sent_ids(db, user), one_id, other_id),
-    now,
-  )
+  ids = only_between(db, user, access.sent_ids(db, user), one_id, other_id)
+  newest_of(db, accounts, user, ids, now)
 }
 
 // These are the others between its giver and its receiver.
@@ -83,13 +78,8 @@ pub fn of_proposal(db: State, accounts: Members, user: User, id: Str, now: Momen
 
   pitch = access.find(db, user, id).proposal.pitch
   others = (access.sent_ids(db, user) + access.inbox_ids(db, user)).filter(it => it != id)
-  newest_of(
-    db,
-    accounts,
-    user,
-    only_between(db, user, others, pitch.giver_id, pitch.receiver_id),
-    now,
-  )
+  ids = only_between(db, user, others, pitch.giver_id, pitch.receiver_id)
+  newest_of(db, accounts, user, ids, now)
 }
 
 // It lists three of `ids`, or all if there are fewer, as this reader may read them. It counts the
