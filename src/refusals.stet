@@ -36,6 +36,7 @@ pub fn is_refused_alike(
   prove secrecy.is_known_to(other_db, id, user.id) == secrecy.is_known_to(db, id, user.id)
   first = outcome(user, id, call, copy db, copy tx)
   second = outcome(user, id, call, copy other_db, copy tx)
+  prove if call is :answer(_, _) { identical(first, second) }
   proof_only(identical(first, second))
 }
 
