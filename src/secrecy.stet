@@ -6,7 +6,7 @@ import ./account
 import ./proposal { Answer, Names, Party, Pitch, Proposal }
 import ./state { State }
 
-// Rules 1, 2 and 23.
+// Rule 1.
 pub spec fn may_know_of(saved: Proposal, person_id: Str) -> Bool {
   has_reached_giver = saved.turn is none | some(:asked(_))
   person_id == saved.pitch.connector_id
@@ -42,7 +42,7 @@ pub spec fn is_known_to(db: State, id: Str, person_id: Str) -> Bool {
   saved_under(db, id) is some(saved) and may_know_of(saved, person_id)
 }
 
-// Rule 24. A proposal's giver and receiver are never the same person.
+// Rule 12. A proposal's giver and receiver are never the same person.
 pub spec fn is_between(db: State, id: Str, one_id: Str, other_id: Str) -> Bool {
   saved_under(db, id)?.pitch is some(pitch)
     and (pitch.giver_id == one_id or pitch.giver_id == other_id)
@@ -56,7 +56,7 @@ pub spec fn is_in_line_for(db: State, id: Str, giver_id: Str) -> Bool {
     and saved.withdrawn_at is none
 }
 
-// Rule 28.
+// Rule 13.
 pub spec fn who_has_left(saved: Proposal, accounts: Members) -> Party? {
   if saved.stage() is not (:asking_giver | :asking_receiver) { return none }
   if has_left(accounts, saved.pitch.giver_id) { return :giver }
@@ -79,7 +79,7 @@ pub spec fn outline(saved: Proposal) -> Proposal {
   }
 }
 
-// Rule 13. Whether these are what a proposal's people are called, and what they do, in `db`.
+// Rule 11. Whether these are what a proposal's people are called, and what they do, in `db`.
 pub spec fn are_present(names: Names, db: State, pitch: Pitch) -> Bool {
   names.connector == account.name_of(db, pitch.connector_id)
     and names.giver == account.name_of(db, pitch.giver_id)
@@ -88,8 +88,8 @@ pub spec fn are_present(names: Names, db: State, pitch: Pitch) -> Bool {
     and names.receiver_business == (db.profiles.row(pitch.receiver_id)?.business else "")
 }
 
-// Rules 11, 12 and 23. This is a proposal without the addresses, the notes and the wait in line
-// that are kept from a reader.
+// Rules 1 and 10. This is a proposal without the addresses, the notes and the wait in line that are
+// kept from a reader.
 pub spec fn censored_for(saved: Proposal, reader_id: Str) -> Proposal {
   known = if reader_id == saved.pitch.connector_id { saved } else { as_if_asked_at_once(saved) }
   Proposal {
