@@ -1,15 +1,15 @@
 import server/access_test { Customer }
-import server/scenarios { Reply, anonymous, as_user, checkpoint, wait }
+import server/scenarios { anonymous, as_user, wait }
 import server/two_worlds
-import ./account { joined, mailed_code, signed_in }
-import ./cast { Actor, Cast, actor, asking, lining_up, usual_cast, withdrawing }
-import ./main { play }
-import ./people { invited }
+import ./account
 import ./answering
+import ./cast { Actor, Cast, actor, asking, lining_up, usual_cast, withdrawing }
 import ./history
 import ./introductions
+import ./joining { sign_up, signed_in }
+import ./main { play }
+import ./people
 import ./proposing
-import ./reset
 
 with scenarios
 
@@ -175,8 +175,8 @@ test "the giver and the receiver can't tell each other's address before both hav
     login = worlds.secretly_either(
       owner: admin,
       outsiders: [ann.client],
-      () => sign_di_up_at("di"),
-      () => sign_di_up_at("diana"),
+      () => sign_up(admin, "Di", email: "di@example.com"),
+      () => sign_up(admin, "Di", email: "diana@example.com"),
     )
 
     di_id = copy admin.send(Server.people.list()).filter(it => it.name == "Di")[0].id
@@ -194,14 +194,6 @@ test "the giver and the receiver can't tell each other's address before both hav
     expect ann.refusal(Server.answering.answer(id, true, "")).contains("has left the network")
     expect ann.refusal(withdrawing(id)).contains("Only its connector")
   })
-}
-
-// Di's name is the same whatever her address is. This returns the reply that signs her in.
-fn sign_di_up_at(mailbox: Str) -> Reply {
-  since = checkpoint()
-  signed_in("admin").send(Server.people.invite("Di", "{mailbox}@example.com", :member))
-  anonymous().send(Server.reset.set_password(mailed_code(mailbox, since), "a-password"))
-  anonymous().post_call(Server.account.sign_in("{mailbox}@example.com", "a-password"))
 }
 
 // Takes proposals through every stage but the second yes. The watcher reads each while it's open.
@@ -222,7 +214,7 @@ fn stop_short_of_an_introduction(connector: Actor, giver: Actor, receiver: Actor
 test "only connectors can tell what a stranger's email address is" {
   set_time_limit(5m)
   two_worlds.run(play, worlds => {
-    (admin, (bo, bo_id)) = (signed_in("admin"), invited("bo"))
+    (admin, Actor { client: bo, id: bo_id }) = (signed_in("admin"), actor("bo"))
     _ = worlds.secretly_either(
       owner: admin,
       outsiders: [bo, anonymous()],
@@ -241,7 +233,7 @@ const only_for_admins = """
 
 // This is called for each of two users, on one server.
 fn set_up_users(name: Str) -> Customer {
-  (user, signed_out, admin) = (actor(name), joined("old-{name}"), signed_in("admin"))
+  (user, signed_out, admin) = (actor(name), actor("old-{name}").client, signed_in("admin"))
   expect signed_out.post("/_calls/sign_out", "").status() == 204
   (connector, leaver) = (actor("connector-{name}", :connector), actor("left-{name}", :connector))
   friend = actor("friend-{name}")

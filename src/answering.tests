@@ -2,9 +2,9 @@ import calls { ExportCall }
 import sim
 import tasks
 import server/scenarios
-import ./account { signed_in }
 import ./cast { Cast, actor, asking, usual_cast, withdrawing }
 import ./introductions
+import ./joining { signed_in }
 import ./main { play }
 import ./people
 

@@ -1,12 +1,12 @@
 // A connector's list of proposals, through the page.
 import test_tabs { BrowserTab, css }
 import server/scenarios { becomes_true, wait }
-import ./account { signed_in }
 import ./answering
 import ./cast { Cast, usual_cast, withdrawing }
 import ./gil_and_rae { Strangers, strangers }
 import ./high_street { high_street }
 import ./introductions
+import ./joining { signed_in }
 import ./main { play }
 import ./people
 import ./proposal { Stage }

@@ -1,10 +1,10 @@
 // The people whom the scenes share.
 import calls { Edit, ExportCall, Seen }
-import server/scenarios { Checkpoint, TestClient, last_as_reply, wait }
-import ./account { signed_in }
+import server/scenarios { Checkpoint, TestClient, as_user, last_as_reply, wait }
 import ./answering
 import ./introductions { Introduction }
-import ./people { invited }
+import ./joining { id_of, sign_up, signed_in }
+import ./people
 import ./preferences { Preferences }
 import ./profile { Topics }
 import ./proposal { Stage }
@@ -22,9 +22,11 @@ pub fn usual_cast() -> Cast {
   cast
 }
 
-pub fn actor(name: Str, role: Role = :member) -> Actor {
-  (client, id) = invited(name, role)
-  Actor { client, id }
+// Someone who has joined and signed in. "Ann" is at ann@example.com, unless `email` is given.
+pub fn actor(name: Str, role: Role = :member, email: Str? = none) -> Actor {
+  admin = signed_in("admin")
+  client = as_user(name.lower_ascii()).with_login(sign_up(admin, name, role, email))
+  Actor { client, id: id_of(admin, email else name) }
 }
 
 pub fn Actor.welcome(self, topics: Topics, limit: Int) {

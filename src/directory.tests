@@ -1,6 +1,6 @@
 import server/scenarios { checkpoint, move_clock, wait }
-import ./account { signed_in }
 import ./cast { Actor, Cast, actor, asking, usual_cast }
+import ./joining { signed_in }
 import ./main { play }
 import ./people
 

@@ -1,13 +1,12 @@
 // Five people, before and after two of them have been introduced.
-import ./cast { Actor }
-import ./gils_line { named }
+import ./cast { Actor, actor }
 
 // Cy and Di are connectors. Gil and Rae each welcome Hiring and Leases, with a limit of 10.
 pub data Strangers { cy: Actor, di: Actor, gil: Actor, rae: Actor, bo: Actor }
 
 pub fn strangers() -> Strangers {
-  (cy, di) = (named("Cy", :connector), named("Di", :connector))
-  (gil, rae, bo) = (named("Gil"), named("Rae"), named("Bo"))
+  (cy, di) = (actor("Cy", :connector), actor("Di", :connector))
+  (gil, rae, bo) = (actor("Gil"), actor("Rae"), actor("Bo"))
   for person in [gil, rae] { person.welcome(["Hiring", "Leases"], 10) }
   Strangers { cy, di, gil, rae, bo }
 }

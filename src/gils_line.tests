@@ -1,12 +1,11 @@
 // A busy member with three proposals in line, for the tests of lines and for screenshots.
 import time
 import server/scenarios { Checkpoint, checkpoint, move_clock, wait }
-import ./account { signed_in }
 import ./cast { Actor, actor }
 import ./directory { Availability, Opening }
 import ./introductions
+import ./joining { signed_in }
 import ./proposal { Stage }
-import ./roles { Role }
 
 // Cy and Di are connectors. Gil welcomes Hiring and Leases, with a limit of 2, and declined
 // requests on March 1 and 5. On March 10, A, B and C joined his line, and `since` is from just
@@ -24,8 +23,8 @@ pub data GilsLine {
 }
 
 pub fn gils_line() -> GilsLine {
-  (cy, di) = (named("Cy", :connector), named("Di", :connector))
-  (gil, rae, bo) = (named("Gil"), named("Rae"), named("Bo"))
+  (cy, di) = (actor("Cy", :connector), actor("Di", :connector))
+  (gil, rae, bo) = (actor("Gil"), actor("Rae"), actor("Bo"))
   gil.welcome(["Hiring", "Leases"], 2)
   gil.say_no(cy.ask(gil, rae))
   set_clock("03-05")
@@ -36,12 +35,6 @@ pub fn gils_line() -> GilsLine {
   since = checkpoint()
   (a, b, c) = (cy.line_up(gil, rae), di.line_up(gil, bo, "Leases"), cy.line_up(gil, bo))
   GilsLine { cy, di, gil, rae, bo, a, b, c, since }
-}
-
-pub fn named(name: Str, role: Role = :member) -> Actor {
-  added = actor(name.lower_ascii(), role)
-  added.rename(name)
-  added
 }
 
 // Moves the clock on to 9:00 UTC on a day of 2027, such as "03-31".

@@ -1,9 +1,9 @@
 // Which proposals each reader is told have passed between two people.
 import server/scenarios { wait }
-import ./account { signed_in }
 import ./cast { Actor, asking, withdrawing }
 import ./gil_and_rae { GilAndRae, gil_and_rae }
 import ./gils_line { set_clock }
+import ./joining { signed_in }
 import ./main { play }
 import ./people
 

@@ -4,30 +4,15 @@ import tasks
 import server/scenarios {
   Checkpoint, TestClient, anonymous, checkpoint, kill, last_as_reply, set_peer, start, wait,
 }
-import ./account { code_in, mailed_code, signed_in }
+import ./account
 import ./cast { actor }
+import ./joining { code_in, id_of, invite, joins_by, mailed_code, signed_in }
 import ./main { play }
-import ./people { id_of }
+import ./people
 import ./reset
 import ./roles { Role }
 
 with scenarios
-
-// Returns the code in their link.
-fn invite(sender: TestClient, name: Str, role: Role = :member) -> Text {
-  since = checkpoint()
-  sender.send(Server.people.invite(name, "{name}@example.com", role))
-  mailed_code(name, since)
-}
-
-fn joins_by(code: Str) -> Bool {
-  anonymous().send(Server.reset.set_password(code, "a-password")) catch refusal {
-    expect refusal.code == "bad-link"
-    return false
-  }
-
-  true
-}
 
 // Asks for a password reset, and returns the code if one is mailed.
 fn asks_for_a_link(name: Str) -> Text? {

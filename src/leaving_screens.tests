@@ -1,8 +1,8 @@
 // A proposal that's waiting for an answer when its giver or its receiver is disabled.
 import test_tabs { css }
 import server/scenarios { becomes_true, checkpoint, wait }
-import ./account { signed_in }
 import ./gil_and_rae { Strangers, strangers }
+import ./joining { signed_in }
 import ./main { play }
 
 with scenarios, test_tabs

@@ -3,12 +3,12 @@ import sim
 import tasks
 import time
 import server/scenarios { checkpoint, kill, move_clock, start, wait }
-import ./account { signed_in }
 import ./answering
 import ./cast { Cast, actor, asking, latest_news, lining_up, usual_cast, withdrawing }
 import ./directory { Opening }
 import ./gils_line { GilsLine, describe, gils_line, set_clock }
 import ./introductions
+import ./joining { signed_in }
 import ./main { play }
 import ./people
 import ./proposal { Lapse, Party }

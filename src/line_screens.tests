@@ -2,10 +2,10 @@
 // 9:01.
 import test_tabs { BrowserTab, css }
 import server/scenarios { becomes_true, wait }
-import ./account { signed_in }
 import ./cast { Cast, actor, usual_cast }
 import ./gils_line { GilsLine, gils_line }
 import ./introductions
+import ./joining { signed_in }
 import ./main { play }
 import ./people
 

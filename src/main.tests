@@ -1,6 +1,6 @@
 // Scenes run the real main on a simulated network, disk and clock.
 import server/scenarios
-import ./account { joined }           // so that stet eval has it
+import ./cast { actor }               // so that stet eval has it
 import ./gils_line { gils_line }      // so that stet eval has it
 import ./high_street { high_street }  // so that stet eval has it
 

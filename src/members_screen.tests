@@ -1,9 +1,9 @@
 // The directory, through the page.
 import test_tabs { css, open_blank_tab }
 import server/scenarios { wait }
-import ./account { signed_in }
 import ./cast { Cast, usual_cast }
 import ./high_street { high_street }
+import ./joining { signed_in }
 import ./main { play }
 
 with scenarios, test_tabs

@@ -4,12 +4,12 @@ import calls { Edit }
 import sim
 import tasks
 import server/scenarios { Checkpoint, checkpoint, kill, move_clock, start, wait }
-import ./account { signed_in }
 import ./answering
 import ./cast { Actor, actor, asking, withdrawing }
 import ./directory
 import ./history { History }
 import ./introductions
+import ./joining { signed_in }
 import ./main { play }
 import ./preferences { Preferences }
 import ./proposal { Party, Stage }

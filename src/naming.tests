@@ -1,10 +1,10 @@
 // A proposal keeps the names and businesses that it was made with.
 import test_tabs { css }
 import server/scenarios { checkpoint, kill, start, wait }
-import ./account { signed_in }
 import ./answering
 import ./cast { Actor, actor, latest_news, withdrawing }
 import ./introductions
+import ./joining { signed_in }
 import ./main { play }
 import ./people
 import ./proposal { Party }

@@ -1,7 +1,7 @@
 import server/scenarios { Checkpoint, checkpoint, last_as_reply, wait }
-import ./account { signed_in }
 import ./answering
 import ./cast { Cast, usual_cast, withdrawing }
+import ./joining { signed_in }
 import ./main { play }
 import ./people
 import ./proposal { Party, Stage }

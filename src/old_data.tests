@@ -5,13 +5,14 @@
 // with a different outcome each time. Di has an invitation. Ed has been mailed a code to join, and
 // Flo's is still waiting to be sent.
 import server/scenarios { anonymous, checkpoint, move_clock, wait }
-import ./account { mailed_code, post_join, signed_in }
+import ./account
 import ./cast { Actor, actor, latest_news }
 import ./directory
 import ./history
 import ./introductions
+import ./joining { id_of, invite, joins_by, post_join, signed_in }
 import ./main { play_on }
-import ./people { id_of }
+import ./people
 import ./reset
 
 with scenarios
@@ -40,7 +41,7 @@ test "old data still has every account, and its invitation works" {
   play_on_old_data(() => {
     expect signed_in("cy").send(Server.people.list()).map(it => "{it.name} {it.role.name}")
       == ["Admin admin", "Cy connector", "Gil member", "Bo member", "Rae member", "Di member"]
-    anonymous().send(Server.reset.set_password(dis_invitation, "a-password"))
+    expect joins_by(dis_invitation)
     for name in ["Admin", "Cy", "Gil", "Bo", "Rae", "Di"] {
       expect signed_in(name.lower_ascii()).send(Server.account.my_name()) == name
     }
@@ -71,18 +72,13 @@ test "an old invitation outlasts whoever sent it, unless it has been sent again"
   is_sent_again = each(false, true)
   play_on_old_data(() => {
     wait(48h)  // for the old idempotency keys to expire
-    (al, cy, since) = (actor("al", :admin), returning("cy"), checkpoint())
-    if is_sent_again {
-      cy.client.send(Server.people.invite("Di", "di@example.com", :member))
-    }
-
-    code: Text = if is_sent_again { mailed_code("di", since) } else { dis_invitation }
+    (al, cy) = (actor("al", :admin), returning("cy"))
+    code: Text = if is_sent_again { invite(cy.client, "Di") } else { dis_invitation }
     for id in [cy.id, id_of(al.client, "admin")] {
       al.client.send(Server.people.set_disabled(id, true))
     }
 
-    joining = anonymous().post_call(Server.reset.set_password(code, "a-password"))
-    expect (joining.status() == 200) != is_sent_again
+    expect joins_by(code) != is_sent_again
   })
 }
 

@@ -1,23 +1,10 @@
 import test_tabs { open_tab }
-import server/scenarios { TestClient, anonymous, checkpoint }
-import ./account { mailed_code, signed_in }
+import server/scenarios { TestClient, checkpoint }
+import ./cast { Actor, actor }
+import ./joining { id_of, joins_by, mailed_code, signed_in }
 import ./main { play }
 import ./people
-import ./reset
 import ./roles { Role }
-
-// Returns someone whom the admin has invited, and their account's id.
-pub fn invited(name: Str, role: Role = :member) -> (TestClient, Text) {
-  (admin, since) = (signed_in("admin"), checkpoint())
-  admin.send(Server.people.invite(name, "{name}@example.com", role))
-  anonymous().send(Server.reset.set_password(mailed_code(name, since), "a-password"))
-  (signed_in(name), id_of(admin, name))
-}
-
-pub fn id_of(staff: TestClient, name: Str) -> Text {
-  everyone = staff.send(Server.people.list())
-  copy (everyone.first_where(it => it.email == "{name}@example.com") else panic("not listed")).id
-}
 
 test "an admin invites someone as a connector, demotes them, and disables them"
     with scenarios, test_tabs {
@@ -28,7 +15,7 @@ test "an admin invites someone as a connector, demotes them, and disables them"
     office.type("Their email", "ann@example.com")
     office.type("Their role", "connector")
     office.click("Invite")
-    anonymous().send(Server.reset.set_password(mailed_code("ann", since), "a-password"))
+    expect joins_by(mailed_code("ann", since))
 
     ann = signed_in("ann")
     expect ann.send(Server.people.list()).size == 2
@@ -43,7 +30,7 @@ test "an admin invites someone as a connector, demotes them, and disables them"
 
 test "a connector can't give a role, or disable anyone" with scenarios {
   play(() => {
-    ((ann, _), _, _) = (invited("ann", :connector), invited("bo", :connector), invited("di"))
+    (ann, _, _) = (actor("ann", :connector).client, actor("bo", :connector), actor("di"))
     inviting = Server.people.invite("cy", "cy@example.com", :connector)
     expect ann.send(inviting) fails e and e.kind is :forbidden
     for person in ann.send(Server.people.list()) {
@@ -56,7 +43,7 @@ test "a connector can't give a role, or disable anyone" with scenarios {
 
 test "an admin can disable another, even the first, but not themselves" with scenarios {
   play(() => {
-    ((ann, ann_id), first) = (invited("ann", :admin), signed_in("admin"))
+    (Actor { client: ann, id: ann_id }, first) = (actor("ann", :admin), signed_in("admin"))
     ann.send(Server.people.set_disabled(id_of(ann, "admin"), true))
     expect first.send(Server.people.list()) fails e and e.kind is :signed_out
     expect ann.send(Server.people.set_disabled(ann_id, true)) fails e and e.kind is :forbidden
@@ -65,7 +52,7 @@ test "an admin can disable another, even the first, but not themselves" with sce
 
 test "a connector can't free an address that an admin has disabled" with scenarios {
   play(() => {
-    ((cy, _), admin) = (invited("cy", :connector), signed_in("admin"))
+    (cy, admin) = (actor("cy", :connector).client, signed_in("admin"))
     inviting = Server.people.invite("di", "di@example.com", :member)
     cy.send(inviting)
     admin.send(Server.people.set_disabled(id_of(admin, "di"), true))
@@ -83,7 +70,7 @@ type Standing = pending | joined | disabled_pending | disabled_joined
 fn add_di(role: Role, standing: Standing) {
   admin = signed_in("admin")
   if standing is :joined | :disabled_joined {
-    _ = invited("di", role)
+    _ = actor("di", role)
   } else {
     admin.send(Server.people.invite("di", "di@example.com", role))
   }
@@ -101,7 +88,7 @@ test "the only account that a connector can change is a member's open invitation
   role = each<Role>(:member, :connector, :admin)
   standing = each<Standing>(:pending, :joined, :disabled_pending, :disabled_joined)
   play(() => {
-    (cy, _) = invited("cy", :connector)
+    cy = actor("cy", :connector).client
     add_di(role, standing)
     di = di_as_listed_for(cy) else panic("she was just added")
     is_open_to_cy = role is :member and standing is :pending

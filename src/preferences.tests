@@ -1,8 +1,6 @@
 import test_tabs { css }
 import server/scenarios { wait }
-import ./account { joined }
 import ./cast { actor, asking }
-import ./gils_line { named }
 import ./main { play }
 
 with scenarios
@@ -11,7 +9,7 @@ const chips = ".chip > :first-child"
 
 test "a member picks, types and removes topics, and sets their limit" with test_tabs {
   play(() => {
-    ann = joined("ann")
+    ann = actor("ann").client
     tab = ann.open_tab("/preferences")
     expect tab.value("Requests you'll consider in any 30 days") == "3"
     tab.type("Topics you welcome", "hir")
@@ -32,7 +30,7 @@ test "a member picks, types and removes topics, and sets their limit" with test_
 
 test "a limit or a topic that doesn't fit is explained" with test_tabs {
   play(() => {
-    tab = joined("ann").open_tab("/preferences")
+    tab = actor("ann").client.open_tab("/preferences")
     tab.type("Requests you'll consider in any 30 days", "31")
     tab.type("Topics you welcome", "x".repeat(41))
     tab.press("enter")
@@ -44,7 +42,7 @@ test "a limit or a topic that doesn't fit is explained" with test_tabs {
 
 test "a screen that's out of date can't undo a pause" {
   play(() => {
-    ann = joined("ann")
+    ann = actor("ann").client
     seen = ann.send(Server.preferences.mine())
     _ = ann.send(Server.preferences.save(Edit.of(seen, Preferences { ..seen, limit: 0 })))
     late_edit = Edit.of(seen, Preferences { ..seen, business: "Baker" })
@@ -55,7 +53,7 @@ test "a screen that's out of date can't undo a pause" {
 
 test "a member who types PR and presses Enter doesn't welcome Pricing" with test_tabs {
   play(() => {
-    ann = joined("ann")
+    ann = actor("ann").client
     tab = ann.open_tab("/preferences")
     tab.type("Topics you welcome", "PR")
     tab.press("enter")
@@ -66,7 +64,7 @@ test "a member who types PR and presses Enter doesn't welcome Pricing" with test
 
 test "a space and Enter add no topic" with test_tabs {
   play(() => {
-    tab = joined("ann").open_tab("/preferences")
+    tab = actor("ann").client.open_tab("/preferences")
     tab.type("Topics you welcome", " ")
     tab.press("enter")
     expect tab.count(css(".chip")) == 0
@@ -84,7 +82,7 @@ test "a topic that's typed is saved in the member's own words" (
 ) with test_tabs {
   set_time_limit(2m)
   play(() => {
-    ann = joined("ann")
+    ann = actor("ann").client
     tab = ann.open_tab("/preferences")
     tab.press_in("Topics you welcome", "down")
     suggestions = tab.texts(css("[role=option]"))
@@ -104,7 +102,7 @@ test "a topic that's typed is saved in the member's own words" (
 
 test "topics that aren't saved yet are still there after a look at the inbox" with test_tabs {
   play(() => {
-    ann = joined("ann")
+    ann = actor("ann").client
     tab = ann.open_tab("/preferences")
     tab.type("Topics you welcome", "Sourdough")
     tab.press("enter")
@@ -117,7 +115,7 @@ test "topics that aren't saved yet are still there after a look at the inbox" wi
 
 test "a topic with a comma, a semicolon or quotes is one topic" with test_tabs {
   play(() => {
-    (cy, bo, rae) = (named("Cy", :connector), named("Bo"), named("Rae"))
+    (cy, bo, rae) = (actor("Cy", :connector), actor("Bo"), actor("Rae"))
     written: List<Text> = ["Hiring, but not interns", "Loans under $10,000", `Tax; "VAT"`]
     tab = bo.client.open_tab("/preferences")
     tab.type("Topics you welcome", written[0])
@@ -152,7 +150,7 @@ test "whatever is in a topic, and however it's entered, it's saved as it was wri
   set_time_limit(2m)
   (is_pasted, ending) = (each(false, true), Ending.all[each(0..Ending.all.size)])
   play(() => {
-    ann = joined("ann")
+    ann = actor("ann").client
     tab = ann.open_tab("/preferences")
     for done, topic in marked {
       if is_pasted {
@@ -176,7 +174,7 @@ test "whatever is in a topic, and however it's entered, it's saved as it was wri
 
 test "a tab or a line break in what's pasted is saved as a space" with test_tabs {
   play(() => {
-    ann = joined("ann")
+    ann = actor("ann").client
     tab = ann.open_tab("/preferences")
     tab.paste("Topics you welcome", "Hiring{each("\t", "\n", "\r\n")}bakers")
     tab.click("Save preferences")

@@ -1,10 +1,10 @@
 import sim
 import tasks
 import server/scenarios { anonymous, kill, start, wait }
-import ./account { signed_in }
 import ./cast { Actor, Cast, actor, asking, lining_up, usual_cast }
 import ./gil_and_rae { Strangers, strangers }
 import ./introductions
+import ./joining { signed_in }
 import ./main { play }
 import ./people
 

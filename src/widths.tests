@@ -1,16 +1,13 @@
 // The screens at every width from a phone's to a laptop's, in a real browser.
 import test_tabs { BrowserTab, css }
-import server/scenarios { anonymous, as_user, becomes_true, checkpoint, last_as_reply, wait }
-import ./account { code_in, signed_in }
+import server/scenarios { becomes_true }
 import ./cast { Actor, actor, asking }
 import ./gil_and_rae { GilAndRae, gil_and_rae, strangers }
 import ./gils_line { GilsLine, gils_line }
 import ./high_street { high_street }
 import ./history_screens { form_for }
 import ./main { play }
-import ./people
 import ./proposing
-import ./reset
 
 with scenarios, test_tabs
 
@@ -122,18 +119,6 @@ test "so it does with the longest topic, and with names in where each one stands
   })
 }
 
-fn member_at(name: Str, email: Str) -> Actor {
-  (admin, since) = (signed_in("admin"), checkpoint())
-  admin.send(Server.people.invite(name, email, :member))
-  wait(5s)
-  code = code_in(last_as_reply(since.outgoing_calls("MAIL {email}")))
-  anonymous().send(Server.reset.set_password(code, "a-password"))
-  login = anonymous().post_call(Server.account.sign_in(email, "a-password"))
-  id = admin.send(Server.people.list()).first_where(it => it.email == email)?.id
-    else panic("it's listed")
-  Actor { client: as_user(email.first_bytes(8)).with_login(login), id }
-}
-
 const people_fields: List<Text> = ["Who would be doing the favor?", "Who would they be helping?"]
 
 test "each choice in the form's two lists shows whole" {
@@ -141,7 +126,7 @@ test "each choice in the form's two lists shows whole" {
   name = each(Text("Alexandra Richardson"), "W".repeat(100))
   play(() => {
     email = "alexandra.richardson@northsidebakery.com"
-    member_at(name, email).welcome(["Hiring"], 3)
+    actor(name, email: email).welcome(["Hiring"], 3)
     tab = strangers().cy.client.open_tab("/proposals/new")
     for width in [390, 820] {
       tab.resize(width, 800)
@@ -179,8 +164,8 @@ data Longest { cy: Actor, gil: Actor, rae: Actor, topic: Text }
 fn longest() -> Longest {
   domain = ["w".repeat(63), "w".repeat(63), "w".repeat(57), "com"].join(".")
   (gil, rae) = (
-    member_at("Gil", "gil{"w".repeat(61)}@{domain}"),
-    member_at("Rae", "rae{"w".repeat(61)}@{domain}"),
+    actor("Gil", email: "gil{"w".repeat(61)}@{domain}"),
+    actor("Rae", email: "rae{"w".repeat(61)}@{domain}"),
   )
   (cy, topic) = (actor("cy", :connector), "W".repeat(40))
   for person in [cy, gil, rae] {
