@@ -1,4 +1,5 @@
-import server/scenarios { checkpoint, move_clock, wait }
+import server/scenarios { move_clock, wait }
+import ./calendar { set_clock }
 import ./cast { Actor, Cast, actor, asking, usual_cast }
 import ./joining { signed_in }
 import ./main { play }
@@ -10,8 +11,6 @@ fn availability(connector: Actor, member: Actor) -> Availability? {
   connector.client.send(Server.directory.members())
     .first_where(it => it.id == member.id)?.availability
 }
-
-fn set_clock(to: Moment) { move_clock(Duration.from_ms(to.ms() - checkpoint().at)) }
 
 test "only connectors get the directory, and it has only people who can be proposed" {
   play(() => {

@@ -1,6 +1,7 @@
 // A busy member with three proposals in line, for the tests of lines and for screenshots.
 import time
-import server/scenarios { Checkpoint, checkpoint, move_clock, wait }
+import server/scenarios { Checkpoint, checkpoint, wait }
+import ./calendar { morning_of, set_clock }
 import ./cast { Actor, actor }
 import ./directory { Availability, Opening }
 import ./introductions
@@ -27,26 +28,20 @@ pub fn gils_line() -> GilsLine {
   (gil, rae, bo) = (actor("Gil"), actor("Rae"), actor("Bo"))
   gil.welcome(["Hiring", "Leases"], 2)
   gil.say_no(cy.ask(gil, rae))
-  set_clock("03-05")
+  set_clock(morning_of("03-05"))
   gil.say_no(di.ask(gil, bo))
   wait(1m)  // for the mail to go out
-  set_clock("03-10")
+  set_clock(morning_of("03-10"))
 
   since = checkpoint()
   (a, b, c) = (cy.line_up(gil, rae), di.line_up(gil, bo, "Leases"), cy.line_up(gil, bo))
   GilsLine { cy, di, gil, rae, bo, a, b, c, since }
 }
 
-// Moves the clock on to 9:00 UTC on a day of 2027, such as "03-31".
-pub fn set_clock(day: Str) {
-  moment = time.parse("2027-{day}T09:00:00Z") else panic("there's no such day")
-  move_clock(Duration.from_ms(moment.ms() - checkpoint().at))
-}
-
-// Moves on to that day, and allows the minute in which a turn has to be taken. Everyone signs in
+// Moves on to a day, and allows the minute in which a turn has to be taken. Everyone signs in
 // again afterwards, since a session doesn't last that long.
 pub fn GilsLine.go_to(edit self, day: Str) {
-  set_clock(day)
+  set_clock(morning_of(day))
   wait(1m)
   @sign_in_again()
 }

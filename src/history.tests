@@ -1,8 +1,8 @@
 // Which proposals each reader is told have passed between two people.
 import server/scenarios { wait }
+import ./calendar { morning_of, set_clock }
 import ./cast { Actor, asking, withdrawing }
 import ./gil_and_rae { GilAndRae, gil_and_rae }
-import ./gils_line { set_clock }
 import ./joining { signed_in }
 import ./main { play }
 import ./people
@@ -93,10 +93,10 @@ test "one that waited goes by when it was made for its connector, and when it wa
     GilAndRae { cy, gil, rae, a, .. } = gil_and_rae()
     gil.welcome(["Hiring"], 1)
     waited = cy.line_up(gil, rae)
-    set_clock("03-02")
+    set_clock(morning_of("03-02"))
     direct = cy.client.send(asking(rae, gil, "Leases"))
     rae.say_yes(direct)
-    set_clock("03-03")
+    set_clock(morning_of("03-03"))
     gil.welcome(["Hiring"], 2)
     wait(1m)
     gil.say_yes(waited)

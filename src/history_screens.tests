@@ -1,11 +1,12 @@
 // "Between these two", through the page.
 import test_tabs { BrowserTab, css }
 import server/scenarios { wait }
+import ./calendar { morning_of, set_clock }
 import ./cast { Actor, asking, withdrawing }
 import ./gil_and_rae { GilAndRae, gil_and_rae }
-import ./gils_line { set_clock }
 import ./introductions
 import ./main { play }
+import ./proposal_form { choose, form_for, give_reason, giver_field, reason_field, receiver_field }
 
 with scenarios, test_tabs
 
@@ -33,7 +34,7 @@ test "the only proposal between two people has no list" {
 test "a proposal lists an older or a newer one, in each reader's words and without its note" {
   play(() => {
     GilAndRae { cy, gil, rae, a, .. } = gil_and_rae()
-    set_clock("03-05")
+    set_clock(morning_of("03-05"))
     b = cy.client.send(asking(rae, gil, "Leases"))
     expect rae.client.open_tab("/").is_visible("1 of 10 used")
     raes = screen_of(rae, b)
@@ -54,7 +55,7 @@ test "a proposal lists an older or a newer one, in each reader's words and witho
 // Cy proposes that Gil help Bo on each of March 2 to 6. This returns their ids, in that order.
 fn five_noes(cy: Actor, gil: Actor, bo: Actor) -> List<Text> {
   [2, 3, 4, 5, 6].map(day => {
-    set_clock("03-0{day}")
+    set_clock(morning_of("03-0{day}"))
     id = cy.ask(gil, bo)
     gil.say_no(id)
     id
@@ -74,7 +75,7 @@ test "a proposal lists the newest three of the others, and counts the rest" {
 test "the two see an earlier connector's proposal, and the later connector doesn't" {
   play(() => {
     GilAndRae { di, gil, rae, .. } = gil_and_rae()
-    set_clock("03-08")
+    set_clock(morning_of("03-08"))
     id = di.client.send(asking(gil, rae, "Leases"))
     gils = screen_of(gil, id)
     expect listed(gils) == [cys_a]
@@ -90,7 +91,7 @@ test "one that waited appears on an open screen once it's asked, and is dated by
     GilAndRae { cy, gil, rae, a, .. } = gil_and_rae()
     gil.welcome(["Hiring"], 1)
     _ = cy.line_up(gil, rae)
-    set_clock("03-03")
+    set_clock(morning_of("03-03"))
     (gils, raes) = (screen_of(gil, a), screen_of(rae, a))
     expect listed(gils) == []
 
@@ -102,23 +103,6 @@ test "one that waited appears on an open screen once it's asked, and is dated by
     expect listed(screen_of(cy, a))
       == ["Gil helping Rae Hiring · Proposed by you on Mar 1, 2027 Waiting for Gil"]
   })
-}
-
-const giver_field = "Who would be doing the favor?"
-const receiver_field = "Who would they be helping?"
-const reason_field = "Why should they meet?"
-
-// People are found by their address, which a new name doesn't change.
-fn choose(tab: BrowserTab, field: Str, mailbox: Str) {
-  tab.type(field, "{mailbox}@")
-  tab.click(css("[role=option]", showing: "({mailbox}@example.com)"))
-}
-
-pub fn form_for(connector: Actor, giver: Str, receiver: Str) -> BrowserTab {
-  tab = connector.client.open_tab("/proposals/new")
-  choose(tab, giver_field, giver)
-  choose(tab, receiver_field, receiver)
-  tab
 }
 
 const my_a = "Gil helping Rae Hiring · Proposed by you on Mar 1, 2027 Introduced"
@@ -147,8 +131,7 @@ test "the form's list follows the choice of people, and what's been typed stays"
 test "a connector who opens an entry still has the form as they left it" {
   play(() => {
     tab = form_for(gil_and_rae().cy, "gil", "rae")
-    tab.click("Leases")
-    tab.type(reason_field, "A first hire.")
+    give_reason(tab, "Leases")
     tab.click(css(".history a"))
     expect tab.value(reason_field) == "A first hire." and tab.is_checked("Leases")
     expect listed(tab) == [my_a]
@@ -170,14 +153,13 @@ test "the form lists one that's in line, which is still refused as a repeat" {
   play(() => {
     GilAndRae { cy, gil, rae, .. } = gil_and_rae()
     gil.welcome(["Hiring", "Leases"], 1)
-    set_clock("03-10")
+    set_clock(morning_of("03-10"))
     id = cy.line_up(gil, rae, "Leases")
     tab = form_for(cy, "gil", "rae")
     entry = "Gil helping Rae Leases · Proposed by you on Mar 10, 2027"
     expect listed(tab) == ["{entry} 1st in line", my_a]
 
-    tab.click("Leases")
-    tab.type(reason_field, "A new lease.")
+    give_reason(tab, "Leases", "A new lease.")
     tab.click("Wait in line")
     expect tab.is_visible("You've already proposed this, and it's still in line.")
 
@@ -200,9 +182,7 @@ test "the form goes by who people are, and not by what they're called" {
 test "a list that's slow to come is never another pair's, and doesn't hold up the form" {
   play(() => {
     cy = gil_and_rae().cy
-    tab = form_for(cy, "gil", "rae")
-    tab.click("Hiring")
-    tab.type(reason_field, "A first hire.")
+    tab = form_for(cy, "gil", "rae", "Hiring")
     tab.set_network(:late_request(20s), only: "history/between")
     choose(tab, receiver_field, "bo")
     expect listed(tab) == []
@@ -216,9 +196,7 @@ test "a list that's slow to come is never another pair's, and doesn't hold up th
 
 test "a list that can't be fetched doesn't stop the form, and comes once it can be" {
   play(() => {
-    tab = form_for(gil_and_rae().cy, "gil", "bo")
-    tab.click("Hiring")
-    tab.type(reason_field, "A first hire.")
+    tab = form_for(gil_and_rae().cy, "gil", "bo", "Hiring")
     tab.set_network(:lost_request(1_000), only: "history/between")
     choose(tab, receiver_field, "rae")
     wait(1m)

@@ -2,11 +2,12 @@
 import sim
 import tasks
 import time
-import server/scenarios { checkpoint, kill, move_clock, start, wait }
+import server/scenarios { kill, start, wait }
 import ./answering
+import ./calendar { morning_of, set_clock }
 import ./cast { Cast, actor, asking, latest_news, lining_up, usual_cast, withdrawing }
 import ./directory { Opening }
-import ./gils_line { GilsLine, describe, gils_line, set_clock }
+import ./gils_line { GilsLine, describe, gils_line }
 import ./introductions
 import ./joining { signed_in }
 import ./main { play }
@@ -117,7 +118,7 @@ test "a withdrawal from the line costs nothing, and the giver never learns of it
   play(() => {
     scene = gils_line()
     GilsLine { cy, gil, a, .. } = scene
-    set_clock("03-12")
+    set_clock(morning_of("03-12"))
     cy.client.send(withdrawing(a, :in_line))
     expect scene.stages() == [:withdrawn, :in_line, :in_line]
     expect scene.places() == ["B 1 03-31", "C 2 04-04"]
@@ -130,9 +131,9 @@ test "a withdrawal from the line costs nothing, and the giver never learns of it
 test "its turn comes with nobody signed in, and it then goes on like any other proposal" {
   play(() => {
     var scene = gils_line()
-    set_clock("03-20")
+    set_clock(morning_of("03-20"))
     scene.rae.rename("Rachel")
-    set_clock("03-31")
+    set_clock(morning_of("03-31"))
     wait(55s)
     expect scene.mailed() == ["cy", "gil"]
     expect latest_news("gil", scene.since)
@@ -158,7 +159,7 @@ test "an ordinary proposal that's sent at the very opening doesn't get it" (_ord
     var scene = gils_line()
     some(:busy(opening)) = some(scene.gils_own().opening) else panic("he's at his limit")
     scene.go_to("03-30")
-    move_clock(Duration.from_ms(opening.ms() - checkpoint().at))
+    set_clock(opening)
     simulate(only: [], () => {
       expect scene.di.refusal(asking(scene.gil, scene.rae)).starts_with("Gil has reached their")
       wait(1m)
@@ -170,7 +171,7 @@ test "an ordinary proposal that's sent at the very opening doesn't get it" (_ord
 test "a raised limit takes as many as it has room for, in order" {
   play(() => {
     scene = gils_line()
-    set_clock("03-12")
+    set_clock(morning_of("03-12"))
     scene.gil.welcome(["Hiring", "Leases"], 4)
     wait(1m)
     expect scene.put_to_gil() == [scene.b, scene.a] and scene.gils_own().used == 4
@@ -249,7 +250,7 @@ test "it lapses if any of its three people is disabled at its turn, and not if t
     var scene = gils_line()
     id = copy [scene.cy, scene.gil, scene.rae][Int(party)].id
     signed_in("admin").send(Server.people.set_disabled(id, true))
-    set_clock(if is_back_in_time { "03-30" } else { "03-31" })
+    set_clock(morning_of(if is_back_in_time { "03-30" } else { "03-31" }))
     wait(1m)
     signed_in("admin").send(Server.people.set_disabled(id, false))
     scene.go_to("04-01")
@@ -282,9 +283,9 @@ test "a pause holds the line, however long it lasts" {
 test "turns that were missed are taken when the server starts, and only once" {
   play(() => {
     var scene = gils_line()
-    set_clock("03-30")
+    set_clock(morning_of("03-30"))
     kill()
-    set_clock("05-10")
+    set_clock(morning_of("05-10"))
     for _ in 0..2 {
       start([])
       wait(1m)
@@ -302,7 +303,7 @@ test "each is asked and counted once, even if the server crashes or its disk fai
   play(() => {
     var scene = gils_line()
     simulate(() => {
-      set_clock("04-05")
+      set_clock(morning_of("04-05"))
       wait(5s)
     })
 
@@ -324,7 +325,7 @@ test "a former connector isn't told that the giver has dropped the topic too" {
 test "the giver's inbox dates and places a proposal by when it was asked" {
   play(() => {
     var scene = gils_line()
-    set_clock("03-20")
+    set_clock(morning_of("03-20"))
     scene.bo.welcome(["Hiring"], 1)
     offer = scene.di.ask(scene.bo, scene.gil)
     scene.bo.say_yes(offer)

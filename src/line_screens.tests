@@ -1,6 +1,6 @@
 // Waiting in line, through the page. Gil's requests came just after 9:00, so times round up to
 // 9:01.
-import test_tabs { BrowserTab, css }
+import test_tabs { css }
 import server/scenarios { becomes_true, wait }
 import ./cast { Cast, actor, usual_cast }
 import ./gils_line { GilsLine, gils_line }
@@ -8,16 +8,9 @@ import ./introductions
 import ./joining { signed_in }
 import ./main { play }
 import ./people
+import ./proposal_form { choose, give_reason, receiver_field }
 
 with scenarios, test_tabs
-
-// Fills in the rest of a form whose giver has been chosen.
-fn fill_in(tab: BrowserTab, receiver: Str) {
-  tab.click("Hiring")
-  tab.type("Who would they be helping?", receiver)
-  tab.click("{receiver} ({receiver.lower_ascii()}@example.com)")
-  tab.type("Why should they meet?", "A first hire.")
-}
 
 test "the directory and the form show the line, and a connector joins it once" {
   play(() => {
@@ -29,7 +22,8 @@ test "the directory and the form show the line, and a connector joins it once" {
       == ["Can be asked again May 4, 2027", "from 9:01 AM", "3 in line"]
     expect tab.is_disabled("Ask Gil first")
 
-    fill_in(tab, "Rae")
+    choose(tab, receiver_field, "rae")
+    give_reason(tab, "Hiring")
     tab.set_network(each(:ok, :lost_reply(1), :repeat(5s)))
     tab.click("Wait in line")
     wait(45s)
@@ -45,7 +39,8 @@ test "a connector who loses the last opening joins no line until they choose to"
     di = actor("di", :connector)
     ann.welcome(["Hiring"], 1)
     tab = di.client.open_tab("/proposals/new?ask={ann.id}")
-    fill_in(tab, "bo")
+    choose(tab, receiver_field, "bo")
+    give_reason(tab, "Hiring")
     expect not tab.is_visible("Wait in line")
     tab.set_network(:late_request(2s))
     tab.click("Ask ann first")

@@ -5,6 +5,7 @@ import ./cast { Cast, usual_cast }
 import ./high_street { high_street }
 import ./joining { signed_in }
 import ./main { play }
+import ./proposal_form { giver_field }
 
 with scenarios, test_tabs
 
@@ -34,7 +35,7 @@ test "a connector searches by topic, and Ask starts a proposal to that member" {
     wait(1s)
     expect tab.texts(css("tbody strong")) == ["Dev Patel", "Tom Whelan"]
     tab.click("Ask Dev Patel")
-    expect tab.value("Who would be doing the favor?") == "Dev Patel (dev@example.com)"
+    expect tab.value(giver_field) == "Dev Patel (dev@example.com)"
     expect tab.texts(css(".topic-choices label")) == ["Leases"]
   })
 }

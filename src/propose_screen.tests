@@ -1,28 +1,21 @@
 // Proposing an introduction, through the page.
-import test_tabs { BrowserTab, css }
+import test_tabs { css }
 import server/scenarios { becomes_true, wait }
-import ./cast { Actor, Cast, actor, usual_cast }
+import ./cast { Cast, actor, usual_cast }
 import ./directory
 import ./main { play }
+import ./proposal_form { choose, form_for, give_reason, giver_field, reason_field, receiver_field }
 
 with scenarios, test_tabs
-
-// Fills in the form to ask Ann to help `receiver`, and doesn't send it.
-fn filled_form(connector: Actor, receiver: Str = "bo") -> BrowserTab {
-  tab = connector.client.open_tab("/proposals/new")
-  tab.type("Who would be doing the favor?", "hiring")
-  tab.click("ann (ann@example.com)")
-  tab.click("Hiring")
-  tab.type("Who would they be helping?", receiver)
-  tab.click("{receiver} ({receiver}@example.com)")
-  tab.type("Why should they meet?", "A first hire.")
-  tab
-}
 
 test "a connector finds a giver by topic, and asks once, whatever the network does" {
   play(() => {
     Cast { cy, ann, .. } = usual_cast()
-    tab = filled_form(cy)
+    tab = cy.client.open_tab("/proposals/new")
+    choose(tab, giver_field, "ann", search: "hiring")
+    expect tab.value(giver_field) == "ann (ann@example.com)"
+    choose(tab, receiver_field, "bo")
+    give_reason(tab, "Hiring")
     tab.set_network(each(:ok, :lost_reply(1), :repeat(5s)))
     tab.click("Ask ann first")
     wait(45s)
@@ -34,9 +27,8 @@ test "a connector finds a giver by topic, and asks once, whatever the network do
 test "a connector who changes the giver has to choose one of the new giver's topics" {
   play(() => {
     actor("di").welcome(["Leases", "Pricing"], 1)
-    tab = filled_form(usual_cast().cy)
-    tab.type("Who would be doing the favor?", "di")
-    tab.click("di (di@example.com)")
+    tab = form_for(usual_cast().cy, "ann", "bo", "Hiring")
+    choose(tab, giver_field, "di")
     expect tab.texts(css(".topic-choices label")) == ["Leases", "Pricing"]
     tab.click("Ask di first")
     expect tab.texts(css(".field-error")) == ["Choose one of their topics."]
@@ -48,7 +40,7 @@ test "a connector who changes the giver has to choose one of the new giver's top
 
 test "choosing the same person twice is explained" {
   play(() => {
-    tab = filled_form(usual_cast().cy, "ann")
+    tab = form_for(usual_cast().cy, "ann", "ann", "Hiring")
     tab.click("Ask ann first")
     expect tab.is_visible("Choose two different people.")
   })
@@ -58,21 +50,22 @@ test "of two connectors who both see the last opening, the second gets the date 
   play(() => {
     Cast { cy, ann, .. } = usual_cast()
     ann.welcome(["Hiring"], 1)
-    (quick, slow) = (filled_form(cy), filled_form(actor("di", :connector)))
+    quick = form_for(cy, "ann", "bo", "Hiring")
+    slow = form_for(actor("di", :connector), "ann", "bo", "Hiring")
     slow.set_network(:late_request(2s))
     slow.click("Ask ann first")
     quick.click("Ask ann first")
     expect becomes_true(10s, () => slow.screen().contains("ann has reached their limit"))
     expect slow.is_visible("Can be asked again Mar 31, 2027") and slow.is_disabled("Ask ann first")
-    expect slow.value("Why should they meet?") == "A first hire."
+    expect slow.value(reason_field) == "A first hire."
   })
 }
 
 test "after a reload, the form never names one giver and shows another's topics" {
   play(() => {
-    tab = filled_form(usual_cast().cy)
+    tab = form_for(usual_cast().cy, "ann", "bo", "Hiring")
     tab.reload()
-    expect tab.value("Who would be doing the favor?").starts_with("ann") == tab.is_visible("Hiring")
+    expect tab.value(giver_field).starts_with("ann") == tab.is_visible("Hiring")
   })
 }
 

@@ -5,8 +5,8 @@ import ./cast { Actor, actor, asking }
 import ./gil_and_rae { GilAndRae, gil_and_rae, strangers }
 import ./gils_line { GilsLine, gils_line }
 import ./high_street { high_street }
-import ./history_screens { form_for }
 import ./main { play }
+import ./proposal_form { form_for, give_reason, giver_field, receiver_field }
 import ./proposing
 
 with scenarios, test_tabs
@@ -119,8 +119,6 @@ test "so it does with the longest topic, and with names in where each one stands
   })
 }
 
-const people_fields: List<Text> = ["Who would be doing the favor?", "Who would they be helping?"]
-
 test "each choice in the form's two lists shows whole" {
   set_time_limit(2m)
   name = each(Text("Alexandra Richardson"), "W".repeat(100))
@@ -130,7 +128,7 @@ test "each choice in the form's two lists shows whole" {
     tab = strangers().cy.client.open_tab("/proposals/new")
     for width in [390, 820] {
       tab.resize(width, 800)
-      for field in people_fields {
+      for field in [giver_field, receiver_field] {
         tab.type(field, "alex")
         expect tab.texts(css("[role=option]")) == ["{name} ({email})"]
         expect not tab.overflows_horizontally(
@@ -185,14 +183,13 @@ test "nothing on the form scrolls sideways, with either list open or after a ref
     for name in ["ed", "flo"] { _ = cy.line_up(gil, actor(name), topic) }
     tab = cy.client.open_tab("/proposals/new")
     var scrolled = Map<Text, List<Int>>()
-    for (field, search) in [(people_fields[0], "gilw"), (people_fields[1], "raew")] {
+    for (field, search) in [(giver_field, "gilw"), (receiver_field, "raew")] {
       tab.type(field, search)
       scrolled[field] = widths_that_scroll(tab)
       tab.click(css("[role=option]"))
     }
 
-    tab.click(topic)
-    tab.type("Why should they meet?", "W".repeat(1_000))
+    give_reason(tab, topic, "W".repeat(1_000))
     scrolled["filled in"] = widths_that_scroll(tab)
     tab.click("Wait in line")
     expect tab.screen().contains("You already have two proposals in line for W")
