@@ -2,8 +2,7 @@
 import test_tabs { BrowserTab, css }
 import server/scenarios { becomes_true, wait }
 import ./answering
-import ./cast { Cast, usual_cast, withdrawing }
-import ./gil_and_rae { Strangers, strangers }
+import ./cast { Cast, Five, five_people, usual_cast, withdrawing }
 import ./high_street { high_street }
 import ./introductions
 import ./joining { signed_in }
@@ -67,7 +66,7 @@ fn found_by(tab: BrowserTab, search: Str) -> List<Text> {
 
 test "the search finds those that were declined or withdrawn, as well as those that are closed" {
   play(() => {
-    Strangers { cy, gil, rae, bo, .. } = strangers()
+    Five { cy, gil, rae, bo, .. } = five_people()
     gil.say_no(cy.ask(gil, bo))
     second = cy.ask(gil, rae)
     gil.say_yes(second)
@@ -86,7 +85,7 @@ test "the search finds those that were declined or withdrawn, as well as those t
 
 test "wherever a proposal stands, the words in its row find it" {
   play(() => {
-    Strangers { cy, di, gil, rae, bo } = strangers()
+    Five { cy, di, gil, rae, bo } = five_people()
     answers: List<List<Bool>> = [[false], [true, false], [true, true], [true]]
     for given in answers {
       id = cy.ask(gil, rae)

@@ -22,6 +22,16 @@ pub fn usual_cast() -> Cast {
   cast
 }
 
+// Cy and Di are connectors. Gil and Rae each welcome Hiring and Leases, with a limit of 10.
+pub data Five { cy: Actor, di: Actor, gil: Actor, rae: Actor, bo: Actor }
+
+pub fn five_people() -> Five {
+  (cy, di) = (actor("Cy", :connector), actor("Di", :connector))
+  (gil, rae, bo) = (actor("Gil"), actor("Rae"), actor("Bo"))
+  for person in [gil, rae] { person.welcome(["Hiring", "Leases"], 10) }
+  Five { cy, di, gil, rae, bo }
+}
+
 // Someone who has joined and signed in. "Ann" is at ann@example.com, unless `email` is given.
 pub fn actor(name: Str, role: Role = :member, email: Str? = none) -> Actor {
   admin = signed_in("admin")
@@ -50,6 +60,13 @@ pub fn asking(giver: Actor, receiver: Actor, topic: Str = "Hiring") -> ExportCal
 // Proposes an introduction, and returns its id.
 pub fn Actor.ask(self, giver: Actor, receiver: Actor) -> Text {
   @client.send(asking(giver, receiver))
+}
+
+// Like `ask`, but both then say yes.
+pub fn Actor.introduce(self, giver: Actor, receiver: Actor) -> Text {
+  id = @ask(giver, receiver)
+  for person in [giver, receiver] { person.say_yes(id) }
+  id
 }
 
 pub fn lining_up(giver: Actor, receiver: Actor, topic: Str = "Hiring") -> ExportCall<Text> {

@@ -1,8 +1,7 @@
 // Which proposals each reader is told have passed between two people.
 import server/scenarios { wait }
 import ./calendar { morning_of, set_clock }
-import ./cast { Actor, asking, withdrawing }
-import ./gil_and_rae { GilAndRae, gil_and_rae }
+import ./cast { Actor, Five, asking, five_people, withdrawing }
 import ./joining { signed_in }
 import ./main { play }
 import ./people
@@ -21,7 +20,8 @@ fn beside(reader: Actor, id: Str) -> (List<Text>, Int) {
 
 test "only proposals between exactly those two are listed, either way round" {
   play(() => {
-    GilAndRae { cy, gil, rae, bo, a, .. } = gil_and_rae()
+    Five { cy, gil, rae, bo, .. } = five_people()
+    a = cy.introduce(gil, rae)
     (b, for_bo, _) = (cy.ask(rae, gil), cy.ask(gil, bo), cy.ask(rae, bo))
     expect on_form(cy, gil, rae) == ([b, a], 0) and on_form(cy, rae, gil) == ([b, a], 0)
     expect on_form(cy, bo, gil) == ([for_bo], 0) and on_form(cy, gil, gil) == ([], 0)
@@ -35,7 +35,8 @@ test "only proposals between exactly those two are listed, either way round" {
 
 test "a receiver's list neither has nor counts those that the giver didn't say yes to" {
   play(() => {
-    GilAndRae { cy, gil, rae, a, .. } = gil_and_rae()
+    Five { cy, gil, rae, .. } = five_people()
+    a = cy.introduce(gil, rae)
     for _ in 0..3 { gil.say_no(cy.ask(gil, rae)) }
     cy.client.send(withdrawing(cy.ask(gil, rae)))
     unanswered = cy.ask(gil, rae)
@@ -50,7 +51,8 @@ test "a receiver's list neither has nor counts those that the giver didn't say y
 
 test "a connector's list neither has nor counts another's, even if they're an admin" {
   play(() => {
-    GilAndRae { cy, di, gil, rae, a, .. } = gil_and_rae()
+    Five { cy, di, gil, rae, .. } = five_people()
+    a = cy.introduce(gil, rae)
     signed_in("admin").send(Server.people.set_role(di.id, :admin))
     for _ in 0..3 { gil.say_no(cy.ask(gil, rae)) }
     expect on_form(di, gil, rae) == ([], 0)
@@ -64,7 +66,8 @@ test "a connector's list neither has nor counts another's, even if they're an ad
 // Otherwise she could try each id in the directory, and so find the address of whoever it's for.
 test "a connector who has been asked can't use the form's query to find whom it's for" {
   play(() => {
-    GilAndRae { cy, di, rae, .. } = gil_and_rae()
+    Five { cy, di, gil, rae, .. } = five_people()
+    _ = cy.introduce(gil, rae)
     di.welcome(["Hiring"], 1)
     _ = cy.ask(di, rae)
     expect on_form(di, di, rae) == ([], 0)
@@ -73,7 +76,8 @@ test "a connector who has been asked can't use the form's query to find whom it'
 
 test "only its connector gets one that's in line, was withdrawn from there or has lapsed" {
   play(() => {
-    GilAndRae { cy, gil, rae, a, .. } = gil_and_rae()
+    Five { cy, gil, rae, .. } = five_people()
+    a = cy.introduce(gil, rae)
     gil.welcome(["Hiring", "Leases"], 1)
     withdrawn = cy.line_up(gil, rae)
     cy.client.send(withdrawing(withdrawn, :in_line))
@@ -90,7 +94,8 @@ test "only its connector gets one that's in line, was withdrawn from there or ha
 
 test "one that waited goes by when it was made for its connector, and when it was asked for others" {
   play(() => {
-    GilAndRae { cy, gil, rae, a, .. } = gil_and_rae()
+    Five { cy, gil, rae, .. } = five_people()
+    a = cy.introduce(gil, rae)
     gil.welcome(["Hiring"], 1)
     waited = cy.line_up(gil, rae)
     set_clock(morning_of("03-02"))

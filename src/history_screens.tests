@@ -2,8 +2,7 @@
 import test_tabs { BrowserTab, css }
 import server/scenarios { wait }
 import ./calendar { morning_of, set_clock }
-import ./cast { Actor, asking, withdrawing }
-import ./gil_and_rae { GilAndRae, gil_and_rae }
+import ./cast { Actor, Five, asking, five_people, withdrawing }
 import ./introductions
 import ./main { play }
 import ./proposal_form { choose, form_for, give_reason, giver_field, reason_field, receiver_field }
@@ -26,14 +25,16 @@ const cys_a = "Gil helping Rae Hiring · Proposed by Cy on Mar 1, 2027 Introduce
 
 test "the only proposal between two people has no list" {
   play(() => {
-    GilAndRae { cy, gil, rae, a, .. } = gil_and_rae()
+    Five { cy, gil, rae, .. } = five_people()
+    a = cy.introduce(gil, rae)
     for reader in [cy, gil, rae] { expect listed(screen_of(reader, a)) == [] }
   })
 }
 
 test "a proposal lists an older or a newer one, in each reader's words and without its note" {
   play(() => {
-    GilAndRae { cy, gil, rae, a, .. } = gil_and_rae()
+    Five { cy, gil, rae, .. } = five_people()
+    a = cy.introduce(gil, rae)
     set_clock(morning_of("03-05"))
     b = cy.client.send(asking(rae, gil, "Leases"))
     expect rae.client.open_tab("/").is_visible("1 of 10 used")
@@ -64,7 +65,8 @@ fn five_noes(cy: Actor, gil: Actor, bo: Actor) -> List<Text> {
 
 test "a proposal lists the newest three of the others, and counts the rest" {
   play(() => {
-    GilAndRae { cy, gil, bo, .. } = gil_and_rae()
+    Five { cy, gil, rae, bo, .. } = five_people()
+    _ = cy.introduce(gil, rae)
     entries = [6, 4, 3].map(
       day => Text("Gil helping Bo Hiring · Proposed by Cy on Mar {day}, 2027 You declined")
     )
@@ -74,7 +76,8 @@ test "a proposal lists the newest three of the others, and counts the rest" {
 
 test "the two see an earlier connector's proposal, and the later connector doesn't" {
   play(() => {
-    GilAndRae { di, gil, rae, .. } = gil_and_rae()
+    Five { cy, di, gil, rae, .. } = five_people()
+    _ = cy.introduce(gil, rae)
     set_clock(morning_of("03-08"))
     id = di.client.send(asking(gil, rae, "Leases"))
     gils = screen_of(gil, id)
@@ -88,7 +91,8 @@ test "the two see an earlier connector's proposal, and the later connector doesn
 
 test "one that waited appears on an open screen once it's asked, and is dated by that" {
   play(() => {
-    GilAndRae { cy, gil, rae, a, .. } = gil_and_rae()
+    Five { cy, gil, rae, .. } = five_people()
+    a = cy.introduce(gil, rae)
     gil.welcome(["Hiring"], 1)
     _ = cy.line_up(gil, rae)
     set_clock(morning_of("03-03"))
@@ -109,7 +113,8 @@ const my_a = "Gil helping Rae Hiring · Proposed by you on Mar 1, 2027 Introduce
 
 test "the form's list follows the choice of people, and what's been typed stays" {
   play(() => {
-    GilAndRae { cy, a, .. } = gil_and_rae()
+    Five { cy, gil, rae, .. } = five_people()
+    a = cy.introduce(gil, rae)
     tab = cy.client.open_tab("/proposals/new")
     choose(tab, giver_field, "gil")
     expect listed(tab) == []
@@ -130,7 +135,9 @@ test "the form's list follows the choice of people, and what's been typed stays"
 
 test "a connector who opens an entry still has the form as they left it" {
   play(() => {
-    tab = form_for(gil_and_rae().cy, "gil", "rae")
+    Five { cy, gil, rae, .. } = five_people()
+    _ = cy.introduce(gil, rae)
+    tab = form_for(cy, "gil", "rae")
     give_reason(tab, "Leases")
     tab.click(css(".history a"))
     expect tab.value(reason_field) == "A first hire." and tab.is_checked("Leases")
@@ -140,7 +147,8 @@ test "a connector who opens an entry still has the form as they left it" {
 
 test "the form lists the newest three, and counts the rest" {
   play(() => {
-    GilAndRae { cy, gil, bo, .. } = gil_and_rae()
+    Five { cy, gil, rae, bo, .. } = five_people()
+    _ = cy.introduce(gil, rae)
     _ = five_noes(cy, gil, bo)
     entries = [6, 5, 4].map(
       day => Text("Gil helping Bo Hiring · Proposed by you on Mar {day}, 2027 Gil declined")
@@ -151,7 +159,8 @@ test "the form lists the newest three, and counts the rest" {
 
 test "the form lists one that's in line, which is still refused as a repeat" {
   play(() => {
-    GilAndRae { cy, gil, rae, .. } = gil_and_rae()
+    Five { cy, gil, rae, .. } = five_people()
+    _ = cy.introduce(gil, rae)
     gil.welcome(["Hiring", "Leases"], 1)
     set_clock(morning_of("03-10"))
     id = cy.line_up(gil, rae, "Leases")
@@ -171,7 +180,8 @@ test "the form lists one that's in line, which is still refused as a repeat" {
 
 test "the form goes by who people are, and not by what they're called" {
   play(() => {
-    GilAndRae { cy, rae, bo, .. } = gil_and_rae()
+    Five { cy, gil, rae, bo, .. } = five_people()
+    _ = cy.introduce(gil, rae)
     rae.rename("Rachel")
     bo.rename("Rae")
     expect listed(form_for(cy, "gil", "rae")) == [my_a]
@@ -181,7 +191,8 @@ test "the form goes by who people are, and not by what they're called" {
 
 test "a list that's slow to come is never another pair's, and doesn't hold up the form" {
   play(() => {
-    cy = gil_and_rae().cy
+    Five { cy, gil, rae, .. } = five_people()
+    _ = cy.introduce(gil, rae)
     tab = form_for(cy, "gil", "rae", "Hiring")
     tab.set_network(:late_request(20s), only: "history/between")
     choose(tab, receiver_field, "bo")
@@ -196,7 +207,9 @@ test "a list that's slow to come is never another pair's, and doesn't hold up th
 
 test "a list that can't be fetched doesn't stop the form, and comes once it can be" {
   play(() => {
-    tab = form_for(gil_and_rae().cy, "gil", "bo", "Hiring")
+    Five { cy, gil, rae, .. } = five_people()
+    _ = cy.introduce(gil, rae)
+    tab = form_for(cy, "gil", "bo", "Hiring")
     tab.set_network(:lost_request(1_000), only: "history/between")
     choose(tab, receiver_field, "rae")
     wait(1m)

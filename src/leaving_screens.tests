@@ -1,7 +1,7 @@
 // A proposal that's waiting for an answer when its giver or its receiver is disabled.
 import test_tabs { css }
 import server/scenarios { becomes_true, checkpoint, wait }
-import ./gil_and_rae { Strangers, strangers }
+import ./cast { Five, five_people }
 import ./joining { signed_in }
 import ./main { play }
 
@@ -9,7 +9,7 @@ with scenarios, test_tabs
 
 test "a receiver whose giver has left is told so, and can say yes once they're back" {
   play(() => {
-    Strangers { cy, gil, bo, .. } = strangers()
+    Five { cy, gil, bo, .. } = five_people()
     id = cy.ask(gil, bo)
     gil.say_yes(id)
     wait(1m)  // for the mail to go out
@@ -40,7 +40,7 @@ test "a receiver whose giver has left is told so, and can say yes once they're b
 
 test "one whose receiver has left still counts, stays hidden from them, and can be withdrawn" {
   play(() => {
-    Strangers { cy, gil, rae, .. } = strangers()
+    Five { cy, gil, rae, .. } = five_people()
     id = cy.ask(gil, rae)
     rae.set_disabled(true)
     (gils, cys) = (gil.client.open_tab("/"), cy.client.open_tab("/introductions/{id}"))
@@ -64,7 +64,7 @@ test "one whose receiver has left still counts, stays hidden from them, and can 
 
 test "it has the name that it kept, and the giver's if both have left, between these two as well" {
   play(() => {
-    Strangers { cy, gil, rae, .. } = strangers()
+    Five { cy, gil, rae, .. } = five_people()
     (first, second) = (cy.ask(gil, rae), cy.ask(rae, gil))
     gil.rename("Gilbert")
     gil.set_disabled(true)
@@ -81,7 +81,7 @@ test "it has the name that it kept, and the giver's if both have left, between t
 
 test "a no from a screen that's out of date is still accepted" {
   play(() => {
-    Strangers { cy, gil, rae, .. } = strangers()
+    Five { cy, gil, rae, .. } = five_people()
     id = cy.ask(gil, rae)
     tab = gil.client.open_tab("/")
     tab.click("Say no to Rae")

@@ -5,7 +5,7 @@ import time
 import server/scenarios { kill, start, wait }
 import ./answering
 import ./calendar { morning_of, set_clock }
-import ./cast { Cast, actor, asking, latest_news, lining_up, usual_cast, withdrawing }
+import ./cast { Cast, Five, actor, asking, latest_news, lining_up, usual_cast, withdrawing }
 import ./directory { Opening }
 import ./gils_line { GilsLine, describe, gils_line }
 import ./introductions
@@ -19,7 +19,7 @@ with scenarios
 test "a proposal in line uses no request, sends no mail, and is only its connector's to see" {
   play(() => {
     scene = gils_line()
-    GilsLine { cy, di, gil, rae, bo, a, b, c, .. } = scene
+    GilsLine { people: Five { cy, di, gil, rae, bo }, a, b, c, .. } = scene
     expect scene.stages() == [:in_line, :in_line, :in_line]
     expect cy.client.send(Server.introductions.sent()).map(it => it.id)[..2] == [c, a]
     expect di.client.send(Server.introductions.sent())
@@ -44,14 +44,14 @@ test "connectors see their own places and the back of the line, and the giver se
     expect scene.listed() == "2 of 2, 3 in line, 05-04"
     expect describe(scene.gils_own().opening) == "03-31"
     expect scene.gils_own().opening
-      == scene.cy.look_at(scene.a).wait?.place?.expected_at.map(at => Opening.busy(at))
+      == scene.people.cy.look_at(scene.a).wait?.place?.expected_at.map(at => Opening.busy(at))
   })
 }
 
 test "a third from one connector, a repeat and an ordinary proposal are all refused" {
   play(() => {
     scene = gils_line()
-    GilsLine { cy, di, gil, rae, bo, .. } = scene
+    Five { cy, di, gil, rae, bo } = scene.people
     expect cy.refusal(lining_up(gil, di)) == "You already have two proposals in line for Gil."
     for repeat in [lining_up(gil, bo, "Leases"), asking(gil, bo)] {
       expect di.refusal(repeat) == "You've already proposed this, and it's still in line."
@@ -69,7 +69,7 @@ test "a third from one connector, a repeat and an ordinary proposal are all refu
 
 test "a connector's two places are for each line, and a withdrawal frees one" {
   play(() => {
-    GilsLine { cy, di, gil, rae, bo, a, .. } = gils_line()
+    GilsLine { people: Five { cy, di, gil, rae, bo }, a, .. } = gils_line()
     bo.welcome(["Hiring"], 1)
     _ = di.ask(bo, rae)
     expect cy.look_at(cy.line_up(bo, rae)).stage is :in_line
@@ -80,7 +80,7 @@ test "a connector's two places are for each line, and a withdrawal frees one" {
 
 test "waiting in line is checked like any proposal, and refused during a pause" {
   play(() => {
-    GilsLine { cy, di, gil, rae, bo, .. } = gils_line()
+    Five { cy, di, gil, rae, bo } = gils_line().people
     expect bo.refusal(lining_up(gil, rae)) == "That's only for connectors."
     expect di.refusal(lining_up(gil, gil)) == "Choose two different people."
     expect di.refusal(lining_up(gil, di)).starts_with("You can't be in your own proposal.")
@@ -104,7 +104,7 @@ test "a member who has become free is asked at once" {
 
 test "a connector who sends four at once gets just two places" (_order: sim.Seed) {
   play(() => {
-    GilsLine { cy, di, gil, rae, bo, .. } = gils_line()
+    Five { cy, di, gil, rae, bo } = gils_line().people
     (ed, receivers) = (actor("ed", :connector), [cy, di, rae, bo])
     simulate(only: [], () => {
       replies = tasks.map(receivers, receiver => ed.client.post_call(lining_up(gil, receiver)))
@@ -117,7 +117,7 @@ test "a connector who sends four at once gets just two places" (_order: sim.Seed
 test "a withdrawal from the line costs nothing, and the giver never learns of it" {
   play(() => {
     scene = gils_line()
-    GilsLine { cy, gil, a, .. } = scene
+    GilsLine { people: Five { cy, gil, .. }, a, .. } = scene
     set_clock(morning_of("03-12"))
     cy.client.send(withdrawing(a, :in_line))
     expect scene.stages() == [:withdrawn, :in_line, :in_line]
@@ -132,7 +132,7 @@ test "its turn comes with nobody signed in, and it then goes on like any other p
   play(() => {
     var scene = gils_line()
     set_clock(morning_of("03-20"))
-    scene.rae.rename("Rachel")
+    scene.people.rae.rename("Rachel")
     set_clock(morning_of("03-31"))
     wait(55s)
     expect scene.mailed() == ["cy", "gil"]
@@ -142,7 +142,7 @@ test "its turn comes with nobody signed in, and it then goes on like any other p
       == "Your proposal's turn has come, and Gil has been asked to help Rae."
 
     scene.sign_in_again()
-    GilsLine { gil, rae, a, .. } = scene
+    GilsLine { people: Five { gil, rae, .. }, a, .. } = scene
     expect scene.put_to_gil() == [a] and gil.look_at(a).receiver.name == "Rae"
     expect scene.gils_own().used == 2 and scene.stages() == [:asking_giver, :in_line, :in_line]
     expect scene.places() == ["B 1 04-04", "C 2 04-30"]
@@ -159,9 +159,10 @@ test "an ordinary proposal that's sent at the very opening doesn't get it" (_ord
     var scene = gils_line()
     some(:busy(opening)) = some(scene.gils_own().opening) else panic("he's at his limit")
     scene.go_to("03-30")
+    Five { di, gil, rae, .. } = scene.people
     set_clock(opening)
     simulate(only: [], () => {
-      expect scene.di.refusal(asking(scene.gil, scene.rae)).starts_with("Gil has reached their")
+      expect di.refusal(asking(gil, rae)).starts_with("Gil has reached their")
       wait(1m)
       expect scene.put_to_gil() == [scene.a]
     })
@@ -172,7 +173,7 @@ test "a raised limit takes as many as it has room for, in order" {
   play(() => {
     scene = gils_line()
     set_clock(morning_of("03-12"))
-    scene.gil.welcome(["Hiring", "Leases"], 4)
+    scene.people.gil.welcome(["Hiring", "Leases"], 4)
     wait(1m)
     expect scene.put_to_gil() == [scene.b, scene.a] and scene.gils_own().used == 4
     expect scene.places() == ["C 1 03-31"] and scene.listed() == "4 of 4, 1 in line, 04-04"
@@ -183,7 +184,7 @@ test "a raised limit takes as many as it has room for, in order" {
 test "a lowered limit puts the next turn off" {
   play(() => {
     var scene = gils_line()
-    scene.gil.welcome(["Hiring", "Leases"], 1)
+    scene.people.gil.welcome(["Hiring", "Leases"], 1)
     expect scene.places() == ["A 1 04-04", "B 2 05-04", "C 3 06-03"]
     scene.go_to("04-03")
     expect scene.put_to_gil() == []
@@ -196,7 +197,7 @@ test "a withdrawal from a screen that still shows it in line is stopped once it'
   play(() => {
     var scene = gils_line()
     scene.go_to("03-31")
-    expect scene.cy.client.send(withdrawing(scene.a, :in_line)) fails error
+    expect scene.people.cy.client.send(withdrawing(scene.a, :in_line)) fails error
       and error.code == "changed_elsewhere"
     expect scene.put_to_gil() == [scene.a]
   })
@@ -205,23 +206,24 @@ test "a withdrawal from a screen that still shows it in line is stopped once it'
 test "a dropped topic is judged only at each turn, and a lapse is for good" {
   play(() => {
     var scene = gils_line()
-    scene.gil.welcome(["Leases"], 2)
+    scene.people.gil.welcome(["Leases"], 2)
     scene.go_to("03-30")
     expect scene.stages() == [:in_line, :in_line, :in_line]
 
     scene.go_to("03-31")
     expect scene.stages() == [:not_asked, :asking_giver, :in_line]
-    expect scene.cy.look_at(scene.a).wait?.lapse == :topic_dropped
+    expect scene.people.cy.look_at(scene.a).wait?.lapse == :topic_dropped
     expect scene.mailed() == ["cy", "di", "gil"] and scene.gils_own().used == 2
     expect latest_news("cy", scene.since)
       == "Your proposal that Gil help Rae has lapsed, and neither will be told."
-    for outsider in [scene.gil, scene.rae] {
+    for outsider in [scene.people.gil, scene.people.rae] {
       expect outsider.refusal(Server.introductions.one(scene.a)) == "There's no such proposal."
     }
 
-    expect scene.cy.refusal(withdrawing(scene.a, :not_asked)).starts_with("This is already closed")
+    expect scene.people.cy.refusal(withdrawing(scene.a, :not_asked))
+      .starts_with("This is already closed")
     scene.go_to("04-02")
-    scene.gil.welcome(["Leases", each<Text>("Hiring", "HIRING")], 2)
+    scene.people.gil.welcome(["Leases", each<Text>("Hiring", "HIRING")], 2)
     scene.go_to("04-04")
     expect scene.stages() == [:not_asked, :asking_giver, :asking_giver]
     for words in ["Hiring", "Leases", "first baker"] {
@@ -233,14 +235,15 @@ test "a dropped topic is judged only at each turn, and a lapse is for good" {
 test "a former connector's proposals lapse one turn at a time, and use no request" {
   play(() => {
     var scene = gils_line()
-    signed_in("admin").send(Server.people.set_role(scene.cy.id, :member))
+    signed_in("admin").send(Server.people.set_role(scene.people.cy.id, :member))
     scene.go_to("03-31")
     expect scene.stages() == [:not_asked, :asking_giver, :in_line]
     scene.go_to("04-04")
     expect scene.stages() == [:not_asked, :asking_giver, :not_asked]
-    expect scene.cy.look_at(scene.c).wait?.lapse == :connector_demoted
+    expect scene.people.cy.look_at(scene.c).wait?.lapse == :connector_demoted
     expect scene.listed() == "1 of 2, 0 in line, free"
-    expect scene.gil.look_at(scene.di.ask(scene.gil, scene.rae)).may_answer
+    Five { di, gil, rae, .. } = scene.people
+    expect gil.look_at(di.ask(gil, rae)).may_answer
   })
 }
 
@@ -248,7 +251,7 @@ test "it lapses if any of its three people is disabled at its turn, and not if t
   (party, is_back_in_time) = (each<Party>(:connector, :giver, :receiver), each(false, true))
   play(() => {
     var scene = gils_line()
-    id = copy [scene.cy, scene.gil, scene.rae][Int(party)].id
+    id = copy [scene.people.cy, scene.people.gil, scene.people.rae][Int(party)].id
     signed_in("admin").send(Server.people.set_disabled(id, true))
     set_clock(morning_of(if is_back_in_time { "03-30" } else { "03-31" }))
     wait(1m)
@@ -261,19 +264,19 @@ test "it lapses if any of its three people is disabled at its turn, and not if t
     }
 
     why = [Lapse.connector_left, :giver_left, :receiver_left][Int(party)]
-    expect is_back_in_time or scene.cy.look_at(scene.a).wait?.lapse == why
+    expect is_back_in_time or scene.people.cy.look_at(scene.a).wait?.lapse == why
   })
 }
 
 test "a pause holds the line, however long it lasts" {
   play(() => {
     var scene = gils_line()
-    scene.gil.welcome(["Hiring", "Leases"], 0)
+    scene.people.gil.welcome(["Hiring", "Leases"], 0)
     (day, a_month_later) = each(("04-10", "05-10"), ("11-20", "12-20"))
     scene.go_to(day)
     expect scene.places() == ["A 1 no date", "B 2 no date", "C 3 no date"]
     expect scene.listed() == "0 of 0, 3 in line, paused" and scene.mailed() == []
-    scene.gil.welcome(["Hiring", "Leases"], 2)
+    scene.people.gil.welcome(["Hiring", "Leases"], 2)
     wait(1m)
     expect scene.stages() == [:asking_giver, :asking_giver, :in_line]
     expect scene.places() == ["C 1 {a_month_later}"]
@@ -315,10 +318,10 @@ test "each is asked and counted once, even if the server crashes or its disk fai
 test "a former connector isn't told that the giver has dropped the topic too" {
   play(() => {
     var scene = gils_line()
-    scene.gil.welcome(["Leases"], 2)
-    signed_in("admin").send(Server.people.set_role(scene.cy.id, :member))
+    scene.people.gil.welcome(["Leases"], 2)
+    signed_in("admin").send(Server.people.set_role(scene.people.cy.id, :member))
     scene.go_to("03-31")
-    expect scene.cy.look_at(scene.a).wait?.lapse == :connector_demoted
+    expect scene.people.cy.look_at(scene.a).wait?.lapse == :connector_demoted
   })
 }
 
@@ -326,13 +329,14 @@ test "the giver's inbox dates and places a proposal by when it was asked" {
   play(() => {
     var scene = gils_line()
     set_clock(morning_of("03-20"))
-    scene.bo.welcome(["Hiring"], 1)
-    offer = scene.di.ask(scene.bo, scene.gil)
-    scene.bo.say_yes(offer)
+    Five { di, gil, bo, .. } = scene.people
+    bo.welcome(["Hiring"], 1)
+    offer = di.ask(bo, gil)
+    bo.say_yes(offer)
     scene.go_to("03-31")
     expect scene.put_to_gil() == [scene.a, offer]
 
-    (gils, cys) = (scene.gil.look_at(scene.a), scene.cy.look_at(scene.a))
+    (gils, cys) = (scene.people.gil.look_at(scene.a), scene.people.cy.look_at(scene.a))
     expect gils.proposed_at == gils.asked_at and gils.wait is none
     expect cys.asked_at == gils.asked_at
       and time.date(cys.proposed_at) == time.Date.parse("2027-03-10")

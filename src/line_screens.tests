@@ -2,7 +2,7 @@
 // 9:01.
 import test_tabs { css }
 import server/scenarios { becomes_true, wait }
-import ./cast { Cast, actor, usual_cast }
+import ./cast { Cast, Five, actor, usual_cast }
 import ./gils_line { GilsLine, gils_line }
 import ./introductions
 import ./joining { signed_in }
@@ -14,7 +14,7 @@ with scenarios, test_tabs
 
 test "the directory and the form show the line, and a connector joins it once" {
   play(() => {
-    tab = gils_line().di.client.open_tab("/members")
+    tab = gils_line().people.di.client.open_tab("/members")
     expect tab.texts(css("tbody tr:has(.line-length) :is(strong, .meter small, .opening > *)"))
       == ["Gil", "2 of 2 used", "Can be asked again May 4, 2027", "from 9:01 AM", "3 in line"]
     tab.click("Wait in line for Gil")
@@ -57,7 +57,7 @@ test "a connector who loses the last opening joins no line until they choose to"
 
 test "during a pause, the line's length shows, with no date and no way to join" {
   play(() => {
-    GilsLine { di, gil, .. } = gils_line()
+    Five { di, gil, .. } = gils_line().people
     gil.welcome(["Hiring"], 0)
     tab = di.client.open_tab(each<Text>("/members", "/proposals/new?ask={gil.id}"))
     expect tab.texts(css(".opening:has(.line-length) > *")) == ["Taking a break", "3 in line"]
@@ -67,7 +67,7 @@ test "during a pause, the line's length shows, with no date and no way to join" 
 
 test "a member's own screens show no sign of their line" {
   play(() => {
-    tab = gils_line().gil.client.open_tab("/")
+    tab = gils_line().people.gil.client.open_tab("/")
     expect tab.texts(css(".opening > *")) == ["Can be asked again Mar 31, 2027", "from 9:01 AM"]
     expect tab.is_visible("Nobody is waiting on you.") and tab.count(css(".count")) == 0
   })
@@ -85,7 +85,7 @@ const steps = ".timeline :is(strong, small, .note)"
 
 test "Proposals has a total and a filter for those in line, and each one's place and date" {
   play(() => {
-    GilsLine { cy, di, gil, .. } = gils_line()
+    Five { cy, di, gil, .. } = gils_line().people
     expect di.client.open_tab("/proposals").texts(css(standings))
       == ["2nd in line", "Expected Apr 4, 2027, 9:01 AM", "Gil declined"]
 
@@ -114,7 +114,7 @@ test "only the connector's timeline has when it joined the line" {
   play(() => {
     var scene = gils_line()
     scene.go_to("03-31")
-    cys = scene.cy.client.open_tab("/introductions/{scene.a}")
+    cys = scene.people.cy.client.open_tab("/introductions/{scene.a}")
     expect cys.texts(css(steps)) == [
       "It joined the line",
       "Mar 10, 2027, 9:00 AM",
@@ -123,7 +123,7 @@ test "only the connector's timeline has when it joined the line" {
       "Waiting for Gil",
     ]
 
-    gils = scene.gil.client.open_tab("/introductions/{scene.a}")
+    gils = scene.people.gil.client.open_tab("/introductions/{scene.a}")
     expect gils.texts(css(steps)) == ["Cy asked you", "Mar 31, 2027, 9:00 AM", "Waiting for you"]
     expect not gils.screen().contains("Mar 10")
   })
@@ -134,13 +134,13 @@ test "one that lapsed is among the closed, and its screen says why" {
   play(() => {
     var scene = gils_line()
     if is_topic_dropped {
-      scene.gil.welcome(["Leases"], 2)
+      scene.people.gil.welcome(["Leases"], 2)
     } else {
-      signed_in("admin").send(Server.people.set_role(scene.cy.id, :member))
+      signed_in("admin").send(Server.people.set_role(scene.people.cy.id, :member))
     }
 
     scene.go_to("03-31")
-    tab = scene.cy.client.open_tab("/proposals")
+    tab = scene.people.cy.client.open_tab("/proposals")
     expect tab.texts(css(".stats > div")).last() == "Closed 2" and tab.is_visible("Not asked")
     tab.visit("/introductions/{scene.a}")
     why = if is_topic_dropped {
@@ -158,7 +158,7 @@ test "one that lapsed is among the closed, and its screen says why" {
 test "a connector withdraws from the line, unless it's asked while they're confirming" {
   is_asked_meanwhile = each(false, true)
   play(() => {
-    GilsLine { cy, gil, a, .. } = gils_line()
+    GilsLine { people: Five { cy, gil, .. }, a, .. } = gils_line()
     tab = cy.client.open_tab("/introductions/{a}")
     expect tab.is_visible("1st in line") and tab.is_visible("Expected Mar 31, 2027, 9:01 AM")
     tab.click("Withdraw")

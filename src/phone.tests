@@ -111,7 +111,7 @@ test "Proposals has all five totals, and its first proposal begins in the top ha
 
 test "Proposals has its totals and begins in the top half when some are in line too" {
   play(() => {
-    tab = on_a_phone(gils_line().cy, "/proposals")
+    tab = on_a_phone(gils_line().people.cy, "/proposals")
     expect tab.texts(css(".stats dd")) == ["2", "0", "0", "0", "1"]
     first = tab.bounding_box(css("tbody tr:first-child"))
     expect tab.bounding_boxes(css(".stats > div")).all(total => total.y + total.height <= first.y)

@@ -1,8 +1,7 @@
 import sim
 import tasks
 import server/scenarios { anonymous, kill, start, wait }
-import ./cast { Actor, Cast, actor, asking, lining_up, usual_cast }
-import ./gil_and_rae { Strangers, strangers }
+import ./cast { Actor, Cast, Five, actor, asking, five_people, lining_up, usual_cast }
 import ./introductions
 import ./joining { signed_in }
 import ./main { play }
@@ -55,7 +54,7 @@ test "a connector is told what's wrong with a proposal, and it uses up nothing" 
 
 test "a topic with other capitals or spacing is accepted, and saved in the member's spelling" {
   play(() => {
-    Strangers { cy, di, gil, rae, bo } = strangers()
+    Five { cy, di, gil, rae, bo } = five_people()
     gil.welcome(["Cash flow"], 1)
     expect gil.look_at(cy.client.send(asking(gil, rae, "cash  FLOW"))).topic == "Cash flow"
     waiting = di.look_at(di.line_up(gil, bo, "CASH FLOW"))
@@ -67,7 +66,7 @@ test "a topic with other capitals or spacing is accepted, and saved in the membe
 
 test "spacing doesn't count toward a topic's length, and a blank or endless one is refused" {
   play(() => {
-    Strangers { cy, gil, rae, .. } = strangers()
+    Five { cy, gil, rae, .. } = five_people()
     longest = "W".repeat(38) + " W"
     gil.welcome([longest], 1)
     for topic in [Text(""), " ", longest.repeat(100)] {

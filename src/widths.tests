@@ -1,9 +1,8 @@
 // The screens at every width from a phone's to a laptop's, in a real browser.
 import test_tabs { BrowserTab, css }
 import server/scenarios { becomes_true }
-import ./cast { Actor, actor, asking }
-import ./gil_and_rae { GilAndRae, gil_and_rae, strangers }
-import ./gils_line { GilsLine, gils_line }
+import ./cast { Actor, Five, actor, asking, five_people }
+import ./gils_line { gils_line }
 import ./high_street { high_street }
 import ./main { play }
 import ./proposal_form { form_for, give_reason, giver_field, receiver_field }
@@ -35,7 +34,7 @@ const standings = "tbody :is(.status, .expected), .stats > div"
 test "a line, its button and where each proposal stands all show without scrolling sideways" {
   set_time_limit(2m)
   play(() => {
-    tab = gils_line().cy.client.open_tab("/members")
+    tab = gils_line().people.cy.client.open_tab("/members")
     expect tab.texts(css("tr:has(.line-length) :is(.opening > *, a)"))
       == ["Can be asked again May 4, 2027", "from 9:01 AM", "3 in line", "Wait in line"]
     expect widths_that_cut_off(tab, openings) == []
@@ -59,7 +58,7 @@ test "so do they with the longest names and topics, and the highest limit" {
   set_time_limit(2m)
   letters = each("W", "Wide ")
   play(() => {
-    GilsLine { cy, gil, rae, bo, .. } = gils_line()
+    Five { cy, gil, rae, bo, .. } = gils_line().people
     topic = letters.repeat(40).first_bytes(39) + "W"
     for person in [gil, rae, bo] {
       person.rename(letters.repeat(100).first_bytes(100), letters.repeat(100).first_bytes(100))
@@ -81,14 +80,10 @@ const entries = ".history :is(h2, strong, small, .status, p)"
 test "what has passed between two people with the longest names fits the form and a proposal" {
   set_time_limit(2m)
   play(() => {
-    GilAndRae { cy, gil, rae, .. } = gil_and_rae()
+    Five { cy, gil, rae, .. } = five_people()
+    _ = cy.introduce(gil, rae)
     for person in [gil, rae] { person.rename("W".repeat(100)) }
-    ids = [1, 2, 3, 4].map(_ => {
-      id = cy.ask(gil, rae)
-      for person in [gil, rae] { person.say_yes(id) }
-      id
-    })
-
+    ids = [1, 2, 3, 4].map(_ => cy.introduce(gil, rae))
     tab = form_for(cy, "gil", "rae")
     expect tab.is_visible("and 2 more") and widths_that_cut_off(tab, entries) == []
     tab.visit("/introductions/{ids[3]}")
@@ -100,7 +95,8 @@ test "what has passed between two people with the longest names fits the form an
 test "so it does with the longest topic, and with names in where each one stands" {
   set_time_limit(2m)
   play(() => {
-    GilAndRae { cy, gil, rae, .. } = gil_and_rae()
+    Five { cy, gil, rae, .. } = five_people()
+    _ = cy.introduce(gil, rae)
     topic = "W".repeat(40)
     for person in [cy, gil, rae] {
       person.rename("W".repeat(100), "W".repeat(100))
@@ -125,7 +121,7 @@ test "each choice in the form's two lists shows whole" {
   play(() => {
     email = "alexandra.richardson@northsidebakery.com"
     actor(name, email: email).welcome(["Hiring"], 3)
-    tab = strangers().cy.client.open_tab("/proposals/new")
+    tab = five_people().cy.client.open_tab("/proposals/new")
     for width in [390, 820] {
       tab.resize(width, 800)
       for field in [giver_field, receiver_field] {
