@@ -111,7 +111,7 @@ test "neither the giver nor the receiver can tell that a proposal joined the lin
     ann.say_no(di.ask(ann, cy))
 
     // So that Ann tries the directory too.
-    signed_in("admin").send(Server.people.set_role(ann.id, :admin))
+    ann.set_role(:admin)
     _ = worlds.secretly(owner: cy.client, outsiders: [ann.client, bo.client], () => {
       reply = cy.client.post_call(lining_up(ann, bo))
       id = copy cy.client.send(Server.introductions.sent())[0].id
@@ -190,7 +190,7 @@ test "the giver and the receiver can't tell each other's address before both hav
     // One more is left waiting for Ann. Di has gone by then, so not even a yes may reveal anything.
     id = cy.ask(giver, receiver)
     if hidden is :giver { di.say_yes(id) }
-    admin.send(Server.people.set_disabled(di.id, true))
+    di.set_disabled(true)
     expect ann.refusal(Server.answering.answer(id, true, "")).contains("has left the network")
     expect ann.refusal(withdrawing(id)).contains("Only its connector")
   })
@@ -244,12 +244,12 @@ fn set_up_users(name: Str) -> Customer {
 
   // The user was once a connector, and so has proposals of their own. They were put to the leaver.
   leaver.welcome(["Hiring"], 30)
-  admin.send(Server.people.set_role(user.id, :connector))
+  user.set_role(:connector)
   sending_it = Server.proposing.propose(leaver.id, friend.id, "Hiring", "Sent by {name}")
   leaver.say_no(user.client.send(sending_it))
   _ = user.client.send(Server.history.around(user.client.send(sending_it)))
   _ = user.client.send(Server.history.between(leaver.id, friend.id))
-  admin.send(Server.people.set_role(user.id, :member))
+  user.set_role(:member)
 
   Customer {
     people: [user.client],

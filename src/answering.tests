@@ -4,9 +4,7 @@ import tasks
 import server/scenarios
 import ./cast { Cast, actor, asking, usual_cast, withdrawing }
 import ./introductions
-import ./joining { signed_in }
 import ./main { play }
-import ./people
 
 with scenarios
 
@@ -95,7 +93,7 @@ test "only its connector withdraws a proposal, and only as they last saw it" {
     expect cy.client.send(withdrawing(id)) fails e and e.code == "changed_elsewhere"
 
     // Cy can still tidy up after they've stopped being a connector.
-    signed_in("admin").send(Server.people.set_role(cy.id, :member))
+    cy.set_role(:member)
     cy.client.send(withdrawing(id, :asking_receiver))
     expect bo.look_at(id).stage is :withdrawn
     expect cy.refusal(withdrawing(id, :withdrawn)).starts_with("This is already closed")
@@ -109,7 +107,7 @@ test "a member who has paused can still answer, but can't say yes to someone who
     (for_bo, for_di) = (cy.ask(ann, bo), cy.ask(ann, actor("di")))
     ann.welcome([], 0)
     ann.say_yes(for_di)
-    signed_in("admin").send(Server.people.set_disabled(bo.id, true))
+    bo.set_disabled(true)
     expect ann.refusal(saying_yes(for_bo)).starts_with("bo has left the network")
     ann.say_no(for_bo)
   })

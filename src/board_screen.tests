@@ -5,9 +5,7 @@ import ./answering
 import ./cast { Cast, Five, five_people, usual_cast, withdrawing }
 import ./high_street { high_street }
 import ./introductions
-import ./joining { signed_in }
 import ./main { play }
-import ./people
 import ./proposal { Stage }
 
 with scenarios, test_tabs
@@ -50,7 +48,7 @@ test "a former connector can still reach their proposals, but isn't offered a ne
   play(() => {
     Cast { cy, ann, bo } = usual_cast()
     _ = cy.ask(ann, bo)
-    signed_in("admin").send(Server.people.set_role(cy.id, :member))
+    cy.set_role(:member)
     tab = cy.client.open_tab("/")
     tab.click("Proposals")
     expect tab.is_visible("Waiting for ann") and not tab.is_visible("Propose an introduction")

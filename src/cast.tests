@@ -49,6 +49,11 @@ pub fn Actor.rename(self, name: Str, business: Str = "") {
   _ = @client.send(Server.preferences.save(Edit.of(saved, Preferences { ..saved, name, business })))
 }
 
+// The admin makes these two changes.
+pub fn Actor.set_role(self, role: Role) {
+  signed_in("admin").send(Server.people.set_role(@id, role))
+}
+
 pub fn Actor.set_disabled(self, is_disabled: Bool) {
   signed_in("admin").send(Server.people.set_disabled(@id, is_disabled))
 }

@@ -16,9 +16,8 @@ test "only connectors get the directory, and it has only people who can be propo
   play(() => {
     Cast { cy, ann, bo } = usual_cast()
     expect ann.refusal(Server.directory.members()) == "That's only for connectors."
-    admin = signed_in("admin")
-    admin.send(Server.people.set_disabled(bo.id, true))
-    admin.send(Server.people.invite("di", "di@example.com", :member))
+    bo.set_disabled(true)
+    signed_in("admin").send(Server.people.invite("di", "di@example.com", :member))
     expect cy.client.send(Server.directory.members()).map(it => it.name).sorted()
       == ["Admin", "ann"]
   })

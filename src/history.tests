@@ -2,9 +2,7 @@
 import server/scenarios { wait }
 import ./calendar { morning_of, set_clock }
 import ./cast { Actor, Five, asking, five_people, withdrawing }
-import ./joining { signed_in }
 import ./main { play }
-import ./people
 
 with scenarios
 
@@ -53,7 +51,7 @@ test "a connector's list neither has nor counts another's, even if they're an ad
   play(() => {
     Five { cy, di, gil, rae, .. } = five_people()
     a = cy.introduce(gil, rae)
-    signed_in("admin").send(Server.people.set_role(di.id, :admin))
+    di.set_role(:admin)
     for _ in 0..3 { gil.say_no(cy.ask(gil, rae)) }
     expect on_form(di, gil, rae) == ([], 0)
 

@@ -38,7 +38,7 @@ fn accounts() -> List<Text> {
 test "an admin who is disabled or demoted can't get back in by an invitation to themselves" {
   (is_demoted, restarts) = (each(false, true), each(false, true))
   play(() => {
-    (admin, al) = (signed_in("admin"), actor("al", :admin))
+    al = actor("al", :admin)
     second = invite(al.client, "al2", :admin)
     expect joins_by(invite(al.client, "flo"))
     if restarts {
@@ -46,20 +46,13 @@ test "an admin who is disabled or demoted can't get back in by an invitation to 
       start([])
     }
 
-    admin.send(
-      if is_demoted {
-        Server.people.set_role(al.id, :connector)
-      } else {
-        Server.people.set_disabled(al.id, true)
-      }
-    )
-
+    if is_demoted { al.set_role(:connector) } else { al.set_disabled(true) }
     expect not joins_by(second) and asks_for_a_link("al2") is none
     expect accounts() == ["Admin", "al", "flo"]
     expect signed_in("flo").send(Server.account.my_name()) == "flo"
 
-    admin.send(Server.people.set_disabled(al.id, false))
-    admin.send(Server.people.set_role(al.id, :admin))
+    al.set_disabled(false)
+    al.set_role(:admin)
     expect not joins_by(second) and asks_for_a_link("al2") is none
   })
 }
@@ -70,7 +63,7 @@ test "an invitation belongs to whoever sent it last, and outlasts their promotio
     (cy, di) = (actor("cy", :connector), actor("di", :connector))
     (eves, _) = (invite(cy.client, "eve"), invite(cy.client, "fay"))
     fays = invite(di.client, "fay")
-    signed_in("admin").send(Server.people.set_role(cy.id, role))
+    cy.set_role(role)
     expect joins_by(eves) == (role is not :member) and joins_by(fays)
     if role is :member { expect joins_by(invite(di.client, "eve")) }
   })

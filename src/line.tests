@@ -9,9 +9,7 @@ import ./cast { Cast, Five, actor, asking, latest_news, lining_up, usual_cast, w
 import ./directory { Opening }
 import ./gils_line { GilsLine, describe, gils_line }
 import ./introductions
-import ./joining { signed_in }
 import ./main { play }
-import ./people
 import ./proposal { Lapse, Party }
 
 with scenarios
@@ -86,7 +84,7 @@ test "waiting in line is checked like any proposal, and refused during a pause" 
     expect di.refusal(lining_up(gil, di)).starts_with("You can't be in your own proposal.")
     expect di.refusal(lining_up(gil, rae, "Funding"))
       == "Gil doesn't welcome requests about “Funding”."
-    signed_in("admin").send(Server.people.set_disabled(rae.id, true))
+    rae.set_disabled(true)
     expect di.refusal(lining_up(gil, rae)) == "That person isn't in the network."
     gil.welcome(["Hiring"], 0)
     expect di.refusal(lining_up(gil, cy)) == "Gil is taking a break from requests."
@@ -235,7 +233,7 @@ test "a dropped topic is judged only at each turn, and a lapse is for good" {
 test "a former connector's proposals lapse one turn at a time, and use no request" {
   play(() => {
     var scene = gils_line()
-    signed_in("admin").send(Server.people.set_role(scene.people.cy.id, :member))
+    scene.people.cy.set_role(:member)
     scene.go_to("03-31")
     expect scene.stages() == [:not_asked, :asking_giver, :in_line]
     scene.go_to("04-04")
@@ -251,11 +249,12 @@ test "it lapses if any of its three people is disabled at its turn, and not if t
   (party, is_back_in_time) = (each<Party>(:connector, :giver, :receiver), each(false, true))
   play(() => {
     var scene = gils_line()
-    id = copy [scene.people.cy, scene.people.gil, scene.people.rae][Int(party)].id
-    signed_in("admin").send(Server.people.set_disabled(id, true))
+    Five { cy, gil, rae, .. } = scene.people
+    leaver = copy [cy, gil, rae][Int(party)]
+    leaver.set_disabled(true)
     set_clock(morning_of(if is_back_in_time { "03-30" } else { "03-31" }))
     wait(1m)
-    signed_in("admin").send(Server.people.set_disabled(id, false))
+    leaver.set_disabled(false)
     scene.go_to("04-01")
     expect scene.stages() == match (is_back_in_time, party) {
       (true, _) => [:asking_giver, :in_line, :in_line]
@@ -319,7 +318,7 @@ test "a former connector isn't told that the giver has dropped the topic too" {
   play(() => {
     var scene = gils_line()
     scene.people.gil.welcome(["Leases"], 2)
-    signed_in("admin").send(Server.people.set_role(scene.people.cy.id, :member))
+    scene.people.cy.set_role(:member)
     scene.go_to("03-31")
     expect scene.people.cy.look_at(scene.a).wait?.lapse == :connector_demoted
   })

@@ -5,9 +5,7 @@ import server/scenarios { becomes_true, wait }
 import ./cast { Cast, Five, actor, usual_cast }
 import ./gils_line { GilsLine, gils_line }
 import ./introductions
-import ./joining { signed_in }
 import ./main { play }
-import ./people
 import ./proposal_form { choose, give_reason, receiver_field }
 
 with scenarios, test_tabs
@@ -136,7 +134,7 @@ test "one that lapsed is among the closed, and its screen says why" {
     if is_topic_dropped {
       scene.people.gil.welcome(["Leases"], 2)
     } else {
-      signed_in("admin").send(Server.people.set_role(scene.people.cy.id, :member))
+      scene.people.cy.set_role(:member)
     }
 
     scene.go_to("03-31")

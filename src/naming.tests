@@ -4,16 +4,13 @@ import server/scenarios { checkpoint, kill, start, wait }
 import ./answering
 import ./cast { Actor, actor, latest_news, withdrawing }
 import ./introductions
-import ./joining { signed_in }
 import ./main { play }
-import ./people
 import ./proposal { Party }
 
 with scenarios
 
 fn cy_gil_and_rae() -> (Actor, Actor, Actor) {
-  (cy, gil, rae) = (actor("cy", :connector), actor("gil"), actor("rae"))
-  cy.rename("Cy")
+  (cy, gil, rae) = (actor("Cy", :connector), actor("Gil"), actor("Rae"))
   gil.rename("Gil", "Recruiting")
   rae.rename("Rae", "Insurance sales")
   gil.welcome(["Hiring"], 5)
@@ -75,7 +72,7 @@ test "a refusal calls someone who has left by the proposal's name for them" {
     (cy, gil, rae) = cy_gil_and_rae()
     id = cy.ask(gil, rae)
     rae.rename("Dee")
-    signed_in("admin").send(Server.people.set_disabled(rae.id, true))
+    rae.set_disabled(true)
     expect gil.refusal(Server.answering.answer(id, true, ""))
       == "Rae has left the network, so this introduction can't go ahead."
   })
@@ -106,7 +103,7 @@ test "whoever is renamed at whichever stage, no reply or mail about a proposal c
   set_time_limit(2m)
   (renamed, turns_before_renaming) = (each<Party>(:connector, :giver, :receiver), each(0..3))
   play(() => {
-    ((cy, gil, rae), admin, since) = (cy_gil_and_rae(), signed_in("admin"), checkpoint())
+    ((cy, gil, rae), since) = (cy_gil_and_rae(), checkpoint())
     (everyone, id) = ([cy, gil, rae], cy.ask(gil, rae))
     for turns_taken in 0..3 {
       if turns_taken == turns_before_renaming {
@@ -129,7 +126,7 @@ test "whoever is renamed at whichever stage, no reply or mail about a proposal c
         :no => asked.say_no(id)
         :withdrawal => cy.client.send(withdrawing(id, stage))
         :other_leaves => {
-          admin.send(Server.people.set_disabled(other.id, true))
+          other.set_disabled(true)
           expect asked.refusal(Server.answering.answer(id, true, ""))
             .starts_with("{called} has left")
           asked.say_no(id)

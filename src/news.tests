@@ -1,9 +1,7 @@
 import server/scenarios { Checkpoint, checkpoint, last_as_reply, wait }
 import ./answering
 import ./cast { Cast, usual_cast, withdrawing }
-import ./joining { signed_in }
 import ./main { play }
-import ./people
 import ./proposal { Party, Stage }
 
 with scenarios
@@ -135,7 +133,7 @@ test "someone who has been disabled gets no more mail" {
   play(() => {
     Cast { cy, ann, bo } = usual_cast()
     id = cy.ask(ann, bo)
-    signed_in("admin").send(Server.people.set_disabled(cy.id, true))
+    cy.set_disabled(true)
     expect mailed_by(() => ann.say_yes(id)) == "bo"
   })
 }

@@ -5,7 +5,6 @@ import ./cast { Actor, Cast, Five, actor, asking, five_people, lining_up, usual_
 import ./introductions
 import ./joining { signed_in }
 import ./main { play }
-import ./people
 
 with scenarios
 
@@ -81,7 +80,7 @@ test "spacing doesn't count toward a topic's length, and a blank or endless one 
 test "someone who is disabled, or was never there, can't be proposed" {
   play(() => {
     Cast { cy, ann, bo } = usual_cast()
-    signed_in("admin").send(Server.people.set_disabled(bo.id, true))
+    bo.set_disabled(true)
     for call in [asking(ann, bo), asking(bo, ann), asking(ann, Actor { ..bo, id: "nobody" })] {
       expect cy.refusal(call) == "That person isn't in the network."
     }
