@@ -231,6 +231,13 @@ const only_for_admins = """
   /_calls/people/* except /_calls/people/list /_calls/people/invite /_calls/people/withdraw
   """
 
+// Someone who is no longer a connector may still withdraw their own.
+const only_for_connectors: List<Text> = [
+  "/_calls/people/*",
+  "/_calls/proposing/* except /_calls/proposing/withdraw",
+  "/_calls/directory/members",
+]
+
 // This is called for each of two users, on one server.
 fn set_up_users(name: Str) -> Customer {
   (user, signed_out, admin) = (actor(name), actor("old-{name}").client, signed_in("admin"))
@@ -249,12 +256,14 @@ fn set_up_users(name: Str) -> Customer {
   leaver.say_no(user.client.send(sending_it))
   _ = user.client.send(Server.history.around(user.client.send(sending_it)))
   _ = user.client.send(Server.history.between(leaver.id, friend.id))
+  second_thought = user.ask(leaver, connector)
   user.set_role(:member)
+  user.client.send(withdrawing(second_thought))
 
   Customer {
     people: [user.client],
     staff: [copy admin, copy connector.client],
-    staff_only: ["/_calls/people/*", "/_calls/proposing/*", "/_calls/directory/members"],
+    staff_only: only_for_connectors,
     refused: [(signed_out, "/_calls/account/my_name"), (connector.client, only_for_admins)],
     leavers: [(leaver.client, admin.new_call(Server.people.set_disabled(leaver.id, true)))],
   }
