@@ -1,7 +1,7 @@
 // A member's inbox, through the page.
-import test_tabs { css }
+import test_tabs { BrowserTab, css }
 import server/scenarios { becomes_true, wait }
-import ./cast { Cast, actor, usual_cast, withdrawing }
+import ./cast { Cast, Five, actor, five_people, usual_cast, withdrawing }
 import ./main { play }
 
 with scenarios, test_tabs
@@ -120,5 +120,35 @@ test "someone whose answer is overtaken by a withdrawal is told so" {
     tab.click("Send my yes")
     cy.client.send(withdrawing(id))
     expect becomes_true(10s, () => tab.screen().contains("This has been withdrawn"))
+  })
+}
+
+// Opens an answer's dialog, and returns its sentences.
+fn dialog_for(tab: BrowserTab, button: Str) -> List<Text> {
+  if tab.is_visible("Cancel") { tab.click("Cancel") }
+  tab.click(button)
+  tab.texts(css("dialog[open] :is(p, .hint)"))
+}
+
+test "each answer's dialog says who will hear what" {
+  play(() => {
+    Five { cy, gil, rae, .. } = five_people()
+    _ = cy.ask(gil, rae)
+    gils = gil.client.open_tab("/")
+    expect dialog_for(gils, "Say no to Rae") == [
+      "Rae will never see this proposal, or be told that you were asked.",
+      "Only Cy will read it.",
+    ]
+    expect dialog_for(gils, "Say yes to Rae") == [
+      "Rae will be shown this proposal. If they say yes too, you'll get each other's email address.",
+      "All three of you can read it.",
+    ]
+    gils.click("Send my yes")
+
+    raes = rae.client.open_tab("/")
+    expect dialog_for(raes, "Say no to Gil")
+      == ["Gil will see that you declined, but not why.", "Only Cy will read it."]
+    expect dialog_for(raes, "Say yes to Gil")
+      == ["You and Gil will get each other's email address.", "All three of you can read it."]
   })
 }

@@ -1,4 +1,4 @@
-// A proposal that's waiting for an answer when its giver or its receiver is disabled.
+// What becomes of a proposal when one of its people is disabled.
 import test_tabs { css }
 import server/scenarios { becomes_true, checkpoint, wait }
 import ./cast { Five, five_people }
@@ -90,5 +90,43 @@ test "a no from a screen that's out of date is still accepted" {
     rae.set_disabled(true)
     expect becomes_true(10s, () => tab.texts(css(".earlier .status")) == ["You declined"])
     expect cy.look_at(id).stage is :giver_declined
+  })
+}
+
+test "one in line keeps its place when its receiver leaves, and lapses at its turn" {
+  play(() => {
+    Five { cy, di, gil, rae, bo } = five_people()
+    gil.welcome(["Hiring", "Leases"], 1)
+    gil.say_no(di.ask(gil, bo))
+    id = cy.line_up(gil, rae)
+    rae.set_disabled(true)
+    tab = cy.client.open_tab("/introductions/{id}")
+    expect tab.texts(css("main .status")) == ["1st in line"]
+
+    gil.welcome(["Hiring", "Leases"], 2)
+    expect becomes_true(1m, () => tab.texts(css("main .status")) == ["Not asked"])
+    expect tab.texts(css(".timeline :is(strong, .note)")) == [
+      "It joined the line",
+      "It lapsed at its turn",
+      "Rae had left the network.",
+      "Gil and Rae were never told",
+    ]
+    expect gil.client.open_tab("/").is_visible("1 of 2 used")
+  })
+}
+
+test "a proposal goes ahead without its connector, and an introduction outlasts one of its two" {
+  play(() => {
+    Five { cy, gil, rae, .. } = five_people()
+    id = cy.ask(gil, rae)
+    cy.set_disabled(true)
+    expect gil.client.open_tab("/").texts(css(".count")) == ["1"]
+    for person in [gil, rae] { person.say_yes(id) }
+    expect rae.look_at(id).stage is :introduced
+
+    rae.set_disabled(true)
+    tab = gil.client.open_tab("/introductions/{id}")
+    expect tab.texts(css("main .status")) == ["Introduced"]
+    expect tab.is_visible("You can reach Rae at rae@example.com")
   })
 }

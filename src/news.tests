@@ -1,6 +1,6 @@
 import server/scenarios { Checkpoint, checkpoint, last_as_reply, wait }
 import ./answering
-import ./cast { Cast, usual_cast, withdrawing }
+import ./cast { Cast, Five, five_people, usual_cast, withdrawing }
 import ./main { play }
 import ./proposal { Party, Stage }
 
@@ -135,5 +135,43 @@ test "someone who has been disabled gets no more mail" {
     id = cy.ask(ann, bo)
     cy.set_disabled(true)
     expect mailed_by(() => ann.say_yes(id)) == "bo"
+  })
+}
+
+// The subject and the first line of each mail to someone, oldest first.
+fn mail_to(name: Str, since: Checkpoint) -> List<(Text, Text)> {
+  since.outgoing_calls("MAIL {name}@example.com").map(call => {
+    mail = last_as_reply([call])
+    (Text(mail.header("subject")), Text(mail.body.lines()[0]))
+  })
+}
+
+test "a no and a withdrawal are put in words, and a mail's subject says if it needs an answer" {
+  play(() => {
+    (Five { cy, gil, rae, .. }, since) = (five_people(), checkpoint())
+    gil.say_no(cy.ask(gil, rae))
+    second = cy.ask(gil, rae)
+    gil.say_yes(second)
+    rae.say_no(second)
+    cy.client.send(withdrawing(cy.ask(gil, rae)))
+    wait(1m)
+
+    (news, waiting) = ("News of an introduction", "An introduction is waiting for your answer")
+    asks_gil = "Cy asks if you'd help Rae, who hears nothing unless you say yes."
+    gils_yes = "Gil is happy to help Rae, as Cy proposed."
+    raes_no = "Rae has declined to be introduced to Gil."
+    expect mail_to("cy", since) == [
+      (news, "Gil has declined to be introduced to Rae, who won't be told."),
+      (news, gils_yes),
+      (news, raes_no),
+    ]
+    expect mail_to("gil", since) == [
+      (waiting, asks_gil),
+      (waiting, asks_gil),
+      (news, raes_no),
+      (waiting, asks_gil),
+      (news, "Cy has withdrawn the proposal to introduce Gil and Rae."),
+    ]
+    expect mail_to("rae", since) == [(waiting, gils_yes)]
   })
 }

@@ -1,6 +1,6 @@
-import test_tabs { open_tab }
+import test_tabs { css }
 import server/scenarios { TestClient, checkpoint }
-import ./cast { Actor, actor }
+import ./cast { Actor, actor, five_people }
 import ./joining { id_of, joins_by, mailed_code, signed_in }
 import ./main { play }
 import ./people
@@ -25,6 +25,23 @@ test "an admin invites someone as a connector, demotes them, and disables them"
     office.click("Change ann@example.com")
     office.click("Disable")
     expect ann.send(Server.people.list()) fails e and e.kind is :signed_out
+  })
+}
+
+test "on Accounts, a connector can only invite a member, and cancel that"
+    with scenarios, test_tabs {
+  play(() => {
+    tab = five_people().cy.client.open_tab("/people")
+    expect tab.texts(css(".invitation option")) == ["member"]
+    tab.type("Their name", "Eve")
+    tab.type("Their email", "eve@example.com")
+    tab.click("Invite")
+    expect tab.texts(css("tbody tr:has(button)")) == ["Eve eve@example.com member invited"]
+
+    tab.click("Change eve@example.com")
+    expect tab.texts(css("[role=menuitem]")) == ["Cancel invitation"]
+    tab.click("Cancel invitation")
+    expect tab.texts(css("tbody tr > :first-child")) == ["Admin", "Bo", "Cy", "Di", "Gil", "Rae"]
   })
 }
 

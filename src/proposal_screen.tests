@@ -1,7 +1,7 @@
 // One proposal's own screen, as each of its people.
 import test_tabs { css }
 import server/scenarios { wait }
-import ./cast { Cast, usual_cast }
+import ./cast { Cast, Five, five_people, usual_cast }
 import ./main { play }
 
 with scenarios, test_tabs
@@ -65,5 +65,21 @@ test "a withdrawal is stopped if the giver says yes while the connector is confi
     tab.click("Withdraw it")
     expect tab.screen().contains("has changed since")
     expect cy.look_at(id).stage is :asking_receiver
+  })
+}
+
+test "the Withdraw dialog says that it still counts, and whether the receiver will hear" {
+  play(() => {
+    Five { cy, gil, rae, .. } = five_people()
+    id = cy.ask(gil, rae)
+    tab = cy.client.open_tab("/introductions/{id}")
+    tab.click("Withdraw")
+    expect tab.is_visible("It will still count toward Gil's limit. Rae will never hear of it.")
+    tab.click("Cancel")
+
+    gil.say_yes(id)
+    wait(5s)
+    tab.click("Withdraw")
+    expect tab.is_visible("It will still count toward Gil's limit. Rae will be told too.")
   })
 }

@@ -141,3 +141,27 @@ test "a proposal is saved and counted once, even if the server crashes or its di
     expect cy.refusal(asking(ann, ed)) == full_for_a_month
   })
 }
+
+test "a proposal that has several things wrong with it is refused for the first that's checked" {
+  play(() => {
+    Five { cy, di, gil, rae, bo } = five_people()
+    gil.welcome(["Hiring", "Leases"], 1)
+    gil.say_no(di.ask(gil, rae))
+    unwelcome = "Gil doesn't welcome requests about “Funding”."
+    expect cy.refusal(asking(gil, rae, "Funding"))
+      == "Gil has reached their limit, and can be asked again in about 30 days."
+    expect cy.refusal(lining_up(gil, rae, "Funding")) == unwelcome
+
+    _ = (cy.line_up(gil, rae), cy.line_up(gil, bo))
+    expect cy.refusal(lining_up(gil, di, "Funding")) == unwelcome
+
+    gil.welcome(["Hiring", "Leases"], 0)
+    for third in [asking(gil, di, "Funding"), lining_up(gil, di, "Funding")] {
+      expect cy.refusal(third) == "Gil is taking a break from requests."
+    }
+
+    for repeat in [asking(gil, rae, "Funding"), lining_up(gil, rae, "Funding")] {
+      expect cy.refusal(repeat) == "You've already proposed this, and it's still in line."
+    }
+  })
+}
