@@ -2,7 +2,8 @@
 import calls { Edit, ExportCall, Seen }
 import server/scenarios { Checkpoint, TestClient, as_user, last_as_reply, wait }
 import ./answering
-import ./introductions { Introduction }
+import ./description { Introduction }
+import ./introductions
 import ./joining { id_of, sign_up, signed_in }
 import ./people
 import ./preferences { Preferences }

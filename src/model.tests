@@ -6,8 +6,9 @@ import tasks
 import server/scenarios { Checkpoint, checkpoint, kill, move_clock, start, wait }
 import ./answering
 import ./cast { Actor, actor, asking, withdrawing }
+import ./description { History }
 import ./directory
-import ./history { History }
+import ./history
 import ./introductions
 import ./joining { signed_in }
 import ./main { play }

@@ -5,12 +5,13 @@ import error
 import server/backend { Tx, User }
 import ./account
 import ./answering
-import ./history
-import ./introductions { Introduction }
+import ./description { Introduction }
 import ./proposal { Note, Proposal, Stage }
 import ./proposing
 import ./secrecy
+import ./showing
 import ./state { State }
+import ./viewer { Viewer }
 
 // Each export that takes a proposal's id, with its other arguments. Add a case for a new one.
 pub type Call = look | look_around | answer(is_yes: Bool, note: Note) | withdraw(Seen<Stage>)
@@ -50,7 +51,10 @@ pub fn is_offered_just_if_accepted(
   tx: Tx,
 ) -> ProofOnly<Bool> fails nothing {
   proved require account.is_active(tx.members.get(user.id))
-  proved require introductions.is_fit_to_show(db, tx.members, shown, user.id)
+  proved require showing.is_fit_to_show(
+    Viewer { user, now: tx.now, db, accounts: tx.members },
+    shown,
+  )
   claim result
 
   yes = outcome(user, shown.id, :answer(true, note), copy db, copy tx)
@@ -68,8 +72,8 @@ type Outcome = accepted | refused(CallError) | failed(error.Error)
 fn outcome(user: User, id: Text, call: Call, take db: State, take tx: Tx) -> Outcome {
   {
     match call {
-      :look => _ = introductions.look_up(db, tx.members, user, id, tx.now)
-      :look_around => _ = history.of_proposal(db, tx.members, user, id, tx.now)
+      :look => _ = showing.one(Viewer { user, now: tx.now, db, accounts: tx.members }, id)
+      :look_around => _ = showing.around(Viewer { user, now: tx.now, db, accounts: tx.members }, id)
       // allow(lost-edit): it's a dry run, and only how it ends is compared.
       :answer(is_yes, note) => answering.answer(user, edit db, edit tx, id, is_yes, note)
       :withdraw(seen) => proposing.withdraw(user, edit db, edit tx, id, seen)

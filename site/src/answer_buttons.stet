@@ -4,7 +4,7 @@ import router
 import widgets/dialog { Dialog }
 import widgets/toasts
 import ../../src/answering
-import ../../src/introductions { Introduction }
+import ../../src/description { Introduction }
 
 pub view AnswerButtons(intro: Introduction) {
   var choice: Bool? = none

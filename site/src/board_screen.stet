@@ -3,7 +3,8 @@ import fields
 import icons { Icon }
 import extra/data_table { DataTable }
 import ../../src/account
-import ../../src/introductions { Introduction }
+import ../../src/description { Introduction }
+import ../../src/introductions
 import ../../src/proposal { Stage }
 import ./proposal_card { NameTag, Status }
 import ./shell { Shell }

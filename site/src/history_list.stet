@@ -1,7 +1,6 @@
 // What has already passed between two people.
 import icons { Icon }
-import ../../src/history { History }
-import ../../src/introductions { Introduction }
+import ../../src/description { History, Introduction }
 import ./proposal_card { StatusLabel }
 import ./wording
 

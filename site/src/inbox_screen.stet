@@ -1,7 +1,8 @@
 // The first screen has what's waiting for this member's answer, and what they've been asked before.
 import icons { Icon }
+import ../../src/description { Introduction }
 import ../../src/directory { Availability }
-import ../../src/introductions { Introduction }
+import ../../src/introductions
 import ./answer_buttons { AnswerButtons }
 import ./availability { Meter, OpeningStatus, TopicList }
 import ./proposal_card { NameTag, ProposalCard, Status }

@@ -1,7 +1,7 @@
 // A proposal's two people, and the reason for introducing them.
 import avatar { Avatar }
 import icons { Icon }
-import ../../src/introductions { Contact, Introduction }
+import ../../src/description { Contact, Introduction }
 import ./wording
 
 // `children` is for whatever the reader can do about it.

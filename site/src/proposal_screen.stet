@@ -2,8 +2,9 @@
 import calls
 import icons { Icon }
 import widgets/dialog
+import ../../src/description { Contact, Introduction }
 import ../../src/history
-import ../../src/introductions { Contact, Introduction }
+import ../../src/introductions
 import ../../src/proposing
 import ./answer_buttons { AnswerButtons }
 import ./history_list { HistoryList }

@@ -7,8 +7,9 @@ import router
 import tab
 import text_search
 import widgets/combobox { Option, SelectField }
+import ../../src/description { History }
 import ../../src/directory { Listing }
-import ../../src/history { History }
+import ../../src/history
 import ../../src/proposal { Reason }
 import ../../src/proposing
 import ./availability { Meter, OpeningStatus }

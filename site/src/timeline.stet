@@ -1,6 +1,6 @@
 // The steps of one proposal, in order.
 import locale
-import ../../src/introductions { Introduction, Reply, Wait }
+import ../../src/description { Introduction, Reply, Wait }
 import ./wording { object, subject }
 
 type Mark = done | stopped | waiting

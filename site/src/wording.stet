@@ -1,6 +1,6 @@
 // How a proposal is put into words, which depends on who is reading.
 import locale
-import ../../src/introductions { Introduction }
+import ../../src/description { Introduction }
 import ../../src/proposal { Lapse, Party, Stage }
 
 // The name of one of a proposal's people, or "You", for the start of a sentence.
