@@ -81,7 +81,7 @@ For the email about a proposal:
 - That only you can set your name, once you've joined, isn't proved. It's checked on every change.
 - A proposal's id, its giver and its index keys aren't private, and nor is the address on an account. A new query or refusal could show those, or a member's own line, and only the tests would notice.
 - A line goes in the order of its proposals' ids, and Stet is trusted to make those in the order saved. An id also holds the time when it was made, so someone who decodes a proposal's link could tell that it had waited.
-- The queries that show proposals are proved to return what the proved functions give for the caller. That they hand those the present data and accounts, and add no refusal of their own, is only tested.
+- The five queries that show proposals are proved to use the present data and accounts, and to add no refusal of their own. Any of them can still fail when the server is too busy to read.
 - The proof about refusals covers the exports that are listed in src/refusals.stet.
 - The mail about accounts, which is for invitations and passwords, is outside the claims about email.
 
