@@ -49,9 +49,8 @@ pub fn take_turns() {
 
 // Each turn is a change of its own, so the rules judge every one. A booking only says when to look.
 fn take_turn(edit db: State, edit tx: Tx, giver_id: Str) {
-  has_room = allowance.has_room(db.times_asked(giver_id), db.profile_of(giver_id).limit, tx.now)
   line = db.line_for(giver_id)
-  if has_room and line.first() is some(id) {
+  if db.has_room(giver_id, tx.now) and line.first() is some(id) {
     stored = db.proposals.get(id) else panic("it's in line")
     saved = stored.read(private_rows.read_as(giver_id)) else panic("its giver owns its row")
     taken = match reason_to_lapse(db, tx, saved.pitch) {

@@ -1,4 +1,6 @@
 // What a connector does to a proposal.
+part proposing_specs
+
 import calls { Seen }
 import server/backend { Tx, User }
 import server/private_rows { Private }
@@ -9,11 +11,15 @@ import ./directory
 import ./line
 import ./naming
 import ./news
-import ./profile
+import ./profile { Topic }
 import ./proposal { Pitch, Proposal, Reason, Stage }
 import ./roles { Role }
 import ./secrecy
 import ./state { State }
+
+// How many proposals a connector may have in any one line. The refusal says it in words, and the
+// claims have their own 2, so that they'd notice a change here.
+const places_per_connector = 2
 
 // Returns the new proposal's id. Changes take effect one at a time, so no other connector can take
 // the giver's last opening between the check and the save.
@@ -26,10 +32,10 @@ export mutation propose(
   topic: Text,
   reason: Reason,
 ) -> Text {
-  // A proposal that's otherwise in order is accepted exactly when the directory offers it.
+  // If they may propose these two, it's accepted exactly when the directory offers it.
   spec shown = directory.behind_the_line(old db, giver_id, old tx.now)
   spec is_offered = shown.opening is :available and is_among(shown.topics, topic)
-  claim succeeds == (is_offered and is_in_order(old db, old tx, user.id, giver_id, receiver_id))
+  claim succeeds == (is_offered and may_propose(old db, old tx, user.id, giver_id, receiver_id))
   claim if succeeds {
     directory.availability_of(db, giver_id, old tx.now).used == shown.used + 1
   }
@@ -40,10 +46,11 @@ export mutation propose(
 
   claim if succeeds { secrecy.saved_under(db, result)?.asked_at() == old tx.now }
 
-  check_is_in_order(db, tx, user, giver_id, receiver_id)
+  // The order of these decides which refusal is given. Here a busy giver comes before the topic.
+  check_may_propose(db, tx, user, giver_id, receiver_id)
   check_can_be_asked(db, giver_id, tx.now)
-  pitch = welcome_pitch(db, tx, giver_id, receiver_id, topic, reason)
-  ask_at_once(edit db, edit tx, pitch)
+  welcome = welcome_topic(db, giver_id, topic)
+  ask_at_once(edit db, edit tx, new_pitch(db, tx, giver_id, receiver_id, welcome, reason))
 }
 
 // Like `propose`, but if the giver is busy, the proposal joins the back of their line.
@@ -59,7 +66,7 @@ export mutation wait_in_line(
   spec shown = directory.behind_the_line(old db, giver_id, old tx.now)
   spec has_a_place = shown.opening is :busy(_) and places_held(old db, user.id, giver_id) < 2
   spec is_offered = (shown.opening is :available or has_a_place) and is_among(shown.topics, topic)
-  claim succeeds == (is_offered and is_in_order(old db, old tx, user.id, giver_id, receiver_id))
+  claim succeeds == (is_offered and may_propose(old db, old tx, user.id, giver_id, receiver_id))
   claim if succeeds {
     is_saved_as_sent(old db, db, result, giver_id, receiver_id, topic, reason)
   }
@@ -68,162 +75,25 @@ export mutation wait_in_line(
     secrecy.is_in_line_for(db, result, giver_id) == (shown.opening is :busy(_))
   }
 
-  check_is_in_order(db, tx, user, giver_id, receiver_id)
+  // Unlike in `propose`, the topic comes before whether the giver is busy, which is no reason to
+  // refuse. The connector's share of the line comes last, since it matters only if they'd join it.
+  check_may_propose(db, tx, user, giver_id, receiver_id)
   check_is_not_paused(db, giver_id)
-  pitch = welcome_pitch(db, tx, giver_id, receiver_id, topic, reason)
+  welcome = welcome_topic(db, giver_id, topic)
+  pitch = new_pitch(db, tx, giver_id, receiver_id, welcome, reason)
   if is_free(db, giver_id, tx.now) { return ask_at_once(edit db, edit tx, pitch) }
 
-  check_share_of_line(db, user, pitch)
+  check_share_of_line(db, user, giver_id)
   join_line(edit db, edit tx, pitch)
 }
 
 // Makes the checks that don't depend on the giver's preferences.
-fn check_is_in_order(db: State, tx: Tx, user: User, giver_id: Str, receiver_id: Str) {
-  claim succeeds == is_in_order(db, tx, user.id, giver_id, receiver_id)
+fn check_may_propose(db: State, tx: Tx, user: User, giver_id: Str, receiver_id: Str) {
+  claim succeeds == may_propose(db, tx, user.id, giver_id, receiver_id)
 
   access.check_is_connector(tx.role)
   check_people(tx, giver_id, receiver_id)
   check_not_a_repeat(db, user, giver_id, receiver_id)
-}
-
-// It has the giver's own spelling of the topic, so there's none for one that they don't welcome.
-fn welcome_pitch(
-  db: State,
-  tx: Tx,
-  giver_id: Text,
-  receiver_id: Text,
-  topic: Str,
-  reason: Reason,
-) -> Pitch {
-  spec spelled = db.profile_of(giver_id).spelling_of(topic)
-  claim succeeds == (spelled is not none)
-  claim if succeeds {
-    result == Pitch {
-      connector_id: tx.user_id,
-      giver_id,
-      receiver_id,
-      topic: result.topic,
-      reason,
-      made_at: tx.now,
-      names: result.names,
-    }
-      and spelled == result.topic
-      and result.names is some(names)
-      and secrecy.are_present(names, db, result)
-  }
-
-  welcome = db.profile_of(giver_id).spelling_of(topic) else {
-    name = account.name_of(db, giver_id)
-    fail calls.invalid("{name} doesn't welcome requests about “{topic}”.")
-  }
-
-  Pitch {
-    connector_id: tx.user_id,
-    giver_id,
-    receiver_id,
-    topic: welcome,
-    reason,
-    made_at: tx.now,
-    names: naming.present_names(db, tx.user_id, giver_id, receiver_id),
-  }
-}
-
-fn ask_at_once(edit db: State, edit tx: Tx, pitch: Pitch) -> Text {
-  claim if succeeds {
-    secrecy.saved_under(db, result) == Proposal { pitch }
-      and secrecy.others_are_unchanged(old db, db, result)
-  }
-
-  claim if succeeds {
-    db.requests.row(pitch.giver_id) == (old db).times_asked(pitch.giver_id) + [old tx.now]
-  }
-
-  (id, added) = (tx.new_id(), Proposal { pitch })
-  db.proposals.insert(id, Private(pitch.giver_id, added))
-  db.count_request(pitch.giver_id, tx.now)
-  news.announce(db, edit tx, id, added)
-  id
-}
-
-fn join_line(edit db: State, edit tx: Tx, pitch: Pitch) -> Text {
-  claim secrecy.saved_under(db, result) == Proposal { pitch, turn: :awaited }
-  claim secrecy.others_are_unchanged(old db, db, result)
-
-  id = tx.new_id()
-  db.proposals.insert(id, Private(pitch.giver_id, Proposal { pitch, turn: :awaited }))
-  line.book_next_turn(edit db, pitch.giver_id, tx.now)
-  id
-}
-
-// The store's rules can't see a request, so they wouldn't notice if its two people were swapped.
-// It has the giver's spelling of its topic, and the names that its people have now. The rules never
-// let those change.
-spec fn is_saved_as_sent(
-  before: State,
-  after: State,
-  id: Str,
-  giver_id: Str,
-  receiver_id: Str,
-  topic: Str,
-  reason: Str,
-) -> Bool {
-  secrecy.saved_under(after, id)?.pitch is some(kept)
-    and kept.giver_id == giver_id
-    and kept.receiver_id == receiver_id
-    and before.profile_of(giver_id).topics.has(kept.topic)
-    and profile.key_of(kept.topic) == profile.key_of(topic)
-    and kept.reason == reason
-    and kept.names is some(names)
-    and secrecy.are_present(names, before, kept)
-    and secrecy.others_are_unchanged(before, after, id)
-}
-
-spec fn is_among(topics: [Text], topic: Str) -> Bool {
-  topics.any(it => profile.key_of(it) == profile.key_of(topic))
-}
-
-// It's from a connector, between two other people who are here, and doesn't repeat an open one.
-spec fn is_in_order(db: State, tx: Tx, user_id: Str, giver_id: Str, receiver_id: Str) -> Bool {
-  tx.role >= Role.connector.rank()
-    and is_another_member(tx, giver_id)
-    and is_another_member(tx, receiver_id)
-    and giver_id != receiver_id
-    and not is_repeat(db, user_id, giver_id, receiver_id)
-}
-
-spec fn is_repeat(db: State, connector_id: Str, giver_id: Str, receiver_id: Str) -> Bool {
-  any id: Text {
-    secrecy.saved_under(db, id) is some(earlier)
-      and earlier.pitch.connector_id == connector_id
-      and earlier.pitch.giver_id == giver_id
-      and earlier.pitch.receiver_id == receiver_id
-      and earlier.is_open()
-  }
-}
-
-spec fn places_held(db: State, connector_id: Str, giver_id: Str) -> Int {
-  db.line_for(giver_id).count(id => secrecy.was_sent_by(db, id, connector_id))
-}
-
-spec fn is_another_member(tx: Tx, id: Str) -> Bool {
-  id != tx.user_id
-    and tx.members.get(id) is some(member)
-    and not member.invited
-    and not member.disabled
-}
-
-// If the giver has been asked, the request still counts against their limit. `seen` keeps a
-// connector from withdrawing a proposal without knowing that they've just been asked, or said yes.
-export mutation withdraw(user: User, edit db: State, edit tx: Tx, id: Text, seen: Seen<Stage>) {
-  claim if succeeds { secrecy.saved_under(db, id)?.withdrawn_at == old tx.now }
-  claim secrecy.others_are_unchanged(old db, db, id)
-
-  Opened { party, proposal: saved } = access.find(db, user, id)
-  access.check_may_withdraw(saved, party)
-  seen.check_unchanged(saved.stage())
-  withdrawn = Proposal { ..saved, withdrawn_at: tx.now }
-  db.replace_proposal(id, withdrawn)
-  news.announce(db, edit tx, id, withdrawn)
 }
 
 fn check_people(tx: Tx, giver_id: Str, receiver_id: Str) {
@@ -258,22 +128,6 @@ fn check_not_a_repeat(db: State, user: User, giver_id: Str, receiver_id: Str) {
   }
 }
 
-fn check_share_of_line(db: State, user: User, pitch: Pitch) {
-  claim succeeds == (places_held(db, user.id, pitch.giver_id) < 2)
-
-  sent = access.sent_ids(db, user)
-  if db.line_for(pitch.giver_id).count(id => sent.has(id)) >= 2 {
-    name = account.name_of(db, pitch.giver_id)
-    fail calls.invalid("You already have two proposals in line for {name}.")
-  }
-}
-
-// An opening belongs to the line for as long as anyone is in it.
-fn is_free(db: State, member_id: Str, now: Moment) -> Bool {
-  allowance.has_room(db.times_asked(member_id), db.profile_of(member_id).limit, now)
-    and db.line_for(member_id).is_empty()
-}
-
 // The rules would all hold if every request were refused, so this claims exactly when one isn't.
 fn check_can_be_asked(db: State, giver_id: Str, now: Moment) {
   claim succeeds
@@ -294,6 +148,11 @@ fn check_is_not_paused(db: State, giver_id: Str) {
   }
 }
 
+// An opening belongs to the line for as long as anyone is in it.
+fn is_free(db: State, member_id: Str, now: Moment) -> Bool {
+  db.has_room(member_id, now) and db.line_for(member_id).is_empty()
+}
+
 // The server doesn't know the connector's time zone, so it leaves the date to the page.
 fn roughly(wait: Duration) -> Text {
   if wait <= 24h { return "within a day" }
@@ -302,3 +161,90 @@ fn roughly(wait: Duration) -> Text {
 }
 
 expect [1m, 25h, 719h].map(roughly) == ["within a day", "in about 1 day", "in about 30 days"]
+
+// Returns the giver's own spelling of the topic, and refuses one that they don't welcome.
+fn welcome_topic(db: State, giver_id: Str, topic: Str) -> Topic {
+  spec spelled = db.profile_of(giver_id).spelling_of(topic)
+  claim succeeds == (spelled is not none)
+  claim if succeeds { spelled == result }
+
+  db.profile_of(giver_id).spelling_of(topic) else {
+    name = account.name_of(db, giver_id)
+    fail calls.invalid("{name} doesn't welcome requests about “{topic}”.")
+  }
+}
+
+fn check_share_of_line(db: State, user: User, giver_id: Str) {
+  claim succeeds == (places_held(db, user.id, giver_id) < 2)
+
+  sent = access.sent_ids(db, user)
+  if db.line_for(giver_id).count(id => sent.has(id)) >= places_per_connector {
+    name = account.name_of(db, giver_id)
+    fail calls.invalid("You already have two proposals in line for {name}.")
+  }
+}
+
+fn new_pitch(
+  db: State,
+  tx: Tx,
+  giver_id: Text,
+  receiver_id: Text,
+  topic: Topic,
+  reason: Reason,
+) -> Pitch {
+  claim result == Pitch {
+    connector_id: tx.user_id,
+    giver_id,
+    receiver_id,
+    topic,
+    reason,
+    made_at: tx.now,
+    names: result.names,
+  }
+
+  claim result.names is some(names) and secrecy.are_present(names, db, result)
+
+  names = naming.present_names(db, tx.user_id, giver_id, receiver_id)
+  Pitch { connector_id: tx.user_id, giver_id, receiver_id, topic, reason, made_at: tx.now, names }
+}
+
+fn ask_at_once(edit db: State, edit tx: Tx, pitch: Pitch) -> Text {
+  claim if succeeds {
+    secrecy.saved_under(db, result) == Proposal { pitch }
+      and secrecy.others_are_unchanged(old db, db, result)
+  }
+
+  claim if succeeds {
+    db.requests.row(pitch.giver_id) == (old db).times_asked(pitch.giver_id) + [old tx.now]
+  }
+
+  (id, added) = (tx.new_id(), Proposal { pitch })
+  db.proposals.insert(id, Private(pitch.giver_id, added))
+  db.count_request(pitch.giver_id, tx.now)
+  news.announce(db, edit tx, id, added)
+  id
+}
+
+fn join_line(edit db: State, edit tx: Tx, pitch: Pitch) -> Text {
+  claim secrecy.saved_under(db, result) == Proposal { pitch, turn: :awaited }
+  claim secrecy.others_are_unchanged(old db, db, result)
+
+  id = tx.new_id()
+  db.proposals.insert(id, Private(pitch.giver_id, Proposal { pitch, turn: :awaited }))
+  line.book_next_turn(edit db, pitch.giver_id, tx.now)
+  id
+}
+
+// If the giver has been asked, the request still counts against their limit. `seen` keeps a
+// connector from withdrawing a proposal without knowing that they've just been asked, or said yes.
+export mutation withdraw(user: User, edit db: State, edit tx: Tx, id: Text, seen: Seen<Stage>) {
+  claim if succeeds { secrecy.saved_under(db, id)?.withdrawn_at == old tx.now }
+  claim secrecy.others_are_unchanged(old db, db, id)
+
+  Opened { party, proposal: saved } = access.find(db, user, id)
+  access.check_may_withdraw(saved, party)
+  seen.check_unchanged(saved.stage())
+  withdrawn = Proposal { ..saved, withdrawn_at: tx.now }
+  db.replace_proposal(id, withdrawn)
+  news.announce(db, edit tx, id, withdrawn)
+}

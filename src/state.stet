@@ -171,6 +171,11 @@ pub fn State.profile_of(self, member_id: Str) -> Profile {
 
 pub fn State.times_asked(self, member_id: Str) -> List<Moment> { @requests.get(member_id) else [] }
 
+// Whether the member is under their limit. Their line may still have first call on the room.
+pub fn State.has_room(self, member_id: Str, now: Moment) -> Bool {
+  allowance.has_room(@times_asked(member_id), @profile_of(member_id).limit, now)
+}
+
 pub fn State.count_request(edit self, member_id: Str, now: Moment) {
   @requests.put(member_id, @times_asked(member_id) + [now])
 }
