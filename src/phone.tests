@@ -1,7 +1,8 @@
-// The layout on a phone, which takes a real browser.
+// The layout on a phone, which takes a real browser. Unlike widths.tests, this has a touch screen.
 import test_tabs { BrowserTab, css, open_blank_tab }
 import server/scenarios { wait }
 import ./cast { Actor, Cast, actor, asking, usual_cast, withdrawing }
+import ./fitting { longest_topic, scrolls_sideways, use_longest_words }
 import ./gils_line { gils_line }
 import ./high_street { high_street }
 import ./main { play }
@@ -21,14 +22,14 @@ test "the directory has each topic's word whole, and a long one doesn't widen th
   play(() => {
     Cast { cy, ann, .. } = usual_cast()
     ann.welcome(
-      ["PR", "Bookkeeping", "Telecommunications", "Antidisestablishmentarianisms", "W".repeat(40)],
+      ["PR", "Bookkeeping", "Telecommunications", "Antidisestablishmentarianisms", longest_topic()],
       2,
     )
     tab = on_a_phone(cy, "/members")
     tab.resize(each(390, 667), 800)  // The second is as wide as a phone on its side.
     heights = tab.bounding_boxes(css(".topics .badge")).map(box => box.height)
     expect heights[1..4].all(height => height == heights[0])
-    expect not tab.overflows_horizontally(css("html, .data-table"))
+    expect not scrolls_sideways(tab)
   })
 }
 
@@ -51,7 +52,7 @@ test "a word in the directory breaks only if it needs more than the whole row" {
         expect is_one_line or box.width >= tab.bounding_box(css("table")).width
       }
 
-      expect not tab.overflows_horizontally(css("html, .data-table"))
+      expect not scrolls_sideways(tab)
     }
   })
 }
@@ -60,11 +61,8 @@ test "the longest words don't make any screen scroll sideways" {
   set_time_limit(2m)
   play(() => {
     (cy, di, bo) = (actor("cy", :connector), actor("di", :connector), actor("bo"))
-    topic = "W".repeat(40)
-    for person in [cy, di, bo] {
-      person.rename("W".repeat(100), "W".repeat(100))
-      person.welcome([topic], 30)
-    }
+    topic = longest_topic()
+    for person in [cy, di, bo] { use_longest_words(person, 30) }
 
     (id, _) = (cy.client.send(asking(di, bo, topic)), di.client.send(asking(cy, bo, topic)))
     bo.welcome([topic], 1)
@@ -85,7 +83,7 @@ test "the longest words don't make any screen scroll sideways" {
     ]
     for path in paths {
       tab.visit(path)
-      if tab.overflows_horizontally(css("html, .data-table")) { too_wide.push(path) }
+      if scrolls_sideways(tab) { too_wide.push(path) }
     }
 
     expect too_wide == []
@@ -104,7 +102,7 @@ test "Proposals has all five totals, and its first proposal begins in the top ha
     ]
     first = tab.bounding_box(css("tbody tr:first-child"))
     expect tab.bounding_boxes(css(".stats > div")).all(total => total.y + total.height <= first.y)
-    expect not tab.overflows_horizontally(css("html, .stats, .stats > div"))
+    expect not scrolls_sideways(tab)
     expect first.y < 400.0
   })
 }
@@ -152,5 +150,5 @@ test "however a list is searched, filtered or sorted, it begins in the top half"
 
 fn expect_rows_in_top_half(tab: BrowserTab) {
   expect tab.bounding_box(css("tbody tr:first-child")).y < 400.0
-  expect not tab.overflows_horizontally(css("html"))
+  expect not scrolls_sideways(tab)
 }

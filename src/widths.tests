@@ -2,6 +2,9 @@
 import test_tabs { BrowserTab, css }
 import server/scenarios { becomes_true }
 import ./cast { Actor, Five, actor, asking, five_people }
+import ./fitting {
+  anything_overflows, is_cut_off, longest, longest_topic, scrolls_sideways, use_longest_words,
+}
 import ./gils_line { gils_line }
 import ./high_street { high_street }
 import ./main { play }
@@ -9,8 +12,6 @@ import ./proposal_form { form_for, give_reason, giver_field, receiver_field }
 import ./proposing
 
 with scenarios, test_tabs
-
-const never_scrolled = "html, .data-table, td, .stats, .stats > div, .history small, .whoami"
 
 // The layout changes at some of these.
 const widths: List<Int> = [
@@ -21,10 +22,16 @@ const widths: List<Int> = [
 fn widths_that_cut_off(tab: BrowserTab, parts: Str) -> List<Int> {
   widths.filter(width => {
     tab.resize(width, 800)
-    boxes = tab.bounding_boxes(css(parts))
-    boxes.is_empty()
-      or boxes.any(box => box.width == 0.0 or box.x < 0.0 or box.x + box.width > F64(width))
-      or tab.overflows_horizontally(css(never_scrolled))
+    is_cut_off(tab, parts, width) or scrolls_sideways(tab)
+  })
+}
+
+// For the form and a proposal's screen, with whatever is open over them.
+fn widths_that_overflow(tab: BrowserTab) -> List<Int> {
+  widths.filter(width => {
+    tab.resize(width, 800)
+    anything_overflows(tab)
+      or is_cut_off(tab, "main, dialog[open], .floating-panel, #notices", width)
   })
 }
 
@@ -59,13 +66,10 @@ test "so do they with the longest names and topics, and the highest limit" {
   letters = each("W", "Wide ")
   play(() => {
     Five { cy, gil, rae, bo, .. } = gils_line().people
-    topic = letters.repeat(40).first_bytes(39) + "W"
-    for person in [gil, rae, bo] {
-      person.rename(letters.repeat(100).first_bytes(100), letters.repeat(100).first_bytes(100))
-    }
-
-    rae.welcome([topic], 30)
-    bo.welcome([topic], 1)
+    topic = longest_topic(letters)
+    gil.rename(longest(100, letters), longest(100, letters))
+    use_longest_words(rae, 30, letters)
+    use_longest_words(bo, 1, letters)
     _ = cy.client.send(asking(bo, rae, topic))
     _ = cy.line_up(bo, gil, topic)
     tab = cy.client.open_tab("/members")
@@ -82,7 +86,7 @@ test "what has passed between two people with the longest names fits the form an
   play(() => {
     Five { cy, gil, rae, .. } = five_people()
     _ = cy.introduce(gil, rae)
-    for person in [gil, rae] { person.rename("W".repeat(100)) }
+    for person in [gil, rae] { person.rename(longest(100)) }
     ids = [1, 2, 3, 4].map(_ => cy.introduce(gil, rae))
     tab = form_for(cy, "gil", "rae")
     expect tab.is_visible("and 2 more") and widths_that_cut_off(tab, entries) == []
@@ -97,11 +101,8 @@ test "so it does with the longest topic, and with names in where each one stands
   play(() => {
     Five { cy, gil, rae, .. } = five_people()
     _ = cy.introduce(gil, rae)
-    topic = "W".repeat(40)
-    for person in [cy, gil, rae] {
-      person.rename("W".repeat(100), "W".repeat(100))
-      person.welcome([topic], 2)
-    }
+    topic = longest_topic()
+    for person in [cy, gil, rae] { use_longest_words(person, 2) }
 
     gil.say_no(cy.client.send(asking(gil, rae, topic)))
     unanswered = cy.client.send(asking(rae, gil, topic))
@@ -117,7 +118,7 @@ test "so it does with the longest topic, and with names in where each one stands
 
 test "each choice in the form's two lists shows whole" {
   set_time_limit(2m)
-  name = each(Text("Alexandra Richardson"), "W".repeat(100))
+  name = each(Text("Alexandra Richardson"), longest(100))
   play(() => {
     email = "alexandra.richardson@northsidebakery.com"
     actor(name, email: email).welcome(["Hiring"], 3)
@@ -127,53 +128,31 @@ test "each choice in the form's two lists shows whole" {
       for field in [giver_field, receiver_field] {
         tab.type(field, "alex")
         expect tab.texts(css("[role=option]")) == ["{name} ({email})"]
-        expect not tab.overflows_horizontally(
-          css("html, .floating-panel, [role=listbox], [role=option]")
-        )
-        box = tab.bounding_box(css("[role=option]"))
-        expect box.x >= 0.0 and box.x + box.width <= F64(width)
+        expect not anything_overflows(tab) and not is_cut_off(tab, "[role=option]", width)
         tab.press("escape")
       }
     }
   })
 }
 
-// All but a one-line field, what's only for screen readers, the sidebar's shortened name, and what
-// has no box.
-const everything = "html, body *:not(input, .sr-only, .whoami .wide-only, [style*=contents])"
-
-// Whatever floats could be off the screen without making anything scroll.
-fn widths_that_scroll(tab: BrowserTab) -> List<Int> {
-  widths.filter(width => {
-    tab.resize(width, 800)
-    tab.overflows_horizontally(css(everything))
-      or tab.bounding_boxes(css("main, dialog, .floating-panel, #notices"))
-        .any(box => box.x < 0.0 or box.x + box.width > F64(width))
-  })
-}
-
 // Each has the longest name, business and topic, and the two members have the longest addresses.
 data Longest { cy: Actor, gil: Actor, rae: Actor, topic: Text }
 
-fn longest() -> Longest {
+fn longest_people() -> Longest {
   domain = ["w".repeat(63), "w".repeat(63), "w".repeat(57), "com"].join(".")
   (gil, rae) = (
     actor("Gil", email: "gil{"w".repeat(61)}@{domain}"),
     actor("Rae", email: "rae{"w".repeat(61)}@{domain}"),
   )
-  (cy, topic) = (actor("cy", :connector), "W".repeat(40))
-  for person in [cy, gil, rae] {
-    person.rename("W".repeat(100), "W".repeat(100))
-    person.welcome([topic], 30)
-  }
-
-  Longest { cy, gil, rae, topic }
+  cy = actor("cy", :connector)
+  for person in [cy, gil, rae] { use_longest_words(person, 30) }
+  Longest { cy, gil, rae, topic: longest_topic() }
 }
 
 test "nothing on the form scrolls sideways, with either list open or after a refusal" {
   set_time_limit(3m)
   play(() => {
-    Longest { cy, gil, topic, .. } = longest()
+    Longest { cy, gil, topic, .. } = longest_people()
     gil.welcome([topic], 1)
     _ = cy.client.send(asking(gil, actor("bo"), topic))
     for name in ["ed", "flo"] { _ = cy.line_up(gil, actor(name), topic) }
@@ -181,15 +160,15 @@ test "nothing on the form scrolls sideways, with either list open or after a ref
     var scrolled = Map<Text, List<Int>>()
     for (field, search) in [(giver_field, "gilw"), (receiver_field, "raew")] {
       tab.type(field, search)
-      scrolled[field] = widths_that_scroll(tab)
+      scrolled[field] = widths_that_overflow(tab)
       tab.click(css("[role=option]"))
     }
 
-    give_reason(tab, topic, "W".repeat(1_000))
-    scrolled["filled in"] = widths_that_scroll(tab)
+    give_reason(tab, topic, longest(1_000))
+    scrolled["filled in"] = widths_that_overflow(tab)
     tab.click("Wait in line")
     expect tab.screen().contains("You already have two proposals in line for W")
-    scrolled["refused"] = widths_that_scroll(tab)
+    scrolled["refused"] = widths_that_overflow(tab)
     scrolled.retain((_, found) => not found.is_empty())
     expect scrolled == Map()
   })
@@ -201,10 +180,10 @@ test "nothing on a proposal's screen scrolls sideways, whatever is open" {
   set_time_limit(3m)
   scene = Scene.all[each(0..Scene.all.size)]
   play(() => {
-    Longest { cy, gil, rae, topic } = longest()
-    id = cy.client.send(Server.proposing.propose(gil.id, rae.id, topic, "W".repeat(1_000)))
-    if scene is :saying_no | :introduced { gil.say_yes(id, "W".repeat(500)) }
-    if scene is :introduced { rae.say_yes(id, "W".repeat(500)) }
+    Longest { cy, gil, rae, topic } = longest_people()
+    id = cy.client.send(Server.proposing.propose(gil.id, rae.id, topic, longest(1_000)))
+    if scene is :saying_no | :introduced { gil.say_yes(id, longest(500)) }
+    if scene is :introduced { rae.say_yes(id, longest(500)) }
     if scene is :someone_left { rae.set_disabled(true) }
     reader = if scene is :withdrawing { cy } else if scene is :saying_no { rae } else { gil }
     tab = reader.client.open_tab("/introductions/{id}")
@@ -222,14 +201,14 @@ test "nothing on a proposal's screen scrolls sideways, whatever is open" {
       expect becomes_true(10s, () => tab.screen().contains("can't go ahead"))
     }
 
-    expect widths_that_scroll(tab) == []
+    expect widths_that_overflow(tab) == []
   })
 }
 
 test "the inbox says whole that someone with the longest name has left" {
   set_time_limit(2m)
   play(() => {
-    Longest { cy, gil, rae, topic } = longest()
+    Longest { cy, gil, rae, topic } = longest_people()
     _ = cy.client.send(asking(gil, rae, topic))
     rae.set_disabled(true)
     expect widths_that_cut_off(gil.client.open_tab("/"), ".earlier .status") == []
