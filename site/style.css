@@ -26,7 +26,6 @@
 .name-tag small, .meter small, .opening small { color: var(--muted-foreground) }
 .topics, .dots { display: flex; flex-wrap: wrap; gap: .3rem }
 .meter, .opening { display: grid; gap: .2rem; justify-items: start }
-.topics .badge, .opening .status { max-width: 100%; height: auto; white-space: normal }
 td > .topics, td > .meter { padding-block: .3rem }
 .opening { min-width: 9.5rem }
 .opening small { margin-inline-start: .85rem }
@@ -122,16 +121,14 @@ label[for] { margin-bottom: .4rem }
   .welcome { grid-template-columns: minmax(0, 24rem); justify-content: center }
 }
 
-/* No word can widen a table so far that its last columns are cut off. */
-.in-pane :is(.badge, .status) { max-width: 100%; height: auto; white-space: normal; overflow-wrap: anywhere }
-
-/* Nor can one widen the form, the inbox or a proposal's screen, or what opens over them, at any width. */
+/* Long words. At every width, whatever can hold a name or a topic wraps, and a word that doesn't fit
+   is broken. So none can widen a screen, a table or what opens over them. */
 .propose, dialog, #notices { overflow-wrap: anywhere }
-.proposal-header :is(h1, .status), .with-aside :is(.badge, .status), .history small,
-.propose :is(label, [role=option], footer button) {
+main :is(h1, .badge, .status), .history small, .propose :is(label, [role=option], footer button) {
   max-width: 100%; height: auto; white-space: normal; overflow-wrap: anywhere;
 }
 
+/* The one exception for a badge: in a wide table it stays on one line, up to a fifth of the width. */
 @container (width > 48rem) {
   .in-pane .badge { width: max-content; max-width: 19cqw }
 }
@@ -149,9 +146,6 @@ label[for] { margin-bottom: .4rem }
   .pair { grid-template-columns: 1fr; gap: .9rem }
   .pair > svg { display: none }
   .propose footer button { flex-basis: 100% }
-
-  /* A word that doesn't fit is broken, so that it can't widen the page. */
-  main :is(h1, .badge, .status) { max-width: 100%; height: auto; white-space: normal; overflow-wrap: anywhere }
 
   /* Proposals has a row each for its title and button, its totals, and its search and filter. */
   .board-header { display: grid; grid-template-columns: 1fr auto; gap: .25rem; align-items: center }
