@@ -4,7 +4,6 @@ import calls
 import server/backend { User }
 import server/private_rows { Private }
 import ./proposal { Answer, Party, Proposal }
-import ./roles { Role }
 import ./secrecy
 import ./state { State }
 
@@ -117,10 +116,4 @@ pub fn check_may_withdraw(saved: Proposal, party: Party) {
 // A note that comes with a no is only for the connector.
 pub fn may_read_note(answer: Answer, author: Party, reader: Party) -> Bool {
   answer.is_yes or reader == author or reader is :connector
-}
-
-pub fn is_connector(role: Int) -> Bool { role >= Role.connector.rank() }
-
-pub fn check_is_connector(role: Int) {
-  if not is_connector(role) { fail calls.forbidden("That's only for connectors.") }
 }

@@ -2,11 +2,8 @@
 import calls
 import server/backend { Password, Session, User }
 import server/members { Member }
-import ./access
-import ./roles { Role }
+import ./roles
 import ./state { database, State }
-
-pub type UserName = state.UserName
 
 // A name goes inside the app's own sentences, so it mustn't break their line or turn them around.
 pub fn name_of(db: State, user_id: Str) -> Text {
@@ -30,8 +27,8 @@ pub fn is_active(member: Member?) -> Bool {
 
 export query my_name(user: User, db: State) -> Text { name_of(db, user.id) }
 
-export query is_connector(user: User) -> Bool { access.is_connector(user.role) }
-export query is_admin(user: User) -> Bool { user.role >= Role.admin.rank() }
+export query is_connector(user: User) -> Bool { roles.is_connector(user.role) }
+export query is_admin(user: User) -> Bool { roles.is_admin(user.role) }
 
 // Only a page that was loaded when anyone could join still calls this, and it shows the refusal.
 export mutation join(name: Text, email: Text, password: Password, code: Text?) by anyone {

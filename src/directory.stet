@@ -1,7 +1,6 @@
 // Who can be asked, about what, and when. Nothing here reads a proposal.
 import server/backend { Now, User }
 import server/saved_state
-import ./access
 import ./account
 import ./allowance
 import ./line
@@ -44,7 +43,7 @@ export query members(user: User, now: Now) -> List<Listing> {
     }
   }
 
-  access.check_is_connector(user.role)
+  roles.check_is_connector(user.role)
   others = database.members().list().items.filter(it => it.id != user.id and account.is_active(it))
   db = database.state()
   others.map(member => Listing {

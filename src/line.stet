@@ -3,11 +3,11 @@ import fields
 import server/backend { Tx }
 import server/jobs
 import server/private_rows
-import ./access
 import ./account
 import ./allowance
 import ./news
 import ./proposal { Lapse, Pitch, Proposal }
+import ./roles
 import ./state { database, State }
 
 // `number` is 1 at the front of the line. There's no date during a pause.
@@ -70,7 +70,7 @@ fn take_turn(edit db: State, edit tx: Tx, giver_id: Str) {
 fn reason_to_lapse(db: State, tx: Tx, pitch: Pitch) -> Lapse? {
   connector = tx.members.get(pitch.connector_id)
   if not account.is_active(connector) { return :connector_left }
-  if not access.is_connector(connector?.role else 0) { return :connector_demoted }
+  if not roles.is_connector(connector?.role else 0) { return :connector_demoted }
   if not account.is_active(tx.members.get(pitch.giver_id)) { return :giver_left }
   if not account.is_active(tx.members.get(pitch.receiver_id)) { return :receiver_left }
   if db.profile_of(pitch.giver_id).spelling_of(pitch.topic) is none { return :topic_dropped }

@@ -7,11 +7,9 @@ import server/backend { After, Staff, Tx }
 import server/members
 import server/password_reset
 import ./account
-import ./account { UserName }
 import ./account_mail
-import ./roles
 import ./roles { Role }
-import ./state { database, State }
+import ./state { database, State, UserName }
 
 // If the role went to whoever joined first, a stranger could take over a new server. If no admin
 // can sign in, a new ADMIN_EMAIL adds another, who can then disable the old ones.
@@ -43,10 +41,10 @@ export query list(staff: Staff) -> List<Person> {
     role: roles.with_rank(member.role),
     is_invited: member.invited,
     is_disabled: member.disabled,
-    may_change: if staff.role >= Role.admin.rank() {
+    may_change: if roles.is_admin(staff.role) {
       member.id != staff.id
     } else {
-      member.role < staff.role and not member.disabled
+      not roles.is_connector(member.role) and not member.disabled
     },
   })
 }

@@ -14,7 +14,9 @@ pub type Limit = Int where 0 <= it <= 30, "Choose a number from 0 to 30."
 pub data Profile { business: Business = "", topics: Topics = [], limit: Limit = 3 }
 
 // Topics that differ only by case or spacing are one topic, and have the same key.
-pub fn key_of(topic: Str) -> Text { unicode.name_key(unicode.words(topic).join(" ")) }
+pub fn key_of(topic: Str) -> Text { unicode.name_key(single_spaced(topic)) }
+
+fn single_spaced(topic: Str) -> Text { unicode.words(topic).join(" ") }
 
 expect key_of(" cash \u{a0}\tFLOW ") == key_of("Cash flow")
   and key_of("CAFE\u{301}") == key_of("café")
@@ -35,7 +37,7 @@ pub fn Profile.spelling_of(self, topic: Str) -> Topic? {
 pub fn tidy(topics: Topics) -> Topics {
   var by_key = Map<Text, Topic>()
   for topic in topics {
-    trimmed = Topic.of(unicode.words(topic).join(" ")) else continue
+    trimmed = Topic.of(single_spaced(topic)) else continue
     _ = by_key.get_or_insert(key_of(trimmed), trimmed)
   }
 

@@ -91,7 +91,7 @@ export mutation wait_in_line(
 fn check_may_propose(db: State, tx: Tx, user: User, giver_id: Str, receiver_id: Str) {
   claim succeeds == may_propose(db, tx, user.id, giver_id, receiver_id)
 
-  access.check_is_connector(tx.role)
+  roles.check_is_connector(tx.role)
   check_people(tx, giver_id, receiver_id)
   check_not_a_repeat(db, user, giver_id, receiver_id)
 }

@@ -15,6 +15,14 @@ pub fn with_rank(rank: Int) -> Role {
   Role.all.filter(role => role.rank() <= rank).max_by(role => role.rank()) else :member
 }
 
+// An admin is a connector too. The claims and the store's rules compare ranks for themselves.
+pub fn is_connector(rank: Int) -> Bool { rank >= Role.connector.rank() }
+pub fn is_admin(rank: Int) -> Bool { rank >= Role.admin.rank() }
+
+pub fn check_is_connector(rank: Int) {
+  if not is_connector(rank) { fail calls.forbidden("That's only for connectors.") }
+}
+
 pub fn check_is_admin(rank: Int) {
-  if rank < Role.admin.rank() { fail calls.forbidden("Only an admin can do that.") }
+  if not is_admin(rank) { fail calls.forbidden("Only an admin can do that.") }
 }

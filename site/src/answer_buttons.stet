@@ -5,6 +5,7 @@ import widgets/dialog { Dialog }
 import widgets/toasts
 import ../../src/answering
 import ../../src/description { Introduction }
+import ./wording
 
 pub view AnswerButtons(intro: Introduction) {
   var choice: Bool? = none
@@ -13,7 +14,7 @@ pub view AnswerButtons(intro: Introduction) {
   var yes_note = ""
   var no_note = ""
 
-  live other = if intro.my_part is :giver { intro.receiver.name } else { intro.giver.name }
+  live other = wording.other_person(intro).name
 
   <footer class="row">
     <button class="primary" aria-label="Say yes to {@other}" on.click={@choice = true}>

@@ -48,7 +48,7 @@ view InboxScreen() at "/" in Shell {
 }
 
 view EarlierRow(intro: Introduction) {
-  live other = if intro.my_part is :giver { intro.receiver } else { intro.giver }
+  live other = wording.other_person(intro)
   live kind = if intro.my_part is :giver { "Asked of you" } else { "Offered to you" }
 
   <li>

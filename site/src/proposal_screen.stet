@@ -11,6 +11,7 @@ import ./history_list { HistoryList }
 import ./proposal_card { ProposalCard, Status }
 import ./shell { Shell }
 import ./timeline { Timeline }
+import ./wording
 
 view ProposalScreen(id: Text) at "/introductions/{id}" in Shell {
   live intro = await Server.introductions.one(id)
@@ -25,11 +26,7 @@ view ProposalScreen(id: Text) at "/introductions/{id}" in Shell {
   </header>
   <div class="with-aside">
     <div class="stack">
-      match @intro.my_part {
-        :giver => <SayHello other={@intro.receiver}/>
-        :receiver => <SayHello other={@intro.giver}/>
-        :connector => {}
-      }
+      if @intro.my_part is not :connector { <SayHello other={wording.other_person(@intro)}/> }
       <ProposalCard intro={@intro}>
         if @intro.may_answer { <AnswerButtons intro={@intro}/> }
         if @intro.may_withdraw { <WithdrawButton intro={@intro}/> }

@@ -1,6 +1,6 @@
 // How a proposal is put into words, which depends on who is reading.
 import locale
-import ../../src/description { Introduction }
+import ../../src/description { Contact, Introduction }
 import ../../src/proposal { Lapse, Party, Stage }
 
 // The name of one of a proposal's people, or "You", for the start of a sentence.
@@ -19,6 +19,11 @@ fn name_of(intro: Introduction, party: Party) -> Text {
     :giver => intro.giver.name
     :receiver => intro.receiver.name
   }
+}
+
+// Whom the reader would be meeting, if they're the giver or the receiver.
+pub fn other_person(intro: Introduction) -> Contact {
+  if intro.my_part is :giver { intro.receiver } else { intro.giver }
 }
 
 pub fn origin(intro: Introduction) -> Text {
