@@ -21,6 +21,7 @@ import ./account_mail
 import ./answering
 import ./line
 import ./news
+import ./offers    // so that it's proved
 import ./people
 import ./proposing
 import ./refusals  // so that it's proved

@@ -1,7 +1,7 @@
 // The directory, through the page.
 import test_tabs { css, open_blank_tab }
 import server/scenarios { wait }
-import ./cast { Cast, usual_cast }
+import ./cast { Cast, Five, five_people, usual_cast }
 import ./high_street { high_street }
 import ./joining { signed_in }
 import ./main { play }
@@ -25,6 +25,25 @@ test "each member is listed with everyone's requests, and when they can be asked
     expect tab.texts(css("tbody a")) == ["Wait in line", "Ask", "Ask", "Ask"]
     tab.click("Availability")
     expect tab.texts(css("tbody strong"))[3] == "Amara Okafor"
+  })
+}
+
+test "sorting by availability goes from now, through the soonest date, to those with none" {
+  play(() => {
+    Five { cy, di, gil, rae, bo } = five_people()
+    for giver in [rae, gil] {
+      giver.welcome(["Hiring"], 1)
+      _ = cy.ask(giver, bo)
+      wait(24h)
+    }
+
+    di.welcome(["Hiring"], 1)
+    bo.welcome(["Hiring"], 0)
+    tab = cy.client.open_tab("/members")
+    tab.click("Availability")
+    expect tab.texts(css("tbody strong")) == ["Di", "Rae", "Gil", "Admin", "Bo"]
+    tab.click("Availability")
+    expect tab.texts(css("tbody strong")) == ["Admin", "Bo", "Gil", "Rae", "Di"]
   })
 }
 

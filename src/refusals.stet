@@ -1,11 +1,8 @@
-// Proves that a refusal gives nothing away, and that no screen offers a yes that would be refused.
-// Nothing calls this code.
+// Proves that a refusal gives nothing away. Nothing calls this code.
 import calls { CallError, Seen }
 import error
 import server/backend { Tx, User }
-import ./account
 import ./answering
-import ./description { Introduction }
 import ./proposal { Note, Proposal, Stage }
 import ./proposing
 import ./secrecy
@@ -39,26 +36,6 @@ pub fn is_refused_alike(
   second = outcome(user, id, call, copy other_db, copy tx)
   prove if call is :answer(_, _) { identical(first, second) }
   proof_only(identical(first, second))
-}
-
-// However a user has been shown a proposal, they're asked for an answer exactly when their yes
-// would be accepted. So nobody is left with only a no, and nobody misses their turn.
-pub fn is_offered_just_if_accepted(
-  user: User,
-  shown: Introduction,
-  note: Note,
-  db: State,
-  tx: Tx,
-) -> ProofOnly<Bool> fails nothing {
-  proved require account.is_active(tx.members.get(user.id))
-  proved require showing.is_fit_to_show(
-    Viewer { user, now: tx.now, db, accounts: tx.members },
-    shown,
-  )
-  claim result
-
-  yes = outcome(user, shown.id, :answer(true, note), copy db, copy tx)
-  proof_only(shown.may_answer == (yes is :accepted))
 }
 
 // It's none for a proposal that's hidden from the user, as it is for one that doesn't exist.

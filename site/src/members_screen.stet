@@ -19,15 +19,16 @@ fn MemberRow.new(member: Listing) -> MemberRow {
     business,
     topics: it.topics.join(", "),
     used: it.used.zero_pad(2),
-    opening: soonest_first(it.opening),
+    opening: sort_key(it.opening),
   }
 }
 
-fn soonest_first(opening: Opening) -> Text {
+// This is never shown. Its number puts the three groups in order, and a moment sorts as it prints.
+fn sort_key(opening: Opening) -> Text {
   match opening {
-    :available => "a"
-    :busy(until) => "b {until}"
-    :paused | :no_topics => "c"
+    :available => "1 now"
+    :busy(until) => "2 from {until}"
+    :paused | :no_topics => "3 no date"
   }
 }
 

@@ -11,16 +11,16 @@ const suggested_topics: List<Text> = [
 
 pub view TopicsField(edit topics: Draft<Topics>) {
   var typed = ""
-  var correcting: Text? = none  // This stays in the draft until its correction is entered.
+  var held: Text? = none  // A topic of the draft that's in the field, and so has no chip.
   var announcement = ""
-  live chips = @topics.map(it => it.text()).filter(it => it != @correcting)
+  live chips = @topics.map(it => it.text()).filter(it => it != @held)
   live offered =
     suggested_topics.filter(it => text_search.contains(it, @typed.trim()) and not @chips.has(it))
 
-  // Makes one topic of all that's in the field. It's entered as text, so that the form can explain
-  // one that doesn't fit.
-  fn enter() {
-    (topic, earlier) = (Text(@typed.trim()), copy @correcting)
+  // Makes one topic of all that's in the field, in place of any that it holds. It's entered as text,
+  // so that the form can explain one that doesn't fit.
+  fn update_draft() {
+    (topic, earlier) = (Text(@typed.trim()), copy @held)
     at = @topics.find_where(it => it.text() == earlier)
     if topic.is_blank() or @chips.has(topic) {
       if at is some(index) { _ = @topics.remove(index) }
@@ -33,27 +33,44 @@ pub view TopicsField(edit topics: Draft<Topics>) {
 
       @announcement = "Added: {topic}"
     }
-
-    show(none)
   }
 
-  // Puts a topic back in the field, or empties that.
-  fn show(topic: Text?) {
-    leave.stop()
-    (@typed, @correcting) = (topic else "", topic)
+  fn enter() {
+    update_draft()
+    clear()
   }
 
-  // The draft has the topic at once, but its chip waits until the press is over. It could take up
-  // another line, which would move Save from under the pointer.
-  action leave() {
+  fn clear() {
+    clear_after_press.stop()
+    (@typed, @held) = ("", none)
+  }
+
+  fn hold(topic: Text) {
+    clear_after_press.stop()
+    (@typed, @held) = (topic, some(topic))
+  }
+
+  // The draft gets the topic at once, since the press that took the focus may be on Save. Its chip
+  // waits until that's over, since it could take up another line and move Save from under the
+  // pointer.
+  fn leave() {
+    topic = Text(@typed.trim())
+    update_draft()
+    if topic.is_blank() { return clear() }
+    hold(topic)
+    clear_after_press()
+  }
+
+  action clear_after_press() {
     restart if running
 
     await Window.wait_for(["click", "keyup"])
-    show(none)
+    clear()
   }
 
+  // The draft keeps the topic as it was until the correction is entered.
   fn correct(topic: Text) {
-    show(topic)
+    hold(topic)
     @announcement = "Editing: {topic}"
     Window.focus("topics")
   }
@@ -66,10 +83,10 @@ pub view TopicsField(edit topics: Draft<Topics>) {
 
   // These are the keys that the list of suggestions hasn't used.
   fn press(key: KeyEvent) {
-    is_empty = @typed.is_empty() and @correcting is none
+    is_empty = @typed.is_empty() and @held is none
     match key.key {
       "Enter" if not is_empty => enter()
-      "Escape" if @correcting is not none => show(none)
+      "Escape" if @held is not none => clear()
       "Backspace" if is_empty and not key.repeat => correct(copy @chips.last() else return)
       else => return
     }
@@ -103,15 +120,8 @@ pub view TopicsField(edit topics: Draft<Topics>) {
           @typed = value
           enter()
         }
-        on.focus={if leave.running { show(none) }}
-        on.blur={
-          topic = Text(@typed.trim())
-          enter()
-          if not topic.is_blank() {
-            show(topic)
-            leave()
-          }
-        }
+        on.focus={if clear_after_press.running { clear() }}
+        on.blur={leave()}
       >
         view row(topic) { {topic} }
       </Combobox>
