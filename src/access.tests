@@ -226,7 +226,7 @@ test "only connectors can tell what a stranger's email address is" {
   })
 }
 
-// List what a lower role may use after `except`, so that a route that's added later is refused too.
+// What a connector may use comes after `except`, so that a route that's added later is refused too.
 const only_for_admins = """
   /_calls/people/* except /_calls/people/list /_calls/people/invite /_calls/people/withdraw
   """

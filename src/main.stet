@@ -21,7 +21,7 @@ import ./account_mail
 import ./answering
 import ./line
 import ./news
-import ./offers    // so that it's proved
+import ./offers  // so that it's proved
 import ./people
 import ./proposing
 import ./refusals  // so that it's proved
@@ -81,8 +81,7 @@ fn main() {
     earlier_pages.remember(edit page, database.upload_folder().path)
     people.add_first_admin()
 
-    // Up to four cores serve requests. They share what's provided above, and each has its own
-    // copy of anything that's created inside this call (stet doc SERVICE.cores).
+    // Up to four cores serve requests, and share the store (stet doc SERVICE.cores).
     cores.each(config.core_count(port), _ => {
       http.serve(
         host,

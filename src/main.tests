@@ -7,7 +7,7 @@ import ./high_street { high_street }  // so that stet eval has it
 // Starts a new server and runs a scene.
 pub fn play(scene: fn()) { play_on([], scene) }
 
-// `files` are on the disk from the start. Put any settings that the server needs here.
+// `files` are on the disk from the start.
 pub fn play_on(files: [(Str, [u8])], scene: fn()) {
   settings: [Str] = [
     "ADMIN_EMAIL=admin@example.com",

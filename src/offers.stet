@@ -18,7 +18,10 @@ pub fn is_offered_just_if_accepted(
   tx: Tx,
 ) -> ProofOnly<Bool> fails nothing {
   proved require account.is_active(tx.members.get(user.id))
-  proved require showing.is_fit_to_show(Viewer { user, now: tx.now, db, accounts: tx.members }, shown)
+  proved require showing.is_fit_to_show(
+    Viewer { user, now: tx.now, db, accounts: tx.members },
+    shown,
+  )
   claim result
 
   is_accepted = accepts_a_yes(user, shown.id, note, copy db, copy tx)

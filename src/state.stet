@@ -54,7 +54,7 @@ pub InviterIndexes is store.Indexes<Text, Inviter> {
 }
 
 pub type State {
-  // By user id. Show these to others, and not email addresses.
+  // By user id. Others are shown these by way of `account.name_of`.
   pub names: store.Table<Text, UserName> = store.Table(),
   pub profiles: store.Table<Text, Profile> = store.Table(),  // by user id
 
@@ -83,7 +83,7 @@ pub const store_options: saved_state.Options = saved_state.Options {
     token_transport: :cookie,
     names: :confirmed_emails,
     // So that an admin who leaves can be removed by another. Any admin can then demote or disable
-    // the rest, so say that in your README.
+    // the rest.
     top_role: Role.admin.rank(),
   },
 }

@@ -6,7 +6,7 @@ pub view Layout(children: view()) {
   <title>"Ask Them First"</title>
   if Server.session_ended { <SignInAgain/> }
 
-  // Put any header in here too. An invisible screen keeps its typing and its scroll position.
+  // The screen is only made invisible, so that it keeps its typing and its scroll position.
   <div class.signed-out={Server.session_ended}>children()</div>
 
   // The last title wins, and the screen's may be private.

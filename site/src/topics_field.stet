@@ -17,8 +17,8 @@ pub view TopicsField(edit topics: Draft<Topics>) {
   live offered =
     suggested_topics.filter(it => text_search.contains(it, @typed.trim()) and not @chips.has(it))
 
-  // Makes one topic of all that's in the field, in place of any that it holds. It's entered as text,
-  // so that the form can explain one that doesn't fit.
+  // Makes one topic of all that's in the field, in place of any that it holds. It's entered as
+  // text, so that the form can explain one that doesn't fit.
   fn update_draft() {
     (topic, earlier) = (Text(@typed.trim()), copy @held)
     at = @topics.find_where(it => it.text() == earlier)
