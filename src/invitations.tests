@@ -2,7 +2,7 @@
 import sim
 import tasks
 import server/scenarios {
-  Checkpoint, TestClient, anonymous, checkpoint, kill, last_as_reply, set_peer, start, wait,
+  Checkpoint, anonymous, checkpoint, kill, last_as_reply, set_peer, start, wait,
 }
 import ./account
 import ./cast { actor }

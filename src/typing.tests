@@ -1,5 +1,5 @@
 // Nothing that a person has written is lost by accident. Add any new form to `Writing`.
-import test_tabs { BrowserTab, css }
+import test_tabs { BrowserTab }
 import server/scenarios
 import ./cast { Cast, actor, usual_cast }
 import ./main { play }
